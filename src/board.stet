@@ -1,0 +1,160 @@
+// The cards on a board, and the limits that every change to them has to keep.
+import time { Date }
+import ./history { History }
+import ./layout { ColumnId, LaneId, Layout, Name }
+
+pub type CardId = Size
+
+pub data Card {
+  id: CardId,
+  title: Name,
+  lane: LaneId,
+  is_urgent: Bool = false,
+  is_blocked: Bool = false,
+  history: History,
+}
+
+pub fn Card.column(self) -> ColumnId { @history.column() }
+
+// Why a change wasn't made. Those that are about a column have its name.
+pub type Refusal =
+  | full(Name)
+  | has_urgent_card(Name)
+  | only_urgent_card(Name)
+  | out_of_card_numbers
+  // The change was meant for a board that someone else has changed since.
+  | outdated
+
+pub fn Refusal.message(self) -> Text {
+  match self {
+    :full(column) => "{column} is full. Finish something there first."
+    :has_urgent_card(column) => "{column} is full, and takes just one urgent card at a time."
+    :only_urgent_card(column) => "{column} is over its limit, which only an urgent card may be."
+    :out_of_card_numbers => "There are no card numbers left."
+    :outdated => "Someone else has just changed that. Take another look."
+  }
+}
+
+pub type Board {
+  pub readonly layout: Layout,
+  pub readonly cards: List<Card> = [],
+  pub readonly next_card_id: CardId = 1,
+}
+  // No column is over its limit by more than one card, and that card is urgent.
+  claim every id, column in @layout.columns {
+    if column.limit is some(limit) {
+      @cards.count(card => card.column() == id) - 1 <= limit
+        and @cards.count(card => card.column() == id and not card.is_urgent) <= limit
+    }
+  }
+  // No card is out of sight.
+  claim every card in @cards {
+    @layout.column_order.has(card.column()) and @layout.lane_order.has(card.lane)
+  }
+  claim every card in @cards {
+    every move in card.history.moves { move.to < @layout.columns.size }
+  }
+  // No two cards have one number, and a number is never used again.
+  claim every i in 1..@cards.size { @cards[i - 1].id < @cards[i].id }
+  claim every card in @cards { card.id < @next_card_id }
+
+pub fn Board.new() -> Board { Board { layout: Layout.new() } }
+
+pub fn Board.find(self, id: CardId) -> Size? { @cards.find_where(card => card.id == id) }
+
+pub fn Board.count_in(self, column: ColumnId) -> Size {
+  @cards.count(card => card.column() == column)
+}
+
+// The spec's rule: a full column accepts only an urgent card, and just one of those at a time.
+pub spec fn accepts(board: Board, column: ColumnId, is_urgent: Bool) -> Bool {
+  limit = board.layout.columns.get(column)?.limit else return true
+  board.cards.count(card => card.column() == column) < limit
+    or (is_urgent
+      and every card in board.cards { not (card.column() == column and card.is_urgent) })
+}
+
+// Returns why the column wouldn't take another card now, or none if it would.
+pub fn Board.entry_refusal(self, column: ColumnId, is_urgent: Bool) -> Refusal? {
+  require column < @layout.columns.size
+  claim (result is none) == accepts(self, column, is_urgent)
+
+  target = @layout.columns[column]
+  limit = try target.limit
+  if @count_in(column) < limit { return none }
+  if not is_urgent { return :full(target.name) }
+  if @cards.any(card => card.column() == column and card.is_urgent) {
+    return :has_urgent_card(target.name)
+  }
+
+  none
+}
+
+// A new card starts in the first column.
+pub fn Board.add_card(edit self, title: Name, lane: LaneId, is_urgent: Bool, today: Date) {
+  claim if succeeds { accepts(old self, @layout.column_order[0], is_urgent) }
+  claim if fails { identical(self, old self) }
+
+  if not @layout.lane_order.has(lane) { fail Refusal.outdated }
+  column = @layout.column_order[0]
+  if @entry_refusal(column, is_urgent) is some(refusal) { fail refusal }
+  id = @next_card_id
+  @next_card_id = CardId.of(id + 1) else fail Refusal.out_of_card_numbers
+  @cards.push(Card { id, title, lane, is_urgent, history: History.new(column, today) })
+}
+
+// Moves the card at this index to another column, in either direction.
+pub fn Board.move_card(edit self, index: Size, to: ColumnId, today: Date) {
+  require index < @cards.size
+  spec card = old @cards[index]
+  claim succeeds
+    == (to != card.column()
+      and @layout.column_order.has(to)
+      and accepts(old self, to, card.is_urgent))
+  claim if succeeds { @cards[index].column() == to } else { identical(self, old self) }
+
+  if to == @cards[index].column() or not @layout.column_order.has(to) { fail Refusal.outdated }
+  if @entry_refusal(to, @cards[index].is_urgent) is some(refusal) { fail refusal }
+  @cards[index].history.record(to, today)
+}
+
+// Otherwise a card could be called urgent just long enough to get in, and then the next, and so on.
+pub fn Board.set_urgent(edit self, index: Size, is_urgent: Bool) {
+  require index < @cards.size
+
+  id = @cards[index].column()
+  column = @layout.columns[id]
+  if @cards[index].is_urgent
+      and not is_urgent
+      and column.limit is some(limit)
+      and @cards.count(card => card.column() == id and not card.is_urgent) >= limit {
+    fail Refusal.only_urgent_card(column.name)
+  }
+
+  @cards[index].is_urgent = is_urgent
+}
+
+pub fn Board.set_blocked(edit self, index: Size, is_blocked: Bool) {
+  require index < @cards.size
+
+  @cards[index].is_blocked = is_blocked
+}
+
+pub fn Board.set_title(edit self, index: Size, title: Name) {
+  require index < @cards.size
+
+  @cards[index].title = title
+}
+
+pub fn Board.set_lane(edit self, index: Size, lane: LaneId) {
+  require index < @cards.size
+
+  if not @layout.lane_order.has(lane) { fail Refusal.outdated }
+  @cards[index].lane = lane
+}
+
+pub fn Board.delete_card(edit self, index: Size) {
+  require index < @cards.size
+
+  _ = @cards.remove(index)
+}
