@@ -1,7 +1,8 @@
 // The cards on a board, and the limits that every change to them has to keep.
+import json { Json }
 import time { Date }
 import ./history { History }
-import ./layout { ColumnId, LaneId, Layout, Name }
+import ./layout { ColumnId, LaneId, Layout, Limit, Name }
 
 pub type CardId = Size
 
@@ -41,13 +42,11 @@ pub type Board {
   pub readonly next_card_id: CardId = 1,
 }
   // No column is over its limit by more than one card, and that card is urgent.
-  claim every id, column in @layout.columns {
-    if column.limit is some(limit) {
-      @cards.count(card => card.column() == id) - 1 <= limit
-        and @cards.count(card => card.column() == id and not card.is_urgent) <= limit
-    }
-  }
+  // allow(slow-guard): a team has a handful of columns.
+  claim every id, column in @layout.columns { is_within_limit(@cards, id, column.limit) },
+    "has a column that's over its limit"
   // No card is out of sight.
+  // allow(slow-guard): a team has a handful of columns and lanes.
   claim every card in @cards {
     @layout.column_order.has(card.column()) and @layout.lane_order.has(card.lane)
   }
@@ -57,6 +56,14 @@ pub type Board {
   // No two cards have one number, and a number is never used again.
   claim every i in 1..@cards.size { @cards[i - 1].id < @cards[i].id }
   claim every card in @cards { card.id < @next_card_id }
+
+pub Board is Json { is_saved = true }
+
+fn is_within_limit(cards: [Card], column: ColumnId, limit: Limit?) -> Bool {
+  most = limit else return true
+  cards.count(card => card.column() == column) - 1 <= most
+    and cards.count(card => card.column() == column and not card.is_urgent) <= most
+}
 
 pub fn Board.new() -> Board { Board { layout: Layout.new() } }
 

@@ -1,4 +1,5 @@
 // The dated moves of one card, and the days that follow from them.
+import json { Json }
 import time { Date }
 import ./layout { ColumnId, done }
 
@@ -8,6 +9,8 @@ pub data Move { to: ColumnId, on: Date }
 pub type History { pub readonly moves: List<Move> }
   claim @moves.size >= 1
   claim every i in 1..@moves.size { @moves[i - 1].on.day_number() <= @moves[i].on.day_number() }
+
+pub History is Json
 
 pub fn History.new(column: ColumnId, today: Date) -> History {
   History { moves: [Move { to: column, on: today }] }

@@ -2,6 +2,7 @@
 //
 // A column's or a lane's id is its index in a list that only grows, so a card's history can still
 // name a column that has been removed. A second list says which are shown, and in what order.
+import json { Json }
 import unicode
 
 pub type ColumnId = Size
@@ -25,10 +26,14 @@ pub type Layout {
   claim @columns.size > 0 and @columns[done].limit is none
   claim @lane_order.size >= 1
   // Whatever is shown exists, and is shown once.
+  // allow(slow-guard): a team has a handful of these.
   claim every id in @column_order {
     id < @columns.size and @column_order.count(it => it == id) == 1
   }
+  // allow(slow-guard): a team has a handful of these.
   claim every id in @lane_order { id < @lanes.size and @lane_order.count(it => it == id) == 1 }
+
+pub Layout is Json
 
 // What a new board starts with.
 pub fn Layout.new() -> Layout {

@@ -1,0 +1,60 @@
+// A board that's kept in a JSON file, which several people may have open at once.
+import io
+import json
+import time { Date }
+import ./board { Board }
+import ./change { Change }
+
+// How long a change waits for a teammate's to be saved. The screen is frozen meanwhile.
+const max_wait = 3s
+
+// The interface copies its state for each key, so the large parts are frozen.
+pub type BoardFile {
+  path: Path,
+  // The board as it was last read or saved.
+  pub readonly board: Frozen<Board>,
+  // What the file held then, so that it's only parsed again if it has changed.
+  contents: Frozen<List<u8>>?,
+}
+
+// A missing file is a new board, which is saved with its first change.
+pub fn BoardFile.open(path: Path) -> BoardFile {
+  var file = BoardFile { path, board: Frozen.of(Board.new()), contents: none }
+  file.refresh()
+  file
+}
+
+// Catches up with what teammates have saved. If the file has gone, the board stays as it is, and
+// the next change saves it again.
+pub fn BoardFile.refresh(edit self) {
+  contents = io.read(@path) catch io.Error { reason: :missing, .. } { return }
+  if @is_known(contents) { return }
+  @board = Frozen.of(json.decode_saved<Board>(contents))
+  @contents = Frozen.of(contents)
+}
+
+// Makes the change to the board in the file, while other copies of the program wait. So the limits
+// are checked against the newest board, and `board` never shows a change that wasn't saved.
+pub fn BoardFile.apply(edit self, wanted: Change, today: Date) {
+  var saved: (Board, List<u8>)? = none
+  io.update(@path, wait: max_wait, found => {
+    var board = if found is some(contents) and not @is_known(contents) {
+      json.decode_saved<Board>(contents)
+    } else {
+      copy @board.value
+    }
+
+    change.apply(edit board, wanted, today)
+    contents = (json.pretty(json.encode(board)) + "\n").into_bytes()
+    saved = (board, contents)
+    contents
+  })
+
+  (board, contents) = take saved else panic("an update that succeeds has made the change")
+  @board = Frozen.of(board)
+  @contents = Frozen.of(contents)
+}
+
+fn BoardFile.is_known(self, contents: [u8]) -> Bool {
+  @contents is some(known) and known.value == contents
+}

@@ -1,0 +1,96 @@
+import sim
+import system { FakeDisk, FakeLog }
+import tasks
+import ./helpers { day, doing, review, to_do }
+
+with Fs, Disk, FileInfo, FileControl = FakeDisk.new(), Log = FakeLog.new()
+
+fn open() -> BoardFile { BoardFile.open("board.json") }
+
+fn with_cards(count: Int) -> BoardFile {
+  var file = open()
+  for number in 1..=count { file.apply(:add_card("Card {number}", 0, false), day(1)) }
+  file
+}
+
+fn saved_text() -> Text { io.read_text("board.json") }
+
+test "a board reads back as it was saved" {
+  var file = with_cards(2)
+  file.apply(:card(2, :move(to_do, doing)), day(5))
+  file.apply(:card(2, :set_blocked(true)), day(5))
+  expect open().board == file.board
+  expect saved_text().contains(`"on": "2027-01-05"`)
+}
+
+test "a change that was meant for an older board is refused" {
+  var mine = with_cards(2), theirs = open()
+  theirs.apply(:card(1, :move(to_do, review)), day(2))
+  theirs.apply(:card(2, :delete), day(2))
+  expect mine.apply(:card(1, :move(to_do, doing)), day(2)) fails board.Refusal.outdated
+  expect mine.apply(:card(2, :set_urgent(true)), day(2)) fails board.Refusal.outdated
+  mine.refresh()
+  expect mine.board == theirs.board
+}
+
+test "of three people who reach for two places at once, two get them" {
+  _ = with_cards(3)
+  got_in = tasks.map([1, 2, 3], id => {
+    var file = open()
+    file.apply(:card(id, :move(to_do, review)), day(2)) catch board.Refusal(_) { return false }
+    true
+  })
+
+  expect got_in.count(did => did) == 2
+  expect open().board.cards.map(card => card.column() == review) == got_in
+}
+
+test "a change that can't be saved isn't shown" {
+  var file = with_cards(1)
+  Fs.free_bytes = 0
+  expect file.apply(:card(1, :delete), day(2)) fails io.Error { reason: :full, .. }
+  expect file.board.cards.size == 1 and open().board == file.board
+}
+
+test "if the file goes missing, the next change saves the whole board" {
+  var file = with_cards(2)
+  io.remove("board.json")
+  file.refresh()
+  file.apply(:card(1, :set_urgent(true)), day(2))
+  expect open().board.cards.size == 2
+}
+
+test "a file that was edited to break a rule is refused, and left alone" {
+  var file = with_cards(3)
+  for id in 1..=3 { file.apply(:card(id, :move(to_do, doing)), day(2)) }
+  (right, wrong) = each(
+    (`"limit": 3`, `"limit": 2`),
+    (`"limit": 3`, `"limit": 0`),
+    (`"to": 1`, `"to": 9`),
+    (`"lane": 0`, `"lane": 9`),
+    (`"id": 2`, `"id": 1`),
+    (`2027-01-02`, `2026-01-02`),
+    (`"Card 1"`, `""`),
+    (`"is_blocked"`, `"is_stuck"`),
+    ("]", ""),
+  )
+  damaged = saved_text().replace(right, wrong)
+  io.save("board.json", damaged)
+  expect open() fails json.Error { .. }
+  expect file.apply(:card(1, :delete), day(3)) fails json.Error { .. }
+  expect saved_text() == damaged
+}
+
+test "no card that was shown is lost, whatever fails" {
+  simulate(() => sim.with_crashes(() => {
+    var file = open() catch _ { return }
+    for _ in 0..3 {
+      file.apply(:add_card("A card", 0, false), day(1)) catch _ { continue }
+      Log.line("{file.board.cards.size}")
+    }
+  }))
+
+  Disk.restart(Sim.below(9))
+  most_shown = Log.lines.filter_map(line => line.to_int()).max() else 0
+  expect open().board.cards.size >= most_shown
+}
