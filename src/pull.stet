@@ -1,0 +1,84 @@
+// Chooses the card to pull next. Working from the right finishes work before it starts any.
+import time { Date }
+import ./board { Board, Card, accepts }
+
+// The card at `index` in the board's cards should go to the column at `position` from the left.
+pub data Pull { index: Size, position: Size }
+
+// Whether this card could be pulled into the column at this position, from the one to its left.
+spec fn can_pull(board: Board, card: Card, position: Int) -> Bool {
+  order = board.layout.column_order
+  1 <= position < order.size
+    and card.column() == order[position - 1]
+    and not card.is_blocked
+    and accepts(board, order[position], card.is_urgent)
+}
+
+pub fn suggest(board: Board, today: Date) -> Pull? {
+  claim if result is some(pull) {
+    pull.index < board.cards.size and can_pull(board, board.cards[pull.index], pull.position)
+  }
+
+  // A blocked card is never suggested, and nor is a finished one.
+  claim if result is some(pull) {
+    not board.cards[pull.index].is_blocked and not board.cards[pull.index].history.is_finished()
+  }
+
+  // Nothing can be pulled further to the right, or anywhere at all if there's no suggestion.
+  claim every position in (result?.position else 0) + 1..board.layout.column_order.size {
+    every card in board.cards { not can_pull(board, card, position) }
+  }
+
+  // Of the cards that could go there, none has a better right to.
+  claim if result is some(pull) {
+    every card in board.cards {
+      if can_pull(board, card, pull.position) {
+        not goes_before(card, board.cards[pull.index], today)
+      }
+    }
+  }
+
+  for position in reverse 1..board.layout.column_order.size {
+    if best_for(board, position, today) is some(index) { return Pull { index, position } }
+  }
+
+  none
+}
+
+// Returns the index of the best card to pull into the column at this position.
+fn best_for(board: Board, position: Size, today: Date) -> Size? {
+  require 1 <= position < board.layout.column_order.size
+  claim match result {
+    some(index) => index < board.cards.size and can_pull(board, board.cards[index], position)
+    none => every card in board.cards { not can_pull(board, card, position) }
+  }
+
+  claim if result is some(index) {
+    every card in board.cards {
+      if can_pull(board, card, position) { not goes_before(card, board.cards[index], today) }
+    }
+  }
+
+  from = board.layout.column_order[position - 1]
+  to = board.layout.column_order[position]
+  takes_ordinary = board.entry_refusal(to, false) is none
+  takes_urgent = board.entry_refusal(to, true) is none
+  var best: Size? = none
+  for index, card in board.cards {
+    if card.column() != from or card.is_blocked { continue }
+    if not (if card.is_urgent { takes_urgent } else { takes_ordinary }) { continue }
+    if best is some(earlier) and not goes_before(card, board.cards[earlier], today) { continue }
+    best = index
+  }
+
+  best
+}
+
+// Within a column, urgent cards come first, and then the oldest.
+pub fn goes_before(card: Card, other: Card, today: Date) -> Bool {
+  claim result
+    == ((card.is_urgent, card.history.age(today)) > (other.is_urgent, other.history.age(today)))
+
+  if card.is_urgent != other.is_urgent { return card.is_urgent }
+  card.history.age(today) > other.history.age(today)
+}
