@@ -75,7 +75,7 @@ fn best_for(board: Board, position: Size, today: Date) -> Size? {
 }
 
 // Within a column, urgent cards come first, and then the oldest.
-pub fn goes_before(card: Card, other: Card, today: Date) -> Bool {
+fn goes_before(card: Card, other: Card, today: Date) -> Bool {
   claim result
     == ((card.is_urgent, card.history.age(today)) > (other.is_urgent, other.history.age(today)))
 
