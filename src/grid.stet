@@ -1,26 +1,202 @@
-// Draws the board as a grid of columns and lanes.
-import extra/tui { Frame, Style }
-import ./layout { Layout }
+// Draws the board as a grid of columns and lanes. Whatever doesn't fit scrolls with the cursor.
+import extra/tui { Frame, Run, Style }
+import ./board { Board, Card }
+import ./flags
+import ./layout { Column }
+import ./overview { Overview }
 
+// The positions of the selected column and lane, and of the card among those that are there.
+pub data Cursor { column: Size = 0, lane: Size = 0, row: Size = 0 }
+
+// A column or a lane that's on the screen: its position on the board, and the cells that it covers.
+data Band { position: Size, start: Int, size: Int }
+
+const min_column_width = 16
 const muted = Style { dim: true }
 
-pub fn draw(edit frame: Frame, shown: Layout) {
-  width = frame.columns / shown.column_order.size
-  lane_height = max(frame.rows - 1, 0) / shown.lane_order.size
-  for position, id in shown.column_order {
-    column = shown.columns[id]
-    heading = if column.limit is some(limit) {
-      "{column.name} 0/{limit}"
-    } else {
-      "{column.name} 0"
+pub fn draw(edit frame: Frame, board: Board, seen: Overview, cursor: Cursor) {
+  columns = column_bands(board.layout.column_order.size, cursor.column, frame.columns)
+  (lanes, card_height) = lane_bands(seen, cursor.lane, max(frame.rows - 1, 0))
+  for lane in lanes { frame.put(0, lane.start, "─".repeat(frame.columns), muted) }
+
+  for column in columns {
+    shown = board.layout.columns[board.layout.column_order[column.position]]
+    frame.put_row(
+      column.start + 1,
+      0,
+      heading(shown, seen.count_at(column.position), column.size - 2),
+    )
+    if column.start > 0 {
+      for row in 0..frame.rows {
+        is_rule = lanes.any(lane => lane.start == row)
+        frame.put(column.start - 1, row, if is_rule { "┼" } else { "│" }, muted)
+      }
     }
-
-    frame.put(position * width + 1, 0, heading, Style { bold: true })
   }
 
-  for position, id in shown.lane_order {
-    top = 1 + position * lane_height
-    frame.put(0, top, "─".repeat(frame.columns), muted)
-    frame.put(1, top, " {shown.lanes[id]} ", Style { color: :cyan })
+  for lane in lanes {
+    name = board.layout.lanes[board.layout.lane_order[lane.position]]
+    title = tui.truncate(name, max(columns[0].size - 7, 0))
+    frame.put(0, lane.start, " {title} ", Style { color: :cyan, bold: true })
+    for column in columns {
+      draw_cell(edit frame, board, seen, cursor, column, lane, card_height)
+    }
   }
+
+  // Arrows at the edges point to the columns and lanes that are off the screen.
+  right = frame.columns - 1
+  if columns[0].position > 0 { frame.put(0, 0, "‹", Style {}) }
+  if columns[columns.size - 1].position + 1 < seen.cells.size { frame.put(right, 0, "›", Style {}) }
+  if lanes[0].position > 0 { frame.put(right, 1, "▲", Style {}) }
+  if lanes[lanes.size - 1].position + 1 < board.layout.lane_order.size {
+    frame.put(right, frame.rows - 1, "▼", Style {})
+  }
+}
+
+// Returns the first of `shown` items out of `count`, with the selected one near their middle.
+fn first_shown(count: Int, shown: Int, selected: Int) -> Int {
+  max(min(selected - shown / 2, count - shown), 0)
+}
+
+// Shares the width equally, with a cell between each two columns for a line.
+fn column_bands(count: Size, selected: Size, width: Size) -> List<Band> {
+  shown = max(min(count, width / min_column_width), 1)
+  first = first_shown(count, shown, selected)
+  List.filled_by(shown, i => {
+    start = i * (width + 1) / shown
+    Band { position: first + i, start, size: (i + 1) * (width + 1) / shown - 1 - start }
+  })
+}
+
+// Shares the rows below the headings among the lanes, each of which begins with a line. Work in
+// progress gets room first, and then the first column. It also returns the height of a card, which
+// is two rows unless that would hide work in progress.
+fn lane_bands(seen: Overview, selected: Size, rows: Size) -> (List<Band>, Int) {
+  count = seen.cells[0].size
+  shown = max(min(count, rows / 2), 1)
+  first = first_shown(count, shown, selected)
+  in_progress = List.filled_by(shown, i => {
+    seen.cells[1..seen.cells.size - 1].map(column => column[first + i].size).max() else 0
+  })
+
+  card_height = if shown + in_progress.sum(cards => 2 * max(cards, 1)) <= rows { 2 } else { 1 }
+
+  var slots = List.filled(shown, 1)
+  for _ in shown..(rows - shown) / card_height {
+    claims = List.filled_by(shown, i => {
+      (slots[i] >= in_progress[i], slots[i] >= seen.cells[0][first + i].size, slots[i])
+    })
+
+    slots[claims.find_min_by(key => key) else panic("a lane is shown")] += 1
+  }
+
+  var bands = List<Band>(), start = 1
+  for i, cards in slots {
+    bands.push(Band { position: first + i, start, size: 1 + cards * card_height })
+    start += 1 + cards * card_height
+  }
+
+  (bands, card_height)
+}
+
+fn heading(column: Column, count: Int, width: Int) -> List<Run> {
+  load = match column.limit {
+    none => Run { text: " {count}", style: muted }
+    some(limit) if count < limit => Run { text: " {count}/{limit}", style: Style { color: :green } }
+    some(limit) if count == limit => Run {
+      text: " {count}/{limit} full",
+      style: Style { color: :yellow },
+    }
+    some(limit) => Run { text: " {count}/{limit} over", style: Style { color: :red, bold: true } }
+  }
+
+  [
+    Run {
+      text: tui.truncate(column.name, max(width - load.text.size, 1)),
+      style: Style { bold: true },
+    },
+    load,
+  ]
+}
+
+fn draw_cell(
+  edit frame: Frame,
+  board: Board,
+  seen: Overview,
+  cursor: Cursor,
+  column: Band,
+  lane: Band,
+  card_height: Int,
+) {
+  cell = seen.cells[column.position][lane.position]
+  has_cursor = cursor.column == column.position and cursor.lane == lane.position
+  if has_cursor and cell.is_empty() {
+    frame.put(column.start, lane.start + 1, " (empty)".pad_end(column.size), Style {
+      reverse: true,
+    })
+  }
+
+  shown = min((lane.size - 1) / card_height, cell.size)
+  first = if has_cursor { first_shown(cell.size, shown, cursor.row) } else { 0 }
+  for i in 0..shown {
+    index = cell[first + i]
+    var tile = Frame.new((column.size, card_height))
+    draw_card(
+      edit tile,
+      board.cards[index],
+      seen,
+      seen.suggestion?.index == index,
+      has_cursor and cursor.row == first + i,
+    )
+    frame.put_frame(column.start, lane.start + 1 + i * card_height, tile)
+  }
+
+  // The lane's line says how many of the cell's cards are scrolled out of sight.
+  if shown < cell.size {
+    more = " +{cell.size - shown} "
+    frame.put(column.start + column.size - 1 - more.size, lane.start, more, Style { bold: true })
+  }
+}
+
+fn draw_card(edit tile: Frame, card: Card, seen: Overview, is_suggested: Bool, is_selected: Bool) {
+  plain = Style { reverse: is_selected }
+  for row in 0..tile.rows { tile.put(0, row, " ".repeat(tile.columns), plain) }
+  if is_suggested {
+    tile.put(0, 0, "→", Style { ..plain, color: :green, bold: true })
+  }
+
+  raised = flags.of(card, seen)
+  age = Run {
+    text: "{card.history.age(seen.today)}d",
+    style: Style { ..plain, dim: not is_selected },
+  }
+
+  marks = raised.map(flag => Run {
+    text: flag.mark,
+    style: Style { ..plain, color: flag.color, bold: true },
+  })
+
+  var title_width = tile.columns - 1
+  if tile.rows == 1 {
+    details = marks + [age]
+    title_width -= tui.row_width(details) + 1
+    tile.put_row(tile.columns - tui.row_width(details), 0, details)
+  } else {
+    number = Run { text: "#{card.id} ", style: age.style }
+    words = raised.map(flag => Run {
+      text: " {flag.name}",
+      style: Style { ..plain, color: flag.color, bold: true },
+    })
+
+    in_words = [number, age] + words
+    fits = 2 + tui.row_width(in_words) <= tile.columns
+    tile.put_row(
+      2,
+      1,
+      if fits { in_words } else { [number, age, Run { text: " ", style: plain }] + marks },
+    )
+  }
+
+  title_style = Style { ..plain, dim: card.history.is_finished() and not is_selected }
+  tile.put(1, 0, tui.truncate(card.title, max(title_width, 0)), title_style)
 }

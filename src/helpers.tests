@@ -1,7 +1,7 @@
 // What the tests of several modules share.
 import time { Date }
 import ./board { Board }
-import ./layout { ColumnId }
+import ./layout { ColumnId, LaneId, Name, done }
 
 // The columns of a new board, apart from `layout.done`.
 pub const to_do: ColumnId = 1
@@ -26,4 +26,25 @@ pub fn put(
   index = board.cards.size - 1
   if column != to_do { board.move_card(index, column, day(moved)) }
   index
+}
+
+// A team's board as it stands on day 20.
+pub fn sample_board() -> Board {
+  var board = Board.new()
+  rows: List<(Text, LaneId, Int, List<(ColumnId, Int)>)> = [
+    ("Sign-up form", 0, 1, [(doing, 2), (review, 5), (done, 7)]),
+    ("Typo in footer", 1, 2, [(doing, 3), (done, 4)]),
+    ("Export to CSV", 0, 3, [(doing, 5), (review, 9), (doing, 10), (review, 16)]),
+    ("Dark mode", 0, 15, [(doing, 17)]),
+    ("Slow search", 1, 16, [(doing, 18)]),
+    ("Crash at login", 1, 19, [(doing, 19)]),
+    ("Invite a teammate by email", 0, 18, []),
+  ]
+  for index, (title, lane, added, moves) in rows {
+    board.add_card(Name.of(title) else panic("it has a title"), lane, index == 5, day(added))
+    for (column, number) in moves { board.move_card(index, column, day(number)) }
+  }
+
+  board.set_blocked(4, true)
+  board
 }

@@ -1,16 +1,23 @@
-// taskboard
+// taskboard [FILE]
 //
 // Shows a task board on the terminal until the user quits.
 import cli
 import io
 import screen_io { ScreenIo }
+import system
 import terminal
+import zone
 import extra/term_ui as ui
 import ./app { App }
+import ./board_file { BoardFile }
 import ./view
 
 // A task board that limits work in progress.
-data Options is cli.Cli {}
+data Options {
+  file: cli.File?,  // where the board is kept, by default board.json
+}
+
+Options is cli.Cli { file as "FILE" }
 
 // How long the program has to finish after a signal such as SIGTERM.
 const time_to_stop = 5s
@@ -29,13 +36,18 @@ fn run_on_screen(edit app: App) -> ui.Ending {
 }
 
 fn main() -> u8 {
-  _ = cli.read<Options>("taskboard") catch e { return cli.report(e) }
-  var app = App.new()
+  options = cli.read<Options>("taskboard") catch e { return cli.report(e) }
+  local_zone = zone.local(system.time_zone()) catch e { return io.report(1, "taskboard: {e}") }
+  file = BoardFile.open(options.file?.path() else "board.json") catch e {
+    return io.report(1, "taskboard: can't read the board: {e}")
+  }
+
+  var app = App.new(file, local_zone)
   ending = run_on_screen(edit app) catch e {
     return io.report(1, "taskboard: can't use the terminal: {e}")
   }
 
-  // Save the user's work however it ended, but act on what they chose only after a quit.
+  // Each change was saved as it was made, so there's nothing left to do.
   match ending {
     :quit => 0
     :interrupted => 130  // as a shell reports Ctrl-C

@@ -6,7 +6,7 @@ import ./grid
 // This runs again after every key or timer, so change the state only inside a handler, such as
 // `if ui.is_pressed(…)` or `if ui.every(…)`.
 pub fn show(edit app: App) {
-  ui.canvas((edit frame) => grid.draw(edit frame, app.layout))
+  ui.canvas((edit frame) => grid.draw(edit frame, app.board(), app.seen.value, app.cursor))
   if ui.is_pressed(:char('q'), help: "quit") { ui.quit() }
   ui.key_help()
 }

@@ -1,0 +1,18 @@
+// How a card's flags are shown. Each has a word and a mark, so that none depends on color.
+import extra/tui { Color }
+import ./board { Card }
+import ./overview { Overview }
+
+pub table Flag | mark: Str | color: Color {
+  urgent       | "!"       | :red
+  blocked      | "✗"       | :magenta
+  old          | "*"       | :yellow
+}
+
+pub fn of(card: Card, seen: Overview) -> List<Flag> {
+  Flag.all.filter(flag => match flag {
+    :urgent => card.is_urgent
+    :blocked => card.is_blocked
+    :old => seen.is_old(card)
+  })
+}

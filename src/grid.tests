@@ -1,0 +1,54 @@
+import ./helpers { day, put, sample_board, to_do }
+
+fn drawn(board: Board, size: (Int, Int), cursor: Cursor = Cursor {}) -> Text {
+  var frame = Frame.new(size)
+  draw(edit frame, board, Overview.new(board, day(20)), cursor)
+  frame.text().lines().map(line => line.trim_end()).join("\n")
+}
+
+test "each card shows its number, age and flags, and an arrow marks the one to pull" {
+  expect drawn(sample_board(), (80, 11)) == """
+     To do 1           │ Doing 3/3 full    │ Review 1/2        │ Done 2
+     Features ─────────┼───────────────────┼───────────────────┼────────────────────
+     Invite a teammate…│ Dark mode         │→Export to CSV     │ Sign-up form
+      #7 2d            │  #4 5d            │  #3 17d old       │  #1 6d
+                       │                   │                   │
+                       │                   │                   │
+     Fixes ────────────┼───────────────────┼───────────────────┼────────────────────
+                       │ Crash at login    │                   │ Typo in footer
+                       │  #6 1d urgent     │                   │  #2 2d
+                       │ Slow search       │                   │
+                       │  #5 4d blocked    │                   │
+    """
+}
+
+test "cards shrink to one row before any work in progress is hidden" {
+  expect drawn(sample_board(), (80, 6)) == """
+     To do 1           │ Doing 3/3 full    │ Review 1/2        │ Done 2
+     Features ─────────┼───────────────────┼───────────────────┼────────────────────
+     Invite a teamm… 2d│ Dark mode       5d│→Export to CSV *17d│ Sign-up form     6d
+     Fixes ────────────┼───────────────────┼───────────────────┼────────────────────
+                       │ Crash at login !1d│                   │ Typo in footer   2d
+                       │ Slow search    ✗4d│                   │
+    """
+}
+
+test "a small screen scrolls to the cursor, and says what's out of sight" {
+  expect drawn(sample_board(), (40, 3), Cursor { column: 1, lane: 1, row: 1 }) == """
+     To do 1           │ Doing 3/3 full    ›
+     Fixes ────────────┼─────────────── +1 ▲
+                       │ Slow search     ✗4d
+    """
+}
+
+type Extent = Int where 0 <= it <= 100
+
+test "the selected card is on a screen of any size that has room for it" (
+  width: Extent,
+  height: Extent,
+) {
+  var board = sample_board()
+  for _ in 0..30 { _ = put(edit board, to_do, added: 19) }
+  screen = drawn(board, (width, height), Cursor { row: 30 })
+  expect width < min_column_width or height < 3 or screen.contains("Card 37")
+}
