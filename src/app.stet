@@ -1,16 +1,31 @@
 // The state of the interface, and what the user can do to it.
+import io
+import json
 import time { Date }
 import zone { Zone }
-import ./board { Board }
+import ./board { Board, Card, CardId, Refusal }
 import ./board_file { BoardFile }
+import ./change { CardChange, Change }
 import ./grid { Cursor }
-import ./overview { Overview }
+import ./layout { ColumnId, LaneId }
+import ./overview { Overview, cell_of }
+
+// What's open over the board. It holds ids and not positions, since a teammate's change may arrive
+// while it's open.
+pub type Dialog = new_card(lane: LaneId, is_urgent: Bool) | reopen(CardId, to: ColumnId)
 
 pub type App {
   file: BoardFile,
   zone: Frozen<Zone>,
   pub readonly seen: Frozen<Overview>,
   pub readonly cursor: Cursor = Cursor {},
+  pub readonly dialog: Dialog? = none,
+  // The text in the dialog's field.
+  pub typed: Text = "",
+  // Why the last key did nothing.
+  pub warning: Text? = none,
+  // Why the screen may be behind the file.
+  pub readonly file_problem: Text? = none,
 }
 
 pub fn App.new(take file: BoardFile, take zone: Zone) -> App {
@@ -21,3 +36,117 @@ pub fn App.new(take file: BoardFile, take zone: Zone) -> App {
 fn today_in(zone: Zone) -> Date { zone.to_local(Clock.now()).date }
 
 pub fn App.board(self) -> read Board { @file.board.value }
+
+// ## The cursor
+
+pub fn App.selected(self) -> read Card? {
+  index = try @seen.cells[@cursor.column][@cursor.lane].get(@cursor.row)
+  @board().cards[index]
+}
+
+// Moves the cursor as near to this place as the board allows.
+fn App.go_near(edit self, column: Int, lane: Int, row: Int) {
+  near_column = column.clamp(0, @seen.cells.size - 1)
+  near_lane = lane.clamp(0, @seen.cells[near_column].size - 1)
+  last_row = max(@seen.cells[near_column][near_lane].size - 1, 0)
+  @cursor = Cursor { column: near_column, lane: near_lane, row: row.clamp(0, last_row) }
+}
+
+fn App.go_to_card(edit self, index: Size) {
+  (column, lane) = cell_of(@board(), @board().cards[index])
+  row = @seen.cells[column][lane].find(index) else panic("every card is in its cell")
+  @cursor = Cursor { column, lane, row }
+}
+
+pub fn App.step_across(edit self, step: Int) {
+  @go_near(@cursor.column + step, @cursor.lane, @cursor.row)
+}
+
+// Goes through a cell's cards, and then on to the next lane.
+pub fn App.step_down(edit self, step: Int) {
+  lanes = @seen.cells[@cursor.column]
+  if 0 <= @cursor.row + step < lanes[@cursor.lane].size {
+    @cursor.row += step
+  } else if lanes.get(@cursor.lane + step) is some(cell) {
+    @go_near(@cursor.column, @cursor.lane + step, if step > 0 { 0 } else { cell.size })
+  }
+}
+
+// ## Keeping up with the file
+
+// Catches up with teammates' changes, and with the date.
+pub fn App.refresh(edit self) {
+  selected = @selected()?.id
+  @file_problem = none
+  @file.refresh() catch e { @file_problem = "Can't read the board: {e}" }
+  @look_again(selected)
+}
+
+// The cursor stays with this card, or where it was if the card has gone.
+fn App.look_again(edit self, selected: CardId?) {
+  @seen = Frozen.of(Overview.new(@board(), today_in(@zone.value)))
+  if selected is some(id) and @board().find(id) is some(index) { return @go_to_card(index) }
+  @go_near(@cursor.column, @cursor.lane, @cursor.row)
+}
+
+// Saves the change and returns true, or else sets `warning`.
+pub fn App.commit(edit self, wanted: Change) -> Bool {
+  selected = @selected()?.id
+  @file.apply(wanted, today_in(@zone.value)) catch e {
+    @warning = match e {
+      Refusal(refusal) => refusal.message()
+      io.Error(problem) => "Not saved: {problem}"
+      json.Error(problem) => "Not saved, since the file is damaged: {problem}"
+    }
+
+    // The reason may be a change that the screen doesn't show yet.
+    @refresh()
+    return false
+  }
+
+  @look_again(selected)
+  if wanted is :add_card(_, _, _) { @go_to_card(@board().cards.size - 1) }
+  true
+}
+
+// ## Dialogs
+
+pub fn App.open(edit self, dialog: Dialog, typed: Str = "") {
+  @dialog = dialog
+  @typed = typed
+}
+
+pub fn App.close(edit self) { @dialog = none }
+
+// If the change is refused, the dialog stays open with what was typed.
+pub fn App.submit(edit self, wanted: Change) {
+  if @commit(wanted) { @close() }
+}
+
+// ## Cards
+
+pub fn App.begin_card(edit self, is_urgent: Bool) {
+  @open(:new_card(@board().layout.lane_order[@cursor.lane], is_urgent))
+}
+
+pub fn App.change_selected(edit self, wanted: CardChange) {
+  card = @selected() else return
+  _ = @commit(:card(card.id, wanted))
+}
+
+// Reopening a card changes its age for good, so a slip of the finger mustn't do it.
+pub fn App.carry_to(edit self, to: ColumnId) {
+  card = @selected() else return
+  if card.history.is_finished() { return @open(:reopen(card.id, to)) }
+  @change_selected(:move(card.column(), to))
+}
+
+pub fn App.carry_across(edit self, step: Int) {
+  if @board().layout.column_order.get(@cursor.column + step) is some(to) { @carry_to(to) }
+}
+
+pub fn App.carry_down(edit self, step: Int) {
+  if @board().layout.lane_order.get(@cursor.lane + step) is some(lane) {
+    @change_selected(:set_lane(lane))
+  }
+}

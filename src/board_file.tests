@@ -20,7 +20,7 @@ test "a board reads back as it was saved" {
   file.apply(:card(2, :move(to_do, doing)), day(5))
   file.apply(:card(2, :set_blocked(true)), day(5))
   expect open().board == file.board
-  expect saved_text().contains(`"on": "2027-01-05"`)
+  expect saved_text().contains(`"on": "2027-03-05"`)
 }
 
 test "a change that was meant for an older board is refused" {
@@ -69,7 +69,7 @@ test "a file that was edited to break a rule is refused, and left alone" {
     (`"to": 1`, `"to": 9`),
     (`"lane": 0`, `"lane": 9`),
     (`"id": 2`, `"id": 1`),
-    (`2027-01-02`, `2026-01-02`),
+    (`2027-03-02`, `2026-03-02`),
     (`"Card 1"`, `""`),
     (`"is_blocked"`, `"is_stuck"`),
     ("]", ""),

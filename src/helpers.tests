@@ -8,9 +8,9 @@ pub const to_do: ColumnId = 1
 pub const doing: ColumnId = 2
 pub const review: ColumnId = 3
 
-// Day 1 is 1 January 2027.
+// Day 1 is 1 March 2027, the day on which a test's clock starts.
 pub fn day(number: Int) -> Date {
-  Date { year: 2026, month: 12, day: 31 }.plus_days(number) else panic("no such day")
+  Date { year: 2027, month: 2, day: 28 }.plus_days(number) else panic("no such day")
 }
 
 // Adds a card to the first lane on day `added`, moves it to the column on day `moved`, and returns

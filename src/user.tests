@@ -1,0 +1,51 @@
+// Someone at the keyboard. A Session runs the view for them, with no terminal.
+import io
+import json
+import tasks
+import zone { Zone }
+import extra/term_ui as ui
+import ./app { App }
+import ./board { Board }
+import ./board_file { BoardFile }
+import ./helpers { day, sample_board }
+import ./view
+
+pub const escape = "\x1b"
+
+pub data User { app: App, session: ui.Session }
+
+// Opens whatever board is in the file.
+pub fn User.new() -> User {
+  app = App.new(BoardFile.open("board.json"), Zone.new_utc())
+  var user = User { app, session: ui.Session.new((80, 24)) }
+  _ = user.screen()
+  user
+}
+
+// Opens the sample board, at noon on day 20.
+pub fn with_sample() -> User {
+  _ = tasks.sleep(day(20).start_of_day() + 12h - Clock.now())
+  io.save("board.json", json.encode(sample_board()))
+  User.new()
+}
+
+pub fn User.screen(edit self) -> Text {
+  @session.render((edit provider) => with ui.View = edit provider { view.show(edit @app) }).text()
+}
+
+// Types the keys, and returns the screen.
+pub fn User.press(edit self, keys: Str) -> Text {
+  @session.send_keys(keys, uses_alt: false)
+  @screen()
+}
+
+// Lets time pass, and returns the screen.
+pub fn User.wait(edit self, time: Duration) -> Text {
+  _ = tasks.sleep(time)
+  @session.advance(time)
+  @screen()
+}
+
+pub fn User.selected_id(self) -> Int? { @app.selected()?.id }
+
+pub fn saved() -> Board { json.decode_saved<Board>(io.read("board.json")) }

@@ -1,0 +1,97 @@
+import io
+import system { FakeDisk, FakeLog }
+import ./helpers { doing, review, to_do }
+import ./layout { done }
+import ./user { User, escape, saved, with_sample }
+
+with Fs, Disk, FileInfo, FileControl = FakeDisk.new(), Log = FakeLog.new()
+
+test "the cursor goes through cells and lanes, and stops at the edges" {
+  var ann = with_sample()
+  steps: List<(Text, Int?)> = [
+    ("hk", 7),
+    ("l", 4),
+    ("j", 6),
+    ("\x1b[B", 5),
+    ("j", 5),
+    ("kk", 4),
+    ("lll", 1),
+    ("jh", none),
+  ]
+  for (keys, id) in steps {
+    _ = ann.press(keys)
+    expect ann.selected_id() == id
+  }
+}
+
+test "a new card goes to the first column of the cursor's lane, and is carried from there" {
+  var ann = User.new()
+  expect ann.press("ljn  quit hanging \r").contains("To do 1")
+  expect saved().cards.map(card => (card.title, card.lane)) == [("quit hanging", 1)]
+  expect ann.press("HL\x1b[1;2CK").contains("Review 1/2")
+  expect saved().cards[0].history.moves.map(move => move.to) == [to_do, doing, review]
+  expect saved().cards[0].lane == 0
+}
+
+test "a blank title is refused, and Esc adds nothing" {
+  var ann = User.new()
+  expect ann.press("n \r").contains("It can't be blank.")
+  expect not ann.press("x" + escape).contains("New card")
+  expect not io.exists("board.json")
+}
+
+test "a full column says why it refuses a card, until the next key" {
+  var ann = with_sample()
+  expect ann.press("L").contains("Doing is full. Finish something there first.")
+  expect not ann.press("z").contains("Doing is full")
+  expect ann.press("NOutage\rL").contains("takes just one urgent card at a time")
+  expect ann.press("ljLkhhL").contains("Doing 3/3 full")
+}
+
+test "reopening a finished card asks first" {
+  var ann = with_sample()
+  expect ann.press("lllH").contains("Reopen #1?")
+  _ = ann.press("n")
+  expect saved().cards[0].column() == done
+  expect ann.press("Hy").contains("#1 19d old")
+}
+
+test "cards age overnight" {
+  var ann = with_sample()
+  expect ann.wait(11h).contains("#7 2d")
+  expect ann.wait(2h).contains("#7 3d")
+}
+
+test "a teammate's change appears within a second, and the cursor stays with its card" {
+  var ann = with_sample(), bo = User.new()
+  _ = ann.press("l")
+  _ = bo.press("lL")
+  expect ann.wait(1s).contains("Review 2/2 full") and ann.app.cursor.column == 2
+}
+
+test "a teammate's change counts against a limit before it has appeared" {
+  var ann = with_sample(), bo = User.new()
+  _ = bo.press("lL")
+  screen = ann.press("ljjL")
+  expect screen.contains("Review is full") and screen.contains("Review 2/2 full")
+}
+
+test "a full disk is reported, and what was typed is kept" {
+  var ann = with_sample()
+  Fs.free_bytes = 0
+  screen = ann.press("nBuy a disk\r")
+  expect screen.contains("Not saved") and screen.contains("To do 1")
+  Fs.free_bytes = 1_000_000
+  expect ann.press("\r").contains("To do 2")
+}
+
+test "a damaged file is reported until it's mended" {
+  var ann = with_sample()
+  good = io.read("board.json")
+  io.save("board.json", "<<<<<<< HEAD")
+  expect ann.wait(1s).contains("Can't read the board")
+  expect ann.press("J").contains("the file is damaged")
+  io.save("board.json", good)
+  _ = ann.press("z")
+  expect not ann.wait(1s).contains("Can't read")
+}
