@@ -12,7 +12,13 @@ import ./overview { Overview, cell_of }
 
 // What's open over the board. It holds ids and not positions, since a teammate's change may arrive
 // while it's open.
-pub type Dialog = new_card(lane: LaneId, is_urgent: Bool) | reopen(CardId, to: ColumnId)
+pub type Dialog =
+  | new_card(lane: LaneId, is_urgent: Bool)
+  | retitle(CardId)
+  | move(CardId, from: ColumnId)
+  | reopen(CardId, to: ColumnId)
+  | delete(CardId, title: Text)
+  | help
 
 pub type App {
   file: BoardFile,
@@ -22,6 +28,8 @@ pub type App {
   pub readonly dialog: Dialog? = none,
   // The text in the dialog's field.
   pub typed: Text = "",
+  // The selected row of the dialog's list.
+  pub choice: Size = 0,
   // Why the last key did nothing.
   pub warning: Text? = none,
   // Why the screen may be behind the file.
@@ -114,6 +122,7 @@ pub fn App.commit(edit self, wanted: Change) -> Bool {
 pub fn App.open(edit self, dialog: Dialog, typed: Str = "") {
   @dialog = dialog
   @typed = typed
+  @choice = 0
 }
 
 pub fn App.close(edit self) { @dialog = none }
@@ -135,18 +144,25 @@ pub fn App.change_selected(edit self, wanted: CardChange) {
 }
 
 // Reopening a card changes its age for good, so a slip of the finger mustn't do it.
-pub fn App.carry_to(edit self, to: ColumnId) {
-  card = @selected() else return
-  if card.history.is_finished() { return @open(:reopen(card.id, to)) }
-  @change_selected(:move(card.column(), to))
+pub fn App.carry(edit self, id: CardId, from: ColumnId, to: ColumnId) {
+  if from == layout.done { @open(:reopen(id, to)) } else { @submit(:card(id, :move(from, to))) }
 }
 
 pub fn App.carry_across(edit self, step: Int) {
-  if @board().layout.column_order.get(@cursor.column + step) is some(to) { @carry_to(to) }
+  card = @selected() else return
+  to = @board().layout.column_order.get(@cursor.column + step) else return
+  @carry(card.id, card.column(), to)
 }
 
 pub fn App.carry_down(edit self, step: Int) {
   if @board().layout.lane_order.get(@cursor.lane + step) is some(lane) {
     @change_selected(:set_lane(lane))
   }
+}
+
+// Takes the suggestion, which is the card that the arrow points to.
+pub fn App.pull_suggested(edit self) {
+  pull = @seen.suggestion else return
+  @go_to_card(pull.index)
+  @carry_across(1)
 }

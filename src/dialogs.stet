@@ -2,8 +2,10 @@
 import extra/term_ui as ui
 import extra/tui { Style }
 import ./app { App, Dialog }
+import ./board { CardId }
 import ./change { Change }
-import ./layout { Name }
+import ./flags { Flag }
+import ./layout { ColumnId, Name }
 
 pub const warning_style = Style { color: :red, bold: true }
 
@@ -13,10 +15,21 @@ pub fn show(edit app: App, dialog: Dialog) {
       title = if is_urgent { "New urgent card" } else { "New card" }
       ask_name(edit app, title, name => :add_card(name, lane, is_urgent))
     }
+    :retitle(id) => ask_name(edit app, "Title of #{id}", name => :card(id, :set_title(name)))
+    :move(id, from) => choose_column(edit app, id, from)
     :reopen(id, to) => {
       question = "Its age will count the days since it was finished."
       confirm(edit app, "Reopen #{id}?", question, :card(id, :move(layout.done, to)))
     }
+    :delete(id, title) => {
+      confirm(
+        edit app,
+        "Delete #{id}?",
+        "“{title}” and its history will be gone.",
+        :card(id, :delete),
+      )
+    }
+    :help => frame(edit app, "Keys", "Esc closes", (edit _state) => help())
   }
 }
 
@@ -46,4 +59,34 @@ fn confirm(edit app: App, title: Str, consequence: Str, wanted: Change) {
     if ui.is_pressed(:char('y')) { state.submit(wanted) }
     if ui.is_pressed(:char('n')) { state.close() }
   })
+}
+
+// This is how a card gets past a full column.
+fn choose_column(edit app: App, id: CardId, from: ColumnId) {
+  frame(edit app, "Move #{id} to", "Enter moves it, Esc cancels", (edit state) => {
+    others = state.board().layout.column_order.filter(column => column != from)
+    state.choice = ui.list("columns", others.size, state.choice, height: :at_most(12), row => {
+      ui.label(state.board().layout.columns[others[row]].name)
+    })
+
+    if ui.is_pressed(:enter) { state.carry(id, from, others[state.choice]) }
+  })
+}
+
+const key_list: List<(Text, Text)> = [
+  ("Arrows, h j k l", "move the cursor"),
+  ("Shift-arrows, H J K L", "carry the card along"),
+  ("m", "move the card to any column"),
+  ("p", "pull the suggested card, marked →"),
+  ("n, N", "add a card, or an urgent one"),
+  ("b, u", "mark it blocked or urgent, or not"),
+  ("e", "edit its title"),
+  ("x", "delete it"),
+  ("q", "quit; every change is already saved"),
+]
+
+fn help() {
+  for (keys, meaning) in key_list { ui.label("{keys.pad_end(23)}{meaning}") }
+  ui.separator()
+  ui.label("Short marks: " + Flag.all.map(flag => "{flag.mark} {flag.name}").join("   "))
 }

@@ -16,3 +16,8 @@ pub fn of(card: Card, seen: Overview) -> List<Flag> {
     :old => seen.is_old(card)
   })
 }
+
+pub fn explain(flag: Flag, seen: Overview) -> Text {
+  if flag is :old and seen.usual_age is some(days) { return "old: most took {days}d or less" }
+  flag.name
+}

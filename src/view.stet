@@ -2,8 +2,11 @@
 import extra/term_ui as ui
 import extra/tui { Key, Style }
 import ./app { App }
+import ./board { Board, Card }
 import ./dialogs { warning_style }
+import ./flags
 import ./grid
+import ./overview { Overview }
 
 const refresh_interval = 1s
 
@@ -19,10 +22,23 @@ pub fn show(edit app: App) {
   if ui.every("refresh", refresh_interval) { app.refresh() }
 
   ui.canvas((edit frame) => grid.draw(edit frame, app.board(), app.seen.value, app.cursor))
+  ui.separator()
+  selection_line(app)
   status_line(app)
   board_keys(edit app)
   ui.key_help()
   if app.dialog is some(dialog) { dialogs.show(edit app, dialog) }
+}
+
+// A card on the board may have room for only the start of its title.
+fn selection_line(app: App) {
+  card = app.selected() else return ui.label("")
+  ui.row(gap: 2, () => {
+    ui.label("#{card.id} {card.title}", width: :fill)
+    for flag in flags.of(card, app.seen.value) {
+      ui.label(flags.explain(flag, app.seen.value), style: Style { color: flag.color, bold: true })
+    }
+  })
 }
 
 fn status_line(app: App) {
@@ -32,7 +48,21 @@ fn status_line(app: App) {
     return ui.label(problem, style: warning_style)
   }
 
-  ui.label("")
+  ui.label(advice(app.board(), app.seen.value), style: Style { color: :green })
+}
+
+fn advice(board: Board, seen: Overview) -> Text {
+  if seen.suggestion is some(pull) {
+    card = board.cards[pull.index]
+    to = board.layout.columns[board.layout.column_order[pull.position]]
+    return "Pull next, into {to.name}: #{card.id} {card.title}"
+  }
+
+  if board.cards.all(card => card.history.is_finished()) {
+    return "Nothing to pull. Press n to add a card."
+  }
+
+  "Nothing to pull: every card is blocked, or waits for a full column."
 }
 
 // An arrow or its letter moves the cursor, and with Shift it carries the card along.
@@ -56,5 +86,25 @@ fn board_keys(edit app: App) {
 
   if ui.is_pressed(:char('n'), help: "new") { app.begin_card(false) }
   if ui.is_pressed(:char('N')) { app.begin_card(true) }
+  if app.seen.suggestion is not none and ui.is_pressed(:char('p'), help: "pull") {
+    app.pull_suggested()
+  }
+
+  if app.selected() is some(card) { card_keys(edit app, card) }
+  if ui.is_pressed(:char('?'), help: "keys") { app.open(:help) }
   if ui.is_pressed(:char('q'), help: "quit") { ui.quit() }
+}
+
+fn card_keys(edit app: App, card: Card) {
+  if ui.is_pressed(:char('m'), help: "move") { app.open(:move(card.id, card.column())) }
+  if ui.is_pressed(:char('b'), help: "block") {
+    app.change_selected(:set_blocked(not card.is_blocked))
+  }
+
+  if ui.is_pressed(:char('u'), help: "urgent") {
+    app.change_selected(:set_urgent(not card.is_urgent))
+  }
+
+  if ui.is_pressed(:char('e')) { app.open(:retitle(card.id), card.title) }
+  if ui.is_pressed(:char('x')) { app.open(:delete(card.id, card.title)) }
 }

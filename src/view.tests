@@ -95,3 +95,60 @@ test "a damaged file is reported until it's mended" {
   _ = ann.press("z")
   expect not ann.wait(1s).contains("Can't read")
 }
+
+test "p pulls the suggested card, and the suggestion works its way from the right" {
+  var ann = with_sample()
+  expect ann.screen().contains("Pull next, into Done: #3 Export to CSV")
+  expect ann.press("p").contains("Pull next, into Review: #6 Crash at login")
+  expect saved().cards[2].column() == done and ann.selected_id() == 3
+  expect ann.press("pppppppppp").contains("Nothing to pull: every card is blocked")
+  expect saved().cards.filter(card => card.column() != done).map(card => card.id) == [5]
+  expect ann.press("hhjjjjbpp").contains("Nothing to pull. Press n")
+}
+
+test "blocking the suggested card moves the suggestion on" {
+  var ann = with_sample()
+  expect ann.press("llb").contains("Pull next, into Review: #6")
+  expect ann.press("b").contains("Pull next, into Done: #3")
+}
+
+test "the selected card's line has its whole title, and says why it's old" {
+  var ann = with_sample()
+  expect ann.screen().contains("#7 Invite a teammate by email")
+  expect ann.press("ll").contains("old: most took 6d or less")
+}
+
+test "marking a card urgent gets it into a full column, where it has to stay urgent" {
+  var ann = with_sample()
+  expect ann.press("ljukk").contains("#4 Dark mode")
+  expect ann.press("huL").contains("Doing 4/3 over")
+  expect ann.press("u").contains("Doing is over its limit")
+  expect saved().cards[6].is_urgent
+}
+
+test "m takes a card past a full column, but not into it" {
+  var ann = with_sample()
+  expect ann.press("llm\x1b[B\r").contains("Doing is full")
+  expect ann.press("\x1b[A\r").contains("To do 2")
+  expect saved().cards[2].column() == to_do
+}
+
+test "a title is edited from what it was" {
+  var ann = with_sample()
+  _ = ann.press("le, at last\r")
+  expect saved().cards[3].title == "Dark mode, at last"
+}
+
+test "deleting asks first, and deletes the card that it asked about" {
+  var ann = with_sample(), bo = User.new()
+  expect ann.press("ljx").contains("“Crash at login” and its history will be gone.")
+  _ = bo.press("ljxy")
+  _ = ann.wait(1s)
+  expect ann.press("y").contains("Someone else has just changed that.")
+  expect saved().cards.map(card => card.id) == [1, 2, 3, 4, 5, 7]
+}
+
+test "? lists the keys" {
+  var ann = User.new()
+  expect ann.press("?").contains("carry the card along")
+}
