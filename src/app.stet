@@ -18,6 +18,8 @@ pub type Dialog =
   | move(CardId, from: ColumnId)
   | reopen(CardId, to: ColumnId)
   | delete(CardId, title: Text)
+  | history(CardId)
+  | report
   | help
 
 pub type App {

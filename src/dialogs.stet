@@ -6,6 +6,7 @@ import ./board { CardId }
 import ./change { Change }
 import ./flags { Flag }
 import ./layout { ColumnId, Name }
+import ./report
 
 pub const warning_style = Style { color: :red, bold: true }
 
@@ -29,12 +30,19 @@ pub fn show(edit app: App, dialog: Dialog) {
         :card(id, :delete),
       )
     }
+    :history(id) => frame(edit app, "History of #{id}", "Esc closes", (edit state) => {
+      index = state.board().find(id) else return ui.text("Someone else has deleted this card.")
+      report.show_card(state.board().cards[index], state.board().layout, state.seen.today)
+    })
+    :report => frame(edit app, "Time in each column", "Esc closes", (edit state) => {
+      report.show_board(state.board(), state.seen.value)
+    })
     :help => frame(edit app, "Keys", "Esc closes", (edit _state) => help())
   }
 }
 
 fn frame(edit app: App, title: Str, hint: Str, contents: fn(edit App)) {
-  ui.dialog("dialog", title, width: :fixed(60), () => {
+  ui.dialog("dialog", title, width: :fixed(72), () => {
     contents(edit app)
     if app.warning is some(warning) { ui.text(warning, style: warning_style) }
     ui.label(hint, style: Style { dim: true }, align: :right)
@@ -82,6 +90,8 @@ const key_list: List<(Text, Text)> = [
   ("b, u", "mark it blocked or urgent, or not"),
   ("e", "edit its title"),
   ("x", "delete it"),
+  ("Enter", "see its moves, and its days in each column"),
+  ("r", "report the time spent in each column"),
   ("q", "quit; every change is already saved"),
 ]
 

@@ -49,3 +49,16 @@ pub fn User.wait(edit self, time: Duration) -> Text {
 pub fn User.selected_id(self) -> Int? { @app.selected()?.id }
 
 pub fn saved() -> Board { json.decode_saved<Board>(io.read("board.json")) }
+
+// The words on each line of the open dialog, without its bars and rules.
+pub fn dialog_lines(screen: Str) -> List<Text> {
+  rows = screen.lines()
+  top = rows.find_where(row => row.contains("╭")) else panic("no dialog is open")
+  bottom = rows.find_where(row => row.contains("╰")) else panic("the dialog has no end")
+  lines = rows[top + 1..bottom].map(row => {
+    inside = row.char_list()[5..75].filter(char => char is not '█' | '░' | '─')
+    inside.map(char => "{char}").join("").words().list().join(" ")
+  })
+
+  lines.filter(line => not line.is_empty())
+}

@@ -91,6 +91,7 @@ fn board_keys(edit app: App) {
   }
 
   if app.selected() is some(card) { card_keys(edit app, card) }
+  if ui.is_pressed(:char('r'), help: "report") { app.open(:report) }
   if ui.is_pressed(:char('?'), help: "keys") { app.open(:help) }
   if ui.is_pressed(:char('q'), help: "quit") { ui.quit() }
 }
@@ -105,6 +106,7 @@ fn card_keys(edit app: App, card: Card) {
     app.change_selected(:set_urgent(not card.is_urgent))
   }
 
+  if ui.is_pressed(:enter) { app.open(:history(card.id)) }
   if ui.is_pressed(:char('e')) { app.open(:retitle(card.id), card.title) }
   if ui.is_pressed(:char('x')) { app.open(:delete(card.id, card.title)) }
 }

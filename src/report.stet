@@ -1,0 +1,109 @@
+// Reports the time spent in each column, for the whole board and for one card.
+import time { Date }
+import extra/term_ui as ui
+import extra/tui { Style }
+import ./board { Board, Card }
+import ./layout { ColumnId, Layout, done }
+import ./overview { Overview }
+
+// How many cards have been in a column, and their days there in all.
+data ColumnTime { cards: Int = 0, days: Int = 0 }
+
+// The result is indexed by ColumnId.
+fn time_by_column(board: Board, today: Date) -> List<ColumnTime> {
+  // Each day of each card is counted once.
+  claim result.sum(total => total.days) == board.cards.sum(card => card.history.age(today))
+
+  var totals = List.filled(board.layout.columns.size, ColumnTime {})
+  for at, card in board.cards {
+    invariant totals.sum(total => total.days)
+      == board.cards[..at].sum(done_card => done_card.history.age(today))
+
+    add_card(edit totals, card.history.days_by_column(today))
+  }
+
+  totals
+}
+
+fn add_card(edit totals: List<ColumnTime>, days_in: Map<ColumnId, Int>) {
+  claim totals.sum(total => total.days)
+    == (old totals).sum(total => total.days) + days_in.values().sum()
+
+  for column, days in days_in {
+    totals[column] = ColumnTime {
+      cards: totals[column].cards + 1,
+      days: totals[column].days + days,
+    }
+  }
+}
+
+const heading = Style { bold: true }
+
+pub fn show_board(board: Board, seen: Overview) {
+  totals = time_by_column(board, seen.today)
+  all_days = totals.sum(total => total.days)
+  row("Column", ["Cards", "Days", "Average"], heading, () => ui.label("Share", style: heading))
+
+  // Done and removed columns have a row only if cards have waited there, as a reopened one has.
+  order = board.layout.column_order
+  removed = List.filled_by(totals.size, id => ColumnId(id)).filter(id => not order.has(id))
+  for id in order + removed {
+    total = totals[id]
+    if total.days == 0 and (id == done or removed.has(id)) { continue }
+    average = if total.cards == 0 { "-" } else { (F64(total.days) / F64(total.cards)).to_fixed(1) }
+    row(
+      column_label(board.layout, id),
+      ["{total.cards}", "{total.days}", average],
+      Style {},
+      () => share(total.days, all_days),
+    )
+  }
+
+  row("All", ["{board.cards.size}", "{all_days}"], heading, () => {})
+  ui.separator()
+  usual = seen.usual_age else return ui.text("No card is finished yet, so none counts as old.")
+  finished = board.count_in(done)
+  older = board.cards.count(card => seen.is_old(card))
+  ui.text("Finished: {finished}, most of them in {usual.with_noun("day", "days")} or less.")
+  ui.text("Unfinished and older than that: {older}.")
+}
+
+// The moves come last, since a long list of them runs off the screen.
+pub fn show_card(card: Card, shown: Layout, today: Date) {
+  ui.text(card.title, style: heading)
+  ui.separator()
+  age = card.history.age(today)
+  for id, days in card.history.days_by_column(today) {
+    if id == done and days == 0 { continue }
+    row(column_label(shown, id), ["{days}d"], Style {}, () => share(days, age))
+  }
+
+  row("Age", ["{age}d"], heading, () => {})
+  ui.separator()
+  for index, move in card.history.moves {
+    verb = if index == 0 { "added to" } else { "moved to" }
+    ui.label("{move.on}  {verb} {column_label(shown, move.to)}")
+  }
+}
+
+fn column_label(shown: Layout, id: ColumnId) -> Text {
+  name = shown.columns[id].name
+  if shown.column_order.has(id) { name } else { "{name} (removed)" }
+}
+
+fn row(name: Str, numbers: [Text], style: Style, rest: fn()) {
+  ui.row(gap: 2, () => {
+    ui.label(name, style: style, width: :fixed(20))
+    for number in numbers {
+      ui.label(number, style: style, align: :right, width: :fixed(max(7, number.size)))
+    }
+
+    rest()
+  })
+}
+
+fn share(days: Int, all_days: Int) {
+  if all_days > 0 {
+    ui.progress_bar(days, all_days, style: Style { color: :cyan })
+  }
+}
