@@ -3,12 +3,13 @@ import io
 import json
 import time { Date }
 import zone { Zone }
-import ./board { Board, Card, CardId, Refusal }
+import ./board { Board, Card, CardId }
 import ./board_file { BoardFile }
 import ./change { CardChange, Change }
 import ./grid { Cursor }
 import ./layout { ColumnId, LaneId }
 import ./overview { Overview, cell_of }
+import ./refusal { Refusal }
 
 // What's open over the board. It holds ids and not positions, since a teammate's change may arrive
 // while it's open.

@@ -2,7 +2,8 @@
 import json { Json }
 import time { Date }
 import ./history { History }
-import ./layout { ColumnId, LaneId, Layout, Limit, Name }
+import ./layout { ColumnId, LaneId, Layout, LayoutChange, Limit, Name }
+import ./refusal { Refusal }
 
 pub type CardId = Size
 
@@ -16,25 +17,6 @@ pub data Card {
 }
 
 pub fn Card.column(self) -> ColumnId { @history.column() }
-
-// Why a change wasn't made. Those that are about a column have its name.
-pub type Refusal =
-  | full(Name)
-  | has_urgent_card(Name)
-  | only_urgent_card(Name)
-  | out_of_card_numbers
-  // The change was meant for a board that someone else has changed since.
-  | outdated
-
-pub fn Refusal.message(self) -> Text {
-  match self {
-    :full(column) => "{column} is full. Finish something there first."
-    :has_urgent_card(column) => "{column} is full, and takes just one urgent card at a time."
-    :only_urgent_card(column) => "{column} is over its limit, which only an urgent card may be."
-    :out_of_card_numbers => "There are no card numbers left."
-    :outdated => "Someone else has just changed that. Take another look."
-  }
-}
 
 pub type Board {
   pub readonly layout: Layout,
@@ -121,6 +103,7 @@ pub fn Board.move_card(edit self, index: Size, to: ColumnId, today: Date) {
   claim if succeeds { @cards[index].column() == to } else { identical(self, old self) }
 
   if to == @cards[index].column() or not @layout.column_order.has(to) { fail Refusal.outdated }
+
   if @entry_refusal(to, @cards[index].is_urgent) is some(refusal) { fail refusal }
   @cards[index].history.record(to, today)
 }
@@ -164,4 +147,28 @@ pub fn Board.delete_card(edit self, index: Size) {
   require index < @cards.size
 
   _ = @cards.remove(index)
+}
+
+// Changes the columns or lanes, if the cards would still fit. The cards of a lane that's removed go
+// to the top lane, since finished ones would otherwise hold it for ever.
+pub fn Board.arrange(edit self, change: LayoutChange) {
+  claim if fails { identical(self, old self) }
+  claim @cards.size == (old @cards).size
+  claim every i, card in @cards { identical(card, Card { ..(old @cards)[i], lane: card.lane }) }
+
+  var next = copy @layout
+  next.apply(change)
+  for id, column in next.columns {
+    if not is_within_limit(@cards, id, column.limit) { fail Refusal.limit_too_low(column.name) }
+  }
+
+  if @cards.first_where(card => not next.column_order.has(card.column())) is some(stranded) {
+    fail Refusal.not_empty(next.columns[stranded.column()].name)
+  }
+
+  for edit card in @cards {
+    if not next.lane_order.has(card.lane) { card.lane = next.lane_order[0] }
+  }
+
+  @layout = next
 }

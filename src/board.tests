@@ -65,3 +65,50 @@ test "there's an end to card numbers" {
   var board = Board { layout: Layout.new(), next_card_id: Size.largest() }
   expect board.add_card("One more", 0, false, day(1)) fails :out_of_card_numbers
 }
+
+test "a limit can't be set below what the column holds, apart from one urgent card" {
+  var board = with_full_review()
+  expect board.arrange(:set_limit(review, 1)) fails :limit_too_low("Review")
+  board.set_urgent(0, true)
+  board.arrange(:set_limit(review, 1))
+  board.arrange(:set_limit(review, none))
+  _ = put(edit board, review)
+}
+
+test "a limit on the first column holds for new cards" {
+  var board = Board.new()
+  board.arrange(:set_limit(to_do, 1))
+  _ = put(edit board, to_do)
+  expect put(edit board, to_do) fails :full("To do")
+  _ = put(edit board, to_do, is_urgent: true)
+  expect put(edit board, to_do, is_urgent: true) fails :has_urgent_card("To do")
+}
+
+test "only an empty column can be removed, and then nothing can enter it" {
+  var board = with_full_review()
+  expect board.arrange(:remove_column(review)) fails :not_empty("Review")
+  board.arrange(:remove_column(doing))
+  expect board.move_card(0, doing, day(2)) fails :outdated
+  board.arrange(:remove_column(to_do))
+  expect board.arrange(:remove_column(review)) fails :last_column
+}
+
+test "the column for finished cards stays last, with no limit" {
+  var board = Board.new()
+  done = layout.done
+  change: LayoutChange =
+    each(:set_limit(done, 5), :swap_columns(review, done), :remove_column(done))
+  expect board.arrange(change) fails :done_is_fixed("Done")
+  board.arrange(:add_column("Release", done))
+  expect board.layout.column_order == [to_do, doing, review, 4, done]
+}
+
+test "a removed lane's cards go to the top lane" {
+  var board = with_full_review()
+  board.arrange(:add_lane("Chores", 0))
+  board.set_lane(1, 1)
+  board.arrange(:remove_lane(0))
+  expect board.layout.lane_order == [2, 1] and board.cards.map(card => card.lane) == [2, 1]
+  board.arrange(:remove_lane(2))
+  expect board.arrange(:remove_lane(1)) fails :last_lane
+}

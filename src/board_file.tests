@@ -2,6 +2,7 @@ import sim
 import system { FakeDisk, FakeLog }
 import tasks
 import ./helpers { day, doing, review, to_do }
+import ./refusal { Refusal }
 
 with Fs, Disk, FileInfo, FileControl = FakeDisk.new(), Log = FakeLog.new()
 
@@ -27,8 +28,8 @@ test "a change that was meant for an older board is refused" {
   var mine = with_cards(2), theirs = open()
   theirs.apply(:card(1, :move(to_do, review)), day(2))
   theirs.apply(:card(2, :delete), day(2))
-  expect mine.apply(:card(1, :move(to_do, doing)), day(2)) fails board.Refusal.outdated
-  expect mine.apply(:card(2, :set_urgent(true)), day(2)) fails board.Refusal.outdated
+  expect mine.apply(:card(1, :move(to_do, doing)), day(2)) fails Refusal.outdated
+  expect mine.apply(:card(2, :set_urgent(true)), day(2)) fails Refusal.outdated
   mine.refresh()
   expect mine.board == theirs.board
 }
@@ -37,7 +38,7 @@ test "of three people who reach for two places at once, two get them" {
   _ = with_cards(3)
   got_in = tasks.map([1, 2, 3], id => {
     var file = open()
-    file.apply(:card(id, :move(to_do, review)), day(2)) catch board.Refusal(_) { return false }
+    file.apply(:card(id, :move(to_do, review)), day(2)) catch Refusal(_) { return false }
     true
   })
 

@@ -3,10 +3,14 @@
 // A change is made to the board as it's saved, which a teammate may have changed since the user
 // last saw it. So a change names cards by number, and says what the user wanted and not "toggle".
 import time { Date }
-import ./board { Board, CardId, Refusal }
-import ./layout { ColumnId, LaneId, Name }
+import ./board { Board, CardId }
+import ./layout { ColumnId, LaneId, LayoutChange, Name }
+import ./refusal { Refusal }
 
-pub type Change = add_card(title: Name, lane: LaneId, is_urgent: Bool) | card(CardId, CardChange)
+pub type Change =
+  | add_card(title: Name, lane: LaneId, is_urgent: Bool)
+  | card(CardId, CardChange)
+  | layout(LayoutChange)
 
 pub type CardChange =
   | move(from: ColumnId, to: ColumnId)
@@ -22,6 +26,7 @@ pub fn apply(edit board: Board, change: Change, today: Date) {
   match change {
     :add_card(title, lane, is_urgent) => board.add_card(title, lane, is_urgent, today)
     :card(id, card_change) => change_card(edit board, id, card_change, today)
+    :layout(layout_change) => board.arrange(layout_change)
   }
 }
 

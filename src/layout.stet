@@ -4,6 +4,7 @@
 // name a column that has been removed. A second list says which are shown, and in what order.
 import json { Json }
 import unicode
+import ./refusal { Refusal }
 
 pub type ColumnId = Size
 pub type LaneId = Size
@@ -48,6 +49,68 @@ pub fn Layout.new() -> Layout {
     lanes: ["Features", "Fixes"],
     lane_order: [0, 1],
   }
+}
+
+// A new column or lane goes after the one that's named, though never after the last column.
+pub type LayoutChange =
+  | add_column(Name, after: ColumnId)
+  | rename_column(ColumnId, Name)
+  | set_limit(ColumnId, Limit?)
+  | swap_columns(ColumnId, ColumnId)
+  | remove_column(ColumnId)
+  | add_lane(Name, after: LaneId)
+  | rename_lane(LaneId, Name)
+  | swap_lanes(LaneId, LaneId)
+  | remove_lane(LaneId)
+
+// This knows nothing of the cards. `Board.arrange` sees that they still fit.
+pub fn Layout.apply(edit self, change: LayoutChange) {
+  claim @columns.size >= (old @columns).size
+
+  match change {
+    :add_column(name, after) => {
+      position = min(position_in(@column_order, after) + 1, @column_order.size - 1)
+      @column_order.insert(position, @columns.size)
+      @columns.push(Column { name })
+    }
+    :rename_column(id, name) => {
+      _ = position_in(@column_order, id)
+      @columns[id].name = name
+    }
+    :set_limit(id, limit) => {
+      _ = @working_position(id)
+      @columns[id].limit = limit
+    }
+    :swap_columns(a, b) => @column_order.swap(@working_position(a), @working_position(b))
+    :remove_column(id) => {
+      position = @working_position(id)
+      if @column_order.size == 2 { fail Refusal.last_column }
+      _ = @column_order.remove(position)
+    }
+    :add_lane(name, after) => {
+      @lane_order.insert(position_in(@lane_order, after) + 1, @lanes.size)
+      @lanes.push(name)
+    }
+    :rename_lane(id, name) => {
+      _ = position_in(@lane_order, id)
+      @lanes[id] = name
+    }
+    :swap_lanes(a, b) => @lane_order.swap(position_in(@lane_order, a), position_in(@lane_order, b))
+    :remove_lane(id) => {
+      position = position_in(@lane_order, id)
+      if @lane_order.size == 1 { fail Refusal.last_lane }
+      _ = @lane_order.remove(position)
+    }
+  }
+}
+
+// Fails if a teammate has removed the column or lane.
+fn position_in(order: [Size], id: Size) -> Size { order.find(id) else fail Refusal.outdated }
+
+// The position of any column but the one for finished cards.
+fn Layout.working_position(self, id: ColumnId) -> Size {
+  if id == done { fail Refusal.done_is_fixed(@columns[done].name) }
+  position_in(@column_order, id)
 }
 
 // Returns what the user typed without the spaces around it, or none if that leaves nothing.

@@ -1,0 +1,30 @@
+import ./layout { Name }
+
+// Why a change wasn't made. Those that are about a column have its name.
+pub type Refusal =
+  | full(Name)
+  | has_urgent_card(Name)
+  | only_urgent_card(Name)
+  | limit_too_low(Name)
+  | not_empty(Name)
+  | done_is_fixed(Name)
+  | last_column
+  | last_lane
+  | out_of_card_numbers
+  // The change was meant for a board that someone else has changed since.
+  | outdated
+
+pub fn Refusal.message(self) -> Text {
+  match self {
+    :full(column) => "{column} is full. Finish something there first."
+    :has_urgent_card(column) => "{column} is full, and takes just one urgent card at a time."
+    :only_urgent_card(column) => "{column} is over its limit, which only an urgent card may be."
+    :limit_too_low(column) => "{column} holds more cards than that. Move some out first."
+    :not_empty(column) => "{column} still has cards. Move them out first."
+    :done_is_fixed(column) => "{column} is for finished cards, so it stays last and has no limit."
+    :last_column => "A board needs a column to start in."
+    :last_lane => "A board needs a lane."
+    :out_of_card_numbers => "There are no card numbers left."
+    :outdated => "Someone else has just changed that. Take another look."
+  }
+}
