@@ -11,7 +11,7 @@ import ./layout { ColumnId, LaneId }
 import ./overview { Overview, cell_of }
 import ./refusal { Refusal }
 
-// What's open over the board. It holds ids and not positions, since a teammate's change may arrive
+// What's open over the page. It holds ids and not positions, since a teammate's change may arrive
 // while it's open.
 pub type Dialog =
   | new_card(lane: LaneId, is_urgent: Bool)
@@ -22,12 +22,23 @@ pub type Dialog =
   | history(CardId)
   | report
   | help
+  | new_column(after: ColumnId)
+  | rename_column(ColumnId)
+  | limit(ColumnId, name: Text)
+  | remove_column(ColumnId, name: Text)
+  | new_lane(after: LaneId)
+  | rename_lane(LaneId)
+  | remove_lane(LaneId, name: Text)
 
 pub type App {
   file: BoardFile,
   zone: Frozen<Zone>,
   pub readonly seen: Frozen<Overview>,
   pub readonly cursor: Cursor = Cursor {},
+  pub is_in_setup: Bool = false,
+  // The selected rows of the setup page's lists.
+  pub setup_column: Size = 0,
+  pub setup_lane: Size = 0,
   pub readonly dialog: Dialog? = none,
   // The text in the dialog's field.
   pub typed: Text = "",
@@ -116,8 +127,24 @@ pub fn App.commit(edit self, wanted: Change) -> Bool {
   }
 
   @look_again(selected)
-  if wanted is :add_card(_, _, _) { @go_to_card(@board().cards.size - 1) }
+  @select_added(wanted)
   true
+}
+
+// Whatever was just added is what the user will want to work on.
+fn App.select_added(edit self, made: Change) {
+  shown = @board().layout
+  match made {
+    :add_card(_, _, _) => @go_to_card(@board().cards.size - 1)
+    :layout(:add_column(_, _)) => {
+      @setup_column =
+        shown.column_order.find(shown.columns.size - 1) else panic("it was just added")
+    }
+    :layout(:add_lane(_, _)) => {
+      @setup_lane = shown.lane_order.find(shown.lanes.size - 1) else panic("it was just added")
+    }
+    else => {}
+  }
 }
 
 // ## Dialogs

@@ -1,11 +1,11 @@
-// The boxes that open over the board. Esc closes any of them.
+// The boxes that open over a page. Esc closes any of them.
 import extra/term_ui as ui
 import extra/tui { Style }
 import ./app { App, Dialog }
 import ./board { CardId }
 import ./change { Change }
 import ./flags { Flag }
-import ./layout { ColumnId, Name }
+import ./layout { ColumnId, Limit, Name }
 import ./report
 
 pub const warning_style = Style { color: :red, bold: true }
@@ -38,6 +38,21 @@ pub fn show(edit app: App, dialog: Dialog) {
       report.show_board(state.board(), state.seen.value)
     })
     :help => frame(edit app, "Keys", "Esc closes", (edit _state) => help())
+    :new_column(after) =>
+      ask_name(edit app, "New column", name => :layout(:add_column(name, after)))
+    :rename_column(id) =>
+      ask_name(edit app, "Column name", name => :layout(:rename_column(id, name)))
+    :limit(id, name) => ask_limit(edit app, id, name)
+    :remove_column(id, name) => {
+      consequence = "The days that cards have spent there will still be reported."
+      confirm(edit app, "Remove {name}?", consequence, :layout(:remove_column(id)))
+    }
+    :new_lane(after) => ask_name(edit app, "New lane", name => :layout(:add_lane(name, after)))
+    :rename_lane(id) => ask_name(edit app, "Lane name", name => :layout(:rename_lane(id, name)))
+    :remove_lane(id, name) => {
+      consequence = "Any cards in it will go to the top lane."
+      confirm(edit app, "Remove {name}?", consequence, :layout(:remove_lane(id)))
+    }
   }
 }
 
@@ -57,6 +72,23 @@ fn ask_name(edit app: App, title: Str, change_for: fn(Name) -> Change) {
       state.submit(change_for(name))
     } else {
       state.warning = "It can't be blank."
+    }
+  })
+}
+
+fn ask_limit(edit app: App, id: ColumnId, name: Str) {
+  frame(edit app, "Limit for {name}", "Enter saves, Esc cancels", (edit state) => {
+    if not ui.text_input("limit", edit state.typed, placeholder: "a number of cards, or none") {
+      return
+    }
+
+    typed = state.typed.trim().lower_ascii()
+    if typed == "none" {
+      state.submit(:layout(:set_limit(id, none)))
+    } else if typed.to_int() is some(number) and Limit.of(number) is some(limit) {
+      state.submit(:layout(:set_limit(id, limit)))
+    } else {
+      state.warning = "Type a whole number from 1 up, or the word none."
     }
   })
 }
@@ -92,6 +124,7 @@ const key_list: List<(Text, Text)> = [
   ("x", "delete it"),
   ("Enter", "see its moves, and its days in each column"),
   ("r", "report the time spent in each column"),
+  ("s", "set up columns, limits and lanes"),
   ("q", "quit; every change is already saved"),
 ]
 

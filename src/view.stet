@@ -1,12 +1,14 @@
 // What the screen shows, and what each key does.
 import extra/term_ui as ui
-import extra/tui { Key, Style }
+import extra/tui { Style }
 import ./app { App }
 import ./board { Board, Card }
 import ./dialogs { warning_style }
+import ./direction { Direction }
 import ./flags
 import ./grid
 import ./overview { Overview }
+import ./setup
 
 const refresh_interval = 1s
 
@@ -21,13 +23,17 @@ pub fn show(edit app: App) {
 
   if ui.every("refresh", refresh_interval) { app.refresh() }
 
+  if app.is_in_setup { setup.show(edit app) } else { board_page(edit app) }
+  status_line(app)
+  ui.key_help()
+  if app.dialog is some(dialog) { dialogs.show(edit app, dialog) }
+}
+
+fn board_page(edit app: App) {
   ui.canvas((edit frame) => grid.draw(edit frame, app.board(), app.seen.value, app.cursor))
   ui.separator()
   selection_line(app)
-  status_line(app)
   board_keys(edit app)
-  ui.key_help()
-  if app.dialog is some(dialog) { dialogs.show(edit app, dialog) }
 }
 
 // A card on the board may have room for only the start of its title.
@@ -65,21 +71,13 @@ fn advice(board: Board, seen: Overview) -> Text {
   "Nothing to pull: every card is blocked, or waits for a full column."
 }
 
-// An arrow or its letter moves the cursor, and with Shift it carries the card along.
-table Direction | arrow: Key | letter: Char | capital: Char | columns: Int | rows: Int {
-  left          | :left      | 'h'          | 'H'           | -1           | 0
-  down          | :down      | 'j'          | 'J'           | 0            | 1
-  up            | :up        | 'k'          | 'K'           | 0            | -1
-  right         | :right     | 'l'          | 'L'           | 1            | 0
-}
-
 fn board_keys(edit app: App) {
   for way in Direction.all {
-    if ui.is_pressed(way.arrow) or ui.is_pressed(:char(way.letter)) {
+    if way.is_stepped() {
       if way.columns != 0 { app.step_across(way.columns) } else { app.step_down(way.rows) }
     }
 
-    if ui.is_pressed(way.arrow, mods: :shift) or ui.is_pressed(:char(way.capital)) {
+    if way.is_carried() {
       if way.columns != 0 { app.carry_across(way.columns) } else { app.carry_down(way.rows) }
     }
   }
@@ -92,6 +90,7 @@ fn board_keys(edit app: App) {
 
   if app.selected() is some(card) { card_keys(edit app, card) }
   if ui.is_pressed(:char('r'), help: "report") { app.open(:report) }
+  if ui.is_pressed(:char('s'), help: "setup") { app.is_in_setup = true }
   if ui.is_pressed(:char('?'), help: "keys") { app.open(:help) }
   if ui.is_pressed(:char('q'), help: "quit") { ui.quit() }
 }

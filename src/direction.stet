@@ -1,0 +1,16 @@
+import extra/term_ui as ui
+import extra/tui { Key }
+
+// An arrow or its letter moves the cursor, and with Shift it carries the card along.
+pub table Direction | arrow: Key | letter: Char | capital: Char | columns: Int | rows: Int {
+  left              | :left      | 'h'          | 'H'           | -1           | 0
+  down              | :down      | 'j'          | 'J'           | 0            | 1
+  up                | :up        | 'k'          | 'K'           | 0            | -1
+  right             | :right     | 'l'          | 'L'           | 1            | 0
+}
+
+pub fn Direction.is_stepped(self) -> Bool { ui.is_pressed(@arrow) or ui.is_pressed(:char(@letter)) }
+
+pub fn Direction.is_carried(self) -> Bool {
+  ui.is_pressed(@arrow, mods: :shift) or ui.is_pressed(:char(@capital))
+}

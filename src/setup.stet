@@ -1,0 +1,75 @@
+// The page for setting up columns, limits and lanes.
+import extra/term_ui as ui
+import extra/tui { Style }
+import ./app { App }
+import ./direction { Direction }
+import ./layout { LayoutChange }
+
+pub fn show(edit app: App) {
+  ui.row(height: :fill, () => {
+    ui.panel("Columns, from left to right", width: :fill, () => columns(edit app))
+    ui.panel("Lanes, from top to bottom", width: :fill, () => lanes(edit app))
+  })
+
+  ui.label("Tab switches lists. J and K, or Shift and an arrow, change the order.", style: Style {
+    dim: true,
+  })
+
+  if ui.is_pressed(:escape, help: "back") or ui.is_pressed(:char('q')) { app.is_in_setup = false }
+}
+
+fn columns(edit app: App) {
+  shown = copy app.board().layout
+  order = shown.column_order
+  app.setup_column = ui.list("columns", order.size, app.setup_column, row => {
+    column = shown.columns[order[row]]
+    ui.row(() => {
+      ui.label(column.name, width: :fill)
+      ui.label(match column.limit {
+        some(limit) => "limit {limit}"
+        none => if order[row] == layout.done { "finished cards" } else { "no limit" }
+      })
+    })
+  })
+
+  id = order[app.setup_column]
+  column = shown.columns[id]
+  if ui.is_pressed(:char('a'), help: "add") { app.open(:new_column(id)) }
+  if ui.is_pressed(:char('e'), help: "rename") { app.open(:rename_column(id), column.name) }
+  if ui.is_pressed(:char('l'), help: "limit") { app.open(:limit(id, column.name)) }
+  if ui.is_pressed(:char('x'), help: "remove") { app.open(:remove_column(id, column.name)) }
+  app.setup_column = step_or_swap(edit app, order, app.setup_column, (a, b) => :swap_columns(a, b))
+}
+
+fn lanes(edit app: App) {
+  shown = copy app.board().layout
+  order = shown.lane_order
+  app.setup_lane =
+    ui.list("lanes", order.size, app.setup_lane, row => ui.label(shown.lanes[order[row]]))
+
+  id = order[app.setup_lane]
+  if ui.is_pressed(:char('a'), help: "add") { app.open(:new_lane(id)) }
+  if ui.is_pressed(:char('e'), help: "rename") { app.open(:rename_lane(id), shown.lanes[id]) }
+  if ui.is_pressed(:char('x'), help: "remove") { app.open(:remove_lane(id, shown.lanes[id])) }
+  app.setup_lane = step_or_swap(edit app, order, app.setup_lane, (a, b) => :swap_lanes(a, b))
+}
+
+// Handles the keys that go up and down a list, or take its selected row along, as on the board.
+// Returns the row that's selected afterward.
+fn step_or_swap(
+  edit app: App,
+  order: [Size],
+  row: Size,
+  swap_of: fn(Size, Size) -> LayoutChange,
+) -> Size {
+  var selected = row
+  for way in [Direction.up, Direction.down] {
+    neighbor = order.get(row + way.rows) else continue
+    if way.is_stepped() { selected = row + way.rows }
+    if way.is_carried() and app.commit(:layout(swap_of(order[row], neighbor))) {
+      selected = row + way.rows
+    }
+  }
+
+  selected
+}
