@@ -35,7 +35,7 @@ fn run_on_screen(edit app: App) -> ui.Ending {
   ending
 }
 
-fn main() -> u8 {
+pub fn main() -> u8 {
   options = cli.read<Options>("taskboard") catch e { return cli.report(e) }
   local_zone = zone.local(system.time_zone()) catch e { return io.report(1, "taskboard: {e}") }
   file = BoardFile.open(options.file?.path() else "board.json") catch e {

@@ -152,3 +152,54 @@ test "? lists the keys" {
   var ann = User.new()
   expect ann.press("?").contains("carry the card along")
 }
+
+const any_keys: List<Text> = [
+  "h",
+  "j",
+  "k",
+  "l",
+  "H",
+  "J",
+  "K",
+  "L",
+  "n",
+  "N",
+  "p",
+  "m",
+  "b",
+  "u",
+  "e",
+  "x",
+  "y",
+  "r",
+  "s",
+  "a",
+  "?",
+  "1",
+  "\r",
+  "\t",
+  "\x1b[B",
+  escape,
+  "xy",
+  "aName\r",
+  "nTitle\r",
+  "l1\r",
+]
+
+type Extent = Int where 0 <= it <= 120
+type Action = ann_presses(u8) | bo_presses(u8) | resize(Extent, Extent) | wait
+
+test "whatever two people press, each ends up seeing the saved board" (actions: List<Action>) {
+  var ann = with_sample(), bo = User.new()
+  for action in actions {
+    match action {
+      :ann_presses(key) => _ = ann.press(any_keys[key % any_keys.size])
+      :bo_presses(key) => _ = bo.press(any_keys[key % any_keys.size])
+      :resize(columns, rows) => ann.session.resize((columns, rows))
+      :wait => _ = ann.wait(7h)
+    }
+  }
+
+  _ = (ann.wait(1s), bo.wait(1s))
+  expect ann.app.board() == saved() and bo.app.board() == saved()
+}
