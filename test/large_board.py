@@ -1,0 +1,58 @@
+#!/usr/bin/env python3
+"""Opens a board of many years' work in the built program, pulls a card and reads the report."""
+import datetime, fcntl, json, os, pty, select, struct, subprocess, sys, termios, time
+
+count = int(sys.argv[1]) if len(sys.argv) > 1 else 20_000
+done, to_do, doing, review = range(4)
+
+
+def card(number, path):
+    """A card that spent a day in each column of the path."""
+    added = datetime.date(2010, 1, 1) + datetime.timedelta(number % 3650)
+    moves = [{"to": to, "on": str(added + datetime.timedelta(i))} for i, to in enumerate(path)]
+    return {"id": number, "title": f"Card {number}", "lane": number % 2, "history": {"moves": moves}}
+
+
+cards = [card(n, [to_do, doing, review, doing, review, done]) for n in range(1, count)]
+cards.append(card(count, [to_do]))
+layout = {
+    "columns": [{"name": "Done"}, {"name": "To do"}, {"name": "Doing", "limit": 3}, {"name": "Review"}],
+    "column_order": [to_do, doing, review, done],
+    "lanes": ["Features", "Fixes"],
+    "lane_order": [0, 1],
+}
+with open("large.json", "w") as file:
+    json.dump({"layout": layout, "cards": cards, "next_card_id": count + 1}, file)
+
+terminal, its_side = pty.openpty()
+fcntl.ioctl(terminal, termios.TIOCSWINSZ, struct.pack("HHHH", 24, 80, 0, 0))
+program = subprocess.Popen(
+    [os.environ["PROGRAM"], "large.json"],
+    stdin=its_side, stdout=its_side, stderr=its_side, env={**os.environ, "TERM": "xterm"},
+)
+
+
+def press(keys, expected):
+    began, output = time.monotonic(), b""
+    os.write(terminal, keys.encode())
+    while expected.encode() not in output:
+        left = began + 60 - time.monotonic()
+        assert left > 0 and select.select([terminal], [], [], left)[0], f"no {expected}: {output}"
+        output += os.read(terminal, 65536)
+    print(f"{keys!r} took {time.monotonic() - began:.3f} s")
+
+
+try:
+    press("", f"Pull next, into Doing: #{count}")
+    press("p", "1/3")
+    press("r", f"Finished: {count - 1}, most of them in 5 days or less.")
+    press("\x1b", "Pull next")
+    press("q", "\x1b[?1049l")
+    assert program.wait(60) == 0
+finally:
+    program.kill()
+
+with open("large.json") as file:
+    saved = json.load(file)["cards"]
+assert [each["history"] for each in saved[:-1]] == [each["history"] for each in cards[:-1]]
+assert [move["to"] for move in saved[-1]["history"]["moves"]] == [to_do, doing]
