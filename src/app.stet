@@ -194,5 +194,6 @@ pub fn App.carry_down(edit self, step: Int) {
 pub fn App.pull_suggested(edit self) {
   pull = @seen.suggestion else return
   @go_to_card(pull.index)
-  @carry_across(1)
+  order = @board().layout.column_order
+  @change_selected(:pull(order[pull.position - 1], order[pull.position]))
 }

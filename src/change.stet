@@ -14,6 +14,8 @@ pub type Change =
 
 pub type CardChange =
   | move(from: ColumnId, to: ColumnId)
+  // A move that follows a suggestion, which no longer stands if the card has been blocked since.
+  | pull(from: ColumnId, to: ColumnId)
   | set_lane(LaneId)
   | set_title(Name)
   | set_urgent(Bool)
@@ -33,7 +35,8 @@ pub fn apply(edit board: Board, change: Change, today: Date) {
 fn change_card(edit board: Board, id: CardId, change: CardChange, today: Date) {
   index = board.find(id) else fail Refusal.outdated
   match change {
-    :move(from, to) => {
+    :pull(_, _) if board.cards[index].is_blocked => fail Refusal.outdated
+    :move(from, to) | :pull(from, to) => {
       if board.cards[index].column() != from { fail Refusal.outdated }
       board.move_card(index, to, today)
     }

@@ -112,6 +112,13 @@ test "blocking the suggested card moves the suggestion on" {
   expect ann.press("b").contains("Pull next, into Done: #3")
 }
 
+test "p doesn't pull a card that a teammate has just blocked" {
+  var ann = with_sample(), bo = User.new()
+  _ = bo.press("llb")
+  expect ann.press("p").contains("Someone else has just changed that.")
+  expect saved().cards[2].column() == review
+}
+
 test "the selected card's line has its whole title, and says why it's old" {
   var ann = with_sample()
   expect ann.screen().contains("#7 Invite a teammate by email")
