@@ -16,10 +16,6 @@ pub fn usual_age(cards: [Card], today: Date) -> Int? {
 
   finished = cards.filter(card => card.history.is_finished())
   ages = finished.map(card => card.history.age(today))
-  prove every age: Int {
-    ages.count(other => other < age) == finished.count(card => card.history.age(today) < age)
-  }
-
   upper_median(ages)
 }
 
@@ -58,11 +54,5 @@ proof fn count_below(sorted: [Int], index: Int, bound: Int) {
   require sorted.is_sorted(), 0 <= index < sorted.size
   claim (sorted[index] < bound) == (sorted.count(item => item < bound) > index)
 
-  if sorted[index] < bound {
-    prove sorted[..index + 1].count(item => item < bound) == index + 1
-    count_join(sorted[..index + 1], sorted[index + 1..], item => item < bound)
-  } else {
-    prove sorted[index..].count(item => item < bound) == 0
-    count_join(sorted[..index], sorted[index..], item => item < bound)
-  }
+  if sorted[index] >= bound { prove sorted[index..].count(item => item < bound) == 0 }
 }

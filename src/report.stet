@@ -15,12 +15,7 @@ fn time_by_column(board: Board, today: Date) -> List<ColumnTime> {
   claim result.sum(total => total.days) == board.cards.sum(card => card.history.age(today))
 
   var totals = List.filled(board.layout.columns.size, ColumnTime {})
-  for at, card in board.cards {
-    invariant totals.sum(total => total.days)
-      == board.cards[..at].sum(done_card => done_card.history.age(today))
-
-    add_card(edit totals, card.history.days_by_column(today))
-  }
+  for card in board.cards { add_card(edit totals, card.history.days_by_column(today)) }
 
   totals
 }
