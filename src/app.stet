@@ -138,10 +138,11 @@ fn App.select_added(edit self, made: Change) {
     :add_card(_, _, _) => @go_to_card(@board().cards.size - 1)
     :layout(:add_column(_, _)) => {
       @setup_column =
-        shown.column_order.find(shown.columns.size - 1) else panic("it was just added")
+        shown.column_order.find(ColumnId(shown.columns.size - 1)) else panic("it was just added")
     }
     :layout(:add_lane(_, _)) => {
-      @setup_lane = shown.lane_order.find(shown.lanes.size - 1) else panic("it was just added")
+      @setup_lane =
+        shown.lane_order.find(LaneId(shown.lanes.size - 1)) else panic("it was just added")
     }
     else => {}
   }
