@@ -8,8 +8,8 @@
   cards, and later.
 - **When does a card's age begin?** On the day that it's added, and not when work starts, since its
   days in every column, the first included, have to add up to its age.
-- **May a limit be set below what the column holds?** We refuse that, so that rule 1 has no
-  exception. A team lowers a limit as the cards drain.
+- **May a limit be set below what the column holds?** We refuse that, unless the one card too many
+  is urgent, so that rule 1 has no exception. A team lowers a limit as the cards drain.
 
 ## Rules that must always hold
 1. A full column accepts only an urgent card, and just one of those at a time. So no column is ever
@@ -19,3 +19,27 @@
 4. A card's days in each column add up to its age, even after it has moved backward.
 5. A card is flagged as old exactly when it's unfinished, and older than most finished cards were.
 6. A change that the board has shown is never lost, even if a teammate has the same board open.
+
+## Other rules
+- A limit is a whole number from 1 up, and counts the column's cards in every lane, blocked or not.
+- A new card starts in the first column, in the cursor's lane, and that column's limit applies.
+- A card in the last column is finished. That column can be renamed, but not moved, removed or limited.
+- A card can't lose its urgent mark while that's what lets its column be over the limit.
+- A blocked card can still be moved by hand. Marks stay on a card until someone takes them off.
+- The suggestion is always a move of one column to the right. A card further right comes before an
+  urgent one further left, and a tie goes to the lowest number.
+- Days are calendar days in the user's time zone, weekends included. A card added today is 0 days old.
+- A move is never dated before the card's last one, even if the clock is behind.
+- Age stops when a card is finished. Reopening it asks first, and the days that it lay finished then
+  count toward its age, in the last column.
+- No card is old until one has been finished.
+- The report covers finished and unfinished cards. A column's average is over the cards that have
+  been in it.
+- Deleting a card asks first, and takes its history out of the report and of what counts as old. Its
+  number isn't used again.
+- Only an empty column can be removed, and its days are still reported. A removed lane's cards go to
+  the top lane. A board keeps at least two columns and one lane.
+- A change that can't be saved isn't made. Nor is one to a card, column or lane that a teammate has
+  just removed, a move of a card that they've just moved, or a pull of one that they've just blocked.
+- A missing file is a new board, which is first saved when it's changed. If the file disappears while
+  the board is open, the next change writes it again.
