@@ -1,7 +1,7 @@
 // The cards on a board, and the limits that every change to them has to keep.
 import json { Json }
 import time { Date }
-import ./history { History }
+import ./history { History, has_recorded }
 import ./layout { ColumnId, LaneId, Layout, LayoutChange, Limit, Name }
 import ./refusal { Refusal }
 
@@ -92,15 +92,32 @@ pub fn Board.add_card(edit self, title: Name, lane: LaneId, is_urgent: Bool, tod
   @cards.push(Card { id, title, lane, is_urgent, history: History.new(column, today) })
 }
 
+// Whether the two boards differ only in the card at this index, which is now `card`.
+pub spec fn has_replaced(was: Board, now: Board, index: Int, card: Card) -> Bool {
+  0 <= index < was.cards.size
+    and now.cards == was.cards.with_item_at(index, card)
+    and now.layout == was.layout
+    and now.next_card_id == was.next_card_id
+}
+
+// Whether the two boards differ only in one more move, to this column, of the card at this index.
+pub spec fn has_moved(was: Board, now: Board, index: Int, to: ColumnId, today: Date) -> Bool {
+  card = was.cards.get(index) else return false
+  moved = now.cards.get(index)?.history else return false
+  has_replaced(was, now, index, Card { ..card, history: moved })
+    and has_recorded(card.history, moved, to, today)
+}
+
+pub spec fn may_move(board: Board, card: Card, to: ColumnId) -> Bool {
+  to != card.column() and board.layout.column_order.has(to) and accepts(board, to, card.is_urgent)
+}
+
 // Moves the card at this index to another column, in either direction.
 pub fn Board.move_card(edit self, index: Size, to: ColumnId, today: Date) {
   require index < @cards.size
-  spec card = old @cards[index]
-  claim succeeds
-    == (to != card.column()
-      and @layout.column_order.has(to)
-      and accepts(old self, to, card.is_urgent))
+  claim succeeds == may_move(old self, old @cards[index], to)
   claim if succeeds { @cards[index].column() == to } else { identical(self, old self) }
+  claim if succeeds { has_moved(old self, self, index, to, today) }
 
   if to == @cards[index].column() or not @layout.column_order.has(to) { fail Refusal.outdated }
 
@@ -108,12 +125,29 @@ pub fn Board.move_card(edit self, index: Size, to: ColumnId, today: Date) {
   @cards[index].history.record(to, today)
 }
 
-// Otherwise a card could be called urgent just long enough to get in, and then the next, and so on.
+// Whether this card is in a column that's over its limit, and no other card there is urgent.
+pub spec fn must_stay_urgent(board: Board, card: Card) -> Bool {
+  limit = board.layout.columns.get(card.column())?.limit else return false
+  card.is_urgent
+    and board.cards.count(other => other.column() == card.column()) > limit
+    and board.cards.count(other => other.column() == card.column() and other.is_urgent) == 1
+}
+
+// A card that puts its column over the limit has to stay urgent. Otherwise it could be called
+// urgent just long enough to get in, and then the next, and so on.
 pub fn Board.set_urgent(edit self, index: Size, is_urgent: Bool) {
   require index < @cards.size
+  spec was = old @cards[index]
+  claim fails == (not is_urgent and must_stay_urgent(old self, was))
+  claim if succeeds {
+    has_replaced(old self, self, index, Card { ..was, is_urgent })
+  } else {
+    identical(self, old self)
+  }
 
   id = @cards[index].column()
   column = @layout.columns[id]
+  proof count_by_urgency(@cards, id)
   if @cards[index].is_urgent
       and not is_urgent
       and column.limit is some(limit)
@@ -124,27 +158,50 @@ pub fn Board.set_urgent(edit self, index: Size, is_urgent: Bool) {
   @cards[index].is_urgent = is_urgent
 }
 
+proof fn count_by_urgency(cards: [Card], column: ColumnId) {
+  claim cards.count(card => card.column() == column)
+    == cards.count(card => card.column() == column and card.is_urgent)
+      + cards.count(card => card.column() == column and not card.is_urgent)
+}
+
 pub fn Board.set_blocked(edit self, index: Size, is_blocked: Bool) {
   require index < @cards.size
+  claim has_replaced(old self, self, index, Card { ..old @cards[index], is_blocked })
 
   @cards[index].is_blocked = is_blocked
 }
 
 pub fn Board.set_title(edit self, index: Size, title: Name) {
   require index < @cards.size
+  claim has_replaced(old self, self, index, Card { ..old @cards[index], title })
 
   @cards[index].title = title
 }
 
 pub fn Board.set_lane(edit self, index: Size, lane: LaneId) {
   require index < @cards.size
+  claim succeeds == (old @layout).lane_order.has(lane)
+  claim if succeeds {
+    has_replaced(old self, self, index, Card { ..old @cards[index], lane })
+  } else {
+    identical(self, old self)
+  }
 
   if not @layout.lane_order.has(lane) { fail Refusal.outdated }
   @cards[index].lane = lane
 }
 
+// Whether the two boards differ only in that the card at this index has gone.
+pub spec fn has_deleted(was: Board, now: Board, index: Int) -> Bool {
+  0 <= index < was.cards.size
+    and now.cards == was.cards.without(index)
+    and now.layout == was.layout
+    and now.next_card_id == was.next_card_id
+}
+
 pub fn Board.delete_card(edit self, index: Size) {
   require index < @cards.size
+  claim has_deleted(old self, self, index)
 
   _ = @cards.remove(index)
 }

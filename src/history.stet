@@ -29,11 +29,20 @@ fn History.current_date(self, today: Date) -> Date {
   if today.day_number() < latest.day_number() { latest } else { today }
 }
 
+// Whether `now` is `was` with one more move, to this column. Earlier moves are never rewritten,
+// even by a move backward.
+pub spec fn has_recorded(was: History, now: History, column: ColumnId, today: Date) -> Bool {
+  count = was.moves.size
+  now.moves.size == count + 1
+    and now.moves[..count] == was.moves
+    and now.moves[count].to == column
+    and now.moves[count].on.day_number()
+      == max(today.day_number(), was.moves[count - 1].on.day_number())
+}
+
 pub fn History.record(edit self, column: ColumnId, today: Date) {
-  // Earlier moves are never rewritten, even by a move backward.
-  claim @moves.size == (old @moves).size + 1 and @moves[..@moves.size - 1] == old @moves
+  claim has_recorded(old self, self, column, today)
   claim @column() == column
-  claim @latest().on.day_number() == max(today.day_number(), (old self).latest().on.day_number())
 
   @moves.push(Move { to: column, on: @current_date(today) })
 }

@@ -146,6 +146,14 @@ test "a title is edited from what it was" {
   expect saved().cards[3].title == "Dark mode, at last"
 }
 
+test "a blocked card stays blocked and unsuggested, whatever else is done to it" {
+  var ann = with_sample()
+  _ = ann.press("llb")
+  keys = each("e!\r", "u", "J", "m\r")
+  expect ann.press(keys).contains("Pull next, into Review: #6")
+  expect saved().cards[2].is_blocked
+}
+
 test "deleting asks first, and deletes the card that it asked about" {
   var ann = with_sample(), bo = User.new()
   expect ann.press("ljx").contains("“Crash at login” and its history will be gone.")
