@@ -1,7 +1,7 @@
 // The cards on a board, and the limits that every change to them has to keep.
 import json { Json }
 import time { Date }
-import ./history { History, has_recorded }
+import ./history { History, Move, has_recorded }
 import ./layout { ColumnId, LaneId, Layout, LayoutChange, Limit, Name }
 import ./refusal { Refusal }
 
@@ -79,9 +79,33 @@ pub fn Board.entry_refusal(self, column: ColumnId, is_urgent: Bool) -> Refusal? 
   none
 }
 
+pub spec fn may_add(board: Board, lane: LaneId, is_urgent: Bool) -> Bool {
+  board.layout.lane_order.has(lane)
+    and accepts(board, board.layout.column_order[0], is_urgent)
+    and board.next_card_id < Size.largest()
+}
+
+// Whether the two boards differ only in this new card, which has the next number and isn't blocked.
+pub spec fn has_added(
+  was: Board,
+  now: Board,
+  title: Name,
+  lane: LaneId,
+  is_urgent: Bool,
+  today: Date,
+) -> Bool {
+  history = now.cards.last()?.history else return false
+  card = Card { id: was.next_card_id, title, lane, is_urgent, is_blocked: false, history }
+  now.cards == was.cards + [card]
+    and history.moves == [Move { to: was.layout.column_order[0], on: today }]
+    and now.layout == was.layout
+    and now.next_card_id == was.next_card_id + 1
+}
+
 // A new card starts in the first column.
 pub fn Board.add_card(edit self, title: Name, lane: LaneId, is_urgent: Bool, today: Date) {
-  claim if succeeds { accepts(old self, @layout.column_order[0], is_urgent) }
+  claim succeeds == may_add(old self, lane, is_urgent)
+  claim if succeeds { has_added(old self, self, title, lane, is_urgent, today) }
   claim if fails { identical(self, old self) }
 
   if not @layout.lane_order.has(lane) { fail Refusal.outdated }

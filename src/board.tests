@@ -93,6 +93,13 @@ test "only an empty column can be removed, and then nothing can enter it" {
   expect board.arrange(:remove_column(review)) fails :last_column
 }
 
+test "no card is added to, or carried into, a lane that was removed" {
+  var board = with_full_review()
+  board.arrange(:remove_lane(1))
+  expect board.add_card("Too late", 1, false, day(2)) fails :outdated
+  expect board.set_lane(0, 1) fails :outdated
+}
+
 test "the column for finished cards stays last, with no limit" {
   var board = Board.new()
   done = layout.done
