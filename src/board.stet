@@ -41,7 +41,19 @@ pub type Board {
 
 pub Board is Json { is_saved = true }
 
+// Whether the column holds no more than its limit, or else just one more, and that one is urgent.
+spec fn fits(cards: [Card], column: ColumnId, limit: Limit?) -> Bool {
+  most = limit else return true
+  count = cards.count(card => card.column() == column)
+  count <= most
+    or (count == most + 1 and cards.count(card => card.column() == column and card.is_urgent) >= 1)
+}
+
 fn is_within_limit(cards: [Card], column: ColumnId, limit: Limit?) -> Bool {
+  // Both the code and the board's claim rely on this, so it's held to the rule's own words.
+  claim result == fits(cards, column, limit)
+
+  proof count_by_urgency(cards, column)
   most = limit else return true
   cards.count(card => card.column() == column) - 1 <= most
     and cards.count(card => card.column() == column and not card.is_urgent) <= most
@@ -230,9 +242,32 @@ pub fn Board.delete_card(edit self, index: Size) {
   _ = @cards.remove(index)
 }
 
+pub spec fn may_arrange(board: Board, change: LayoutChange) -> Bool {
+  layout.may_change(board.layout, change) and match change {
+    :set_limit(id, limit) => fits(board.cards, id, limit)
+    :remove_column(id) => every card in board.cards { card.column() != id }
+    else => true
+  }
+}
+
+// Whether the two boards differ only by this change, and in the lane of any card that it left with
+// none.
+pub spec fn has_arranged(was: Board, now: Board, change: LayoutChange) -> Bool {
+  layout.has_changed(was.layout, now.layout, change)
+    and now.next_card_id == was.next_card_id
+    and now.cards.size == was.cards.size
+    and every i, card in was.cards {
+      is_stranded = change is :remove_lane(lane) and card.lane == lane
+      now.cards[i]
+        == if is_stranded { Card { ..card, lane: now.layout.lane_order[0] } } else { card }
+    }
+}
+
 // Changes the columns or lanes, if the cards would still fit. The cards of a lane that's removed go
 // to the top lane, since finished ones would otherwise hold it for ever.
 pub fn Board.arrange(edit self, change: LayoutChange) {
+  claim succeeds == may_arrange(old self, change)
+  claim if succeeds { has_arranged(old self, self, change) }
   claim if fails { identical(self, old self) }
   claim @cards.size == (old @cards).size
   claim every i, card in @cards { identical(card, Card { ..(old @cards)[i], lane: card.lane }) }

@@ -63,9 +63,81 @@ pub type LayoutChange =
   | swap_lanes(LaneId, LaneId)
   | remove_lane(LaneId)
 
+// Whether the change would be allowed on a board with no cards.
+pub spec fn may_change(layout: Layout, change: LayoutChange) -> Bool {
+  columns = layout.column_order
+  lanes = layout.lane_order
+  match change {
+    :add_column(_, id) | :rename_column(id, _) => columns.has(id)
+    :set_limit(id, _) => columns.has(id) and id != done
+    :swap_columns(a, b) => columns.has(a) and columns.has(b) and a != done and b != done
+    :remove_column(id) => columns.has(id) and id != done and columns.size > 2
+    :add_lane(_, id) | :rename_lane(id, _) => lanes.has(id)
+    :swap_lanes(a, b) => lanes.has(a) and lanes.has(b)
+    :remove_lane(id) => lanes.has(id) and lanes.size > 1
+  }
+}
+
+// Whether `now` is `was` with this change and no other.
+pub spec fn has_changed(was: Layout, now: Layout, change: LayoutChange) -> Bool {
+  columns = match change {
+    :add_column(name, _) => now.columns == was.columns + [Column { name, limit: none }]
+    :rename_column(id, name) => was.columns.get(id) is some(column)
+      and now.columns == was.columns.with_item_at(id, Column { ..column, name })
+    :set_limit(id, limit) => was.columns.get(id) is some(column)
+      and now.columns == was.columns.with_item_at(id, Column { ..column, limit })
+    else => now.columns == was.columns
+  }
+
+  column_order = match change {
+    :add_column(_, after) => was.column_order.find(after) is some(at)
+      and has_inserted(
+        was.column_order,
+        now.column_order,
+        was.columns.size,
+        if after == done { at } else { at + 1 },
+      )
+    :swap_columns(a, b) => has_swapped(was.column_order, now.column_order, a, b)
+    :remove_column(id) => has_removed(was.column_order, now.column_order, id)
+    else => now.column_order == was.column_order
+  }
+
+  lanes = match change {
+    :add_lane(name, _) => now.lanes == was.lanes + [name]
+    :rename_lane(id, name) => id < was.lanes.size and now.lanes == was.lanes.with_item_at(id, name)
+    else => now.lanes == was.lanes
+  }
+
+  lane_order = match change {
+    :add_lane(_, after) => was.lane_order.find(after) is some(at)
+      and has_inserted(was.lane_order, now.lane_order, was.lanes.size, at + 1)
+    :swap_lanes(a, b) => has_swapped(was.lane_order, now.lane_order, a, b)
+    :remove_lane(id) => has_removed(was.lane_order, now.lane_order, id)
+    else => now.lane_order == was.lane_order
+  }
+
+  columns and column_order and lanes and lane_order
+}
+
+spec fn has_inserted(was: [Size], now: [Size], id: Int, at: Int) -> Bool {
+  now.get(at) is some(found) and found == id and now.without(at) == was
+}
+
+spec fn has_swapped(was: [Size], now: [Size], a: Size, b: Size) -> Bool {
+  was.find(a) is some(i)
+    and was.find(b) is some(j)
+    and now == was.with_item_at(i, b).with_item_at(j, a)
+}
+
+spec fn has_removed(was: [Size], now: [Size], id: Size) -> Bool {
+  was.find(id) is some(at) and now == was.without(at)
+}
+
 // This knows nothing of the cards. `Board.arrange` sees that they still fit.
 pub fn Layout.apply(edit self, change: LayoutChange) {
   claim @columns.size >= (old @columns).size
+  claim succeeds == may_change(old self, change)
+  claim if succeeds { has_changed(old self, self, change) }
 
   match change {
     :add_column(name, after) => {
