@@ -3,7 +3,10 @@
 // A change is made to the board as it's saved, which a teammate may have changed since the user
 // last saw it. So a change names cards by number, and says what the user wanted and not "toggle".
 import time { Date }
-import ./board { Board, CardId }
+import ./board {
+  Board, Card, CardId, has_added, has_arranged, has_deleted, has_moved, has_replaced, may_add,
+  may_arrange, may_move, must_stay_urgent,
+}
 import ./layout { ColumnId, LaneId, LayoutChange, Name }
 import ./refusal { Refusal }
 
@@ -22,7 +25,58 @@ pub type CardChange =
   | set_blocked(Bool)
   | delete
 
+pub spec fn is_allowed(was: Board, change: Change) -> Bool {
+  match change {
+    :add_card(_, lane, is_urgent) => may_add(was, lane, is_urgent)
+    :card(id, wanted) => any card in was.cards {
+      card.id == id and may_change_card(was, card, wanted)
+    }
+    :layout(wanted) => may_arrange(was, wanted)
+  }
+}
+
+spec fn may_change_card(was: Board, card: Card, change: CardChange) -> Bool {
+  match change {
+    :move(from, to) => card.column() == from and may_move(was, card, to)
+    :pull(from, to) => card.column() == from and may_move(was, card, to) and not card.is_blocked
+    :set_lane(lane) => was.layout.lane_order.has(lane)
+    :set_urgent(is_urgent) => is_urgent or not must_stay_urgent(was, card)
+    :set_title(_) | :set_blocked(_) | :delete => true
+  }
+}
+
+// Whether `now` is `was` with this change and no other.
+pub spec fn has_made(was: Board, now: Board, change: Change, today: Date) -> Bool {
+  match change {
+    :add_card(title, lane, is_urgent) => has_added(was, now, title, lane, is_urgent, today)
+    :card(id, wanted) => any index, card in was.cards {
+      card.id == id and has_changed_card(was, now, index, wanted, today)
+    }
+    :layout(wanted) => has_arranged(was, now, wanted)
+  }
+}
+
+spec fn has_changed_card(
+  was: Board,
+  now: Board,
+  index: Int,
+  change: CardChange,
+  today: Date,
+) -> Bool {
+  card = was.cards.get(index) else return false
+  match change {
+    :move(_, to) | :pull(_, to) => has_moved(was, now, index, to, today)
+    :set_lane(lane) => has_replaced(was, now, index, Card { ..card, lane })
+    :set_title(title) => has_replaced(was, now, index, Card { ..card, title })
+    :set_urgent(is_urgent) => has_replaced(was, now, index, Card { ..card, is_urgent })
+    :set_blocked(is_blocked) => has_replaced(was, now, index, Card { ..card, is_blocked })
+    :delete => has_deleted(was, now, index)
+  }
+}
+
 pub fn apply(edit board: Board, change: Change, today: Date) {
+  claim succeeds == is_allowed(old board, change)
+  claim if succeeds { has_made(old board, board, change, today) }
   claim if fails { identical(board, old board) }
 
   match change {
