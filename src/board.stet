@@ -38,8 +38,47 @@ pub type Board {
   // No two cards have one number, and a number is never used again.
   claim every i in 1..@cards.size { @cards[i - 1].id < @cards[i].id }
   claim every card in @cards { card.id < @next_card_id }
+  // The rest are about what an edit may do, and they also bind any method that's added later.
+  claim every method { @next_card_id >= old @next_card_id }
+  claim every method { lets_in_only_accepted(old self, self) }
+  claim every method { keeps_histories(old self, self) }
+  claim every method except [delete_card] { keeps_cards(old self, self) }
+  claim every method except [set_blocked, set_urgent] { keeps_marks(old self, self) }
 
 pub Board is Json { is_saved = true }
+
+// Each card is either where it was, or in a column that was willing to take it.
+spec fn lets_in_only_accepted(was: Board, now: Board) -> Bool {
+  every card in now.cards {
+    accepts(was, card.column(), card.is_urgent)
+      or any earlier in was.cards { earlier.id == card.id and earlier.column() == card.column() }
+  }
+}
+
+// Each card either has a number that was never used, or still has all the moves that it had.
+spec fn keeps_histories(was: Board, now: Board) -> Bool {
+  every card in now.cards {
+    card.id >= was.next_card_id or any earlier in was.cards {
+      earlier.id == card.id and earlier.history.moves.is_prefix_of(card.history.moves)
+    }
+  }
+}
+
+spec fn keeps_cards(was: Board, now: Board) -> Bool {
+  every earlier in was.cards {
+    any card in now.cards { card.id == earlier.id }
+  }
+}
+
+spec fn keeps_marks(was: Board, now: Board) -> Bool {
+  every card in now.cards {
+    card.id >= was.next_card_id or any earlier in was.cards {
+      earlier.id == card.id
+        and earlier.is_blocked == card.is_blocked
+        and earlier.is_urgent == card.is_urgent
+    }
+  }
+}
 
 // Whether the column holds no more than its limit, or else just one more, and that one is urgent.
 spec fn fits(cards: [Card], column: ColumnId, limit: Limit?) -> Bool {
@@ -61,7 +100,11 @@ fn is_within_limit(cards: [Card], column: ColumnId, limit: Limit?) -> Bool {
 
 pub fn Board.new() -> Board { Board { layout: Layout.new() } }
 
-pub fn Board.find(self, id: CardId) -> Size? { @cards.find_where(card => card.id == id) }
+pub fn Board.find(self, id: CardId) -> Size? {
+  claim every index, card in @cards { (card.id == id) == (result == index) }
+
+  @cards.find_where(card => card.id == id)
+}
 
 pub fn Board.count_in(self, column: ColumnId) -> Size {
   @cards.count(card => card.column() == column)
