@@ -79,19 +79,80 @@ pub fn History.days_after(self, index: Size, today: Date) -> Int {
   @day_of(index + 1, today) - @day_of(index, today)
 }
 
+// Where the card was when the day with this number ended.
+spec fn column_on(history: History, day: Int) -> ColumnId? {
+  history.moves.last_where(move => move.on.day_number() <= day)?.to
+}
+
+// How many of the days from `first` up to `end` ended with the card in this column.
+spec fn days_between(history: History, column: Int, first: Int, end: Int) -> Int {
+  range_list(first, end).count(day => column_on(history, day) is some(there) and there == column)
+}
+
+// Each day of a card's age belongs to the column where the card was when that day ended.
+pub spec fn days_spent(history: History, column: Int, today: Date) -> Int {
+  added = history.moves[0].on.day_number()
+  days_between(history, column, added, added + history.age(today))
+}
+
+pub spec fn has_visited(history: History, column: Int) -> Bool {
+  history.moves.any(move => move.to == column)
+}
+
 // The days that the card has spent in each column that it has been in, over all of its visits, in
 // the order of its first visits.
 pub fn History.days_by_column(self, today: Date) -> Map<ColumnId, Int> {
   claim result.values().sum() == @age(today)
   claim every _, days in result { days >= 0 }
+  claim every column: ColumnId { result.has(column) == has_visited(self, column) }
+  claim every column: ColumnId {
+    (result.get(column) else 0) == days_spent(self, column, today)
+  }
 
   var days_in = Map<ColumnId, Int>()
   for index, move in @moves {
     invariant days_in.values().sum() == @day_of(index, today) - @day_of(0, today)
     invariant every _, days in days_in { days >= 0 }
+    invariant every column: ColumnId {
+      days_in.has(column) == @moves[..index].any(earlier => earlier.to == column)
+    }
+
+    invariant every column: ColumnId {
+      (days_in.get(column) else 0)
+        == days_between(self, column, @day_of(0, today), @day_of(index, today))
+    }
+
+    prove every column: ColumnId {
+      days_between(self, column, @day_of(0, today), @day_of(index + 1, today))
+        == days_between(self, column, @day_of(0, today), @day_of(index, today))
+          + if column == move.to { @days_after(index, today) } else { 0 }
+    } by {
+      one_stay(self, index, column, @day_of(index + 1, today))
+    }
 
     days_in.get_or_insert(move.to, 0) += @days_after(index, today)
   }
 
   days_in
+}
+
+// Until the next move, every day goes to the column of the move at this index, and to no other.
+proof fn one_stay(history: History, index: Int, column: Int, end: Int) {
+  require 0 <= index < history.moves.size
+
+  spec added = history.moves[0].on.day_number()
+  spec arrived = history.moves[index].on.day_number()
+
+  require arrived <= end
+  require if history.moves.get(index + 1) is some(next) { end <= next.on.day_number() }
+
+  claim days_between(history, column, added, end)
+    == days_between(history, column, added, arrived)
+      + if column == history.moves[index].to { end - arrived } else { 0 }
+
+  prove added <= arrived
+  prove every later in index + 1..history.moves.size { end <= history.moves[later].on.day_number() }
+  prove every day in arrived..end { column_on(history, day) == history.moves[index].to }
+  prove days_between(history, column, arrived, end)
+    == if column == history.moves[index].to { end - arrived } else { 0 }
 }

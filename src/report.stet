@@ -3,6 +3,7 @@ import time { Date }
 import extra/term_ui as ui
 import extra/tui { Style }
 import ./board { Board, Card }
+import ./history { days_spent, has_visited }
 import ./layout { ColumnId, Layout, done }
 import ./overview { Overview }
 
@@ -14,8 +15,27 @@ fn time_by_column(board: Board, today: Date) -> List<ColumnTime> {
   // Each day of each card is counted once.
   claim result.sum(total => total.days) == board.cards.sum(card => card.history.age(today))
 
+  // It's counted in the column where it was spent, and an average is over the cards that were
+  // there.
+  claim result.size == board.layout.columns.size
+  claim every column, total in result {
+    total.days == board.cards.sum(card => days_spent(card.history, column, today))
+      and total.cards == board.cards.count(card => has_visited(card.history, column))
+  }
+
   var totals = List.filled(board.layout.columns.size, ColumnTime {})
-  for card in board.cards { add_card(edit totals, card.history.days_by_column(today)) }
+  for index, card in board.cards {
+    invariant totals.size == board.layout.columns.size
+    invariant every column, total in totals {
+      total.days == board.cards[..index].sum(earlier => days_spent(earlier.history, column, today))
+    }
+
+    invariant every column, total in totals {
+      total.cards == board.cards[..index].count(earlier => has_visited(earlier.history, column))
+    }
+
+    add_card(edit totals, card.history.days_by_column(today))
+  }
 
   totals
 }
@@ -23,8 +43,24 @@ fn time_by_column(board: Board, today: Date) -> List<ColumnTime> {
 fn add_card(edit totals: List<ColumnTime>, days_in: Map<ColumnId, Int>) {
   claim totals.sum(total => total.days)
     == (old totals).sum(total => total.days) + days_in.values().sum()
+  claim totals.size == (old totals).size
+  claim every column, total in totals {
+    was = (old totals)[column]
+    total.days == was.days + (days_in.get(column) else 0)
+      and total.cards == was.cards + if days_in.has(column) { 1 } else { 0 }
+  }
 
   for column, days in days_in {
+    invariant totals.size == (old totals).size
+    invariant every id, total in totals {
+      was = (old totals)[id]
+      if days_in.get(id) is some(added) and not _rest.has(id) {
+        total.days == was.days + added and total.cards == was.cards + 1
+      } else {
+        total == was
+      }
+    }
+
     totals[column] = ColumnTime {
       cards: totals[column].cards + 1,
       days: totals[column].days + days,
