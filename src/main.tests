@@ -3,6 +3,7 @@ import sockets { FakeSignals }
 import system { FakeDisk, FakeEnv, FakeLog, FakeStdin, FakeStdout }
 import unix { FakeTerminal }
 import extra/tui
+import ./user { saved }
 
 with Env = FakeEnv.new(),
   Fs, Disk, FileInfo, FileControl = FakeDisk.new(),
@@ -12,14 +13,19 @@ with Env = FakeEnv.new(),
   Stdout, Console = FakeStdout.new(),
   Terminal = FakeTerminal.new()
 
+// What the program showed just before it left the screen.
+fn last_screen() -> Text {
+  var pane = tui.Pane.new(80, 24, 0)
+  _ = pane.push(Stdout.out.cut_bytes("\x1b[?1049l").0)
+  pane.frame(0).text()
+}
+
 test "q quits, and the terminal is put back" {
   // If the q were lost, the program would rightly keep running.
   run_as_written()
   Stdin.after(2s, "q")
   expect main() == 0 and Terminal.mode is :normal
-  var pane = tui.Pane.new(80, 24, 0)
-  _ = pane.push(Stdout.out.cut_bytes("\x1b[?1049l").0)  // up to where it leaves the screen
-  expect pane.frame(0).text().contains("Doing 0/3")
+  expect last_screen().contains("Doing 0/3")
 }
 
 test "Ctrl-C isn't a success" {
@@ -45,4 +51,25 @@ test "a file that isn't a board is left alone" {
   Stdin.after(1s, "q")
   expect main() == 1 and Fs.files["board.json"] == "shopping list"
   expect Log.lines.any(line => line.contains("can't read the board"))
+}
+
+test "moves are dated, and cards age, by the user's midnight" {
+  run_as_written()
+
+  // It's just after 09:00 on 1 March in UTC, and one minute to midnight in each of these zones.
+  (rule, evening, morning) =
+    each(("WEST+09:01", "2027-02-28", "2027-03-01"), ("EAST-14:59", "2027-03-01", "2027-03-02"))
+  Env.vars["TZ"] = rule
+  Stdin.after(1s, "nLate work\r")
+  Stdin.after(70s, "Lq")
+  expect main() == 0
+  expect saved().cards[0].history.moves.map(move => "{move.on}") == [evening, morning]
+  expect last_screen().contains("#1 1d")
+}
+
+test "an unknown time zone is refused, and not taken for UTC" {
+  Env.vars["TZ"] = "Nowhere/Atlantis"
+  Stdin.after(1s, "nA card\rq")
+  expect main() == 1 and not Fs.files.has("board.json")
+  expect Log.lines.any(line => line.contains("Nowhere/Atlantis"))
 }

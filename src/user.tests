@@ -2,7 +2,7 @@
 import io
 import json
 import tasks
-import zone { Zone }
+import zone
 import extra/term_ui as ui
 import ./app { App }
 import ./board { Board }
@@ -15,8 +15,8 @@ pub const escape = "\x1b"
 pub data User { app: App, session: ui.Session }
 
 // Opens whatever board is in the file.
-pub fn User.new() -> User {
-  app = App.new(BoardFile.open("board.json"), Zone.new_utc())
+pub fn User.new(time_zone: Str = "UTC0") -> User {
+  app = App.new(BoardFile.open("board.json"), zone.local(time_zone))
   var user = User { app, session: ui.Session.new((80, 24)) }
   _ = user.screen()
   user

@@ -1,6 +1,7 @@
 import io
 import system { FakeDisk, FakeLog }
-import ./helpers { doing, review, to_do }
+import tasks
+import ./helpers { day, doing, review, to_do }
 import ./layout { done }
 import ./user { User, escape, saved, with_sample }
 
@@ -60,6 +61,24 @@ test "cards age overnight" {
   var ann = with_sample()
   expect ann.wait(11h).contains("#7 2d")
   expect ann.wait(2h).contains("#7 3d")
+}
+
+test "the day on which the clocks go forward is one day, though it has 23 hours" {
+  // It's 00:30 on 14 March in New York.
+  _ = tasks.sleep(day(14).start_of_day() + 5h + 30m - Clock.now())
+  var ann = User.new("EST5EDT,M3.2.0,M11.1.0")
+  _ = ann.press("nA card\r")
+  expect ann.wait(22h).contains("#1 0d")
+  expect ann.wait(1h).contains("#1 1d")
+}
+
+test "a card that was moved tomorrow, by a teammate in the east, isn't dated backward" {
+  // It's 23:00 on 1 March for Ann, and on 28 February for Bo.
+  var ann = User.new("EAST-14"), bo = User.new("WEST+10")
+  _ = ann.press("nA card\r")
+  expect bo.wait(1s).contains("#1 0d")
+  expect bo.press("L").contains("#1 0d")
+  expect saved().cards[0].history.moves.map(move => move.on) == [day(1), day(1)]
 }
 
 test "a teammate's change appears within a second, and the cursor stays with its card" {
