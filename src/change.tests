@@ -1,55 +1,85 @@
-// Compares the board with a model that's written from the spec, and shares none of its code.
-import ./helpers { day }
+// Makes the same changes to the board and to the model, and compares the two after each one.
+import json
+import ./helpers { day, doing, review, to_do }
+import ./layout { Limit, done }
+import ./model { Model, Place }
 import ./overview { Overview }
 
-type Pick = Int where 0 <= it <= 3
+// A pick chooses among all the cards, columns or lanes that there have ever been. So a step may
+// name one that has gone, as a change does if a teammate has just removed it.
+type Pick = u8
+type SmallLimit = Int where 1 <= it <= 4
 
-type Step =
-  | add(is_urgent: Bool)
-  | move(card: u8, to: Pick)
-  | mark_urgent(card: u8)
-  | mark_blocked(card: u8)
+// What a team does all day. These come often enough to fill the columns.
+type Work =
+  | add(lane: Pick, is_urgent: Bool)
+  | move(card: Pick, to: Pick)
+  | mark_urgent(card: Pick)
+  | mark_blocked(card: Pick)
   | pull
   | night
 
-// Columns are numbered from the left, and the last is for finished cards.
-const limits = [99_999, 1, 2, 99_999]
-const last = 3
+type Step =
+  | work(Work)
+  | retitle(card: Pick)
+  | set_lane(card: Pick, lane: Pick)
+  | delete(card: Pick)
+  | stale_move(card: Pick, from: Pick, to: Pick)
+  | stale_pull(card: Pick, to: Pick)
+  | add_column(after: Pick)
+  | rename_column(Pick)
+  | set_limit(Pick, SmallLimit?)
+  | swap_columns(Pick, Pick)
+  | remove_column(Pick)
+  | add_lane(after: Pick)
+  | rename_lane(Pick)
+  | swap_lanes(Pick, Pick)
+  | remove_lane(Pick)
 
-type ModelCard {
-  column: Int = 0,
-  is_urgent: Bool,
-  is_blocked: Bool = false,
-  age: Int = 0,
-  idle: Int = 0,
+type Pair { board: Board = Board.new(), model: Model = Model {}, today: Int = 1, changes: Int = 0 }
+
+fn Pair.card(self, pick: Pick) -> CardId { pick % @model.cards_made + 1 }
+fn Pair.column(self, pick: Pick) -> ColumnId { pick % @model.columns_made }
+fn Pair.lane(self, pick: Pick) -> LaneId { pick % @model.lanes_made }
+fn Pair.new_name(self) -> Name { Name.of("Name {@changes}") else panic("it isn't blank") }
+
+fn Pair.model_card(self, pick: Pick) -> read model.ModelCard? {
+  @model.cards.first_where(card => card.id == @card(pick))
 }
 
-type Model { cards: List<ModelCard> = [] }
-
-fn Model.accepts(self, column: Int, is_urgent: Bool) -> Bool {
-  there = @cards.filter(card => card.column == column)
-  there.size < limits[column] or (is_urgent and not there.any(card => card.is_urgent))
+fn Pair.work_change(self, work: Work) -> Change? {
+  match work {
+    :add(lane, is_urgent) => :add_card(@new_name(), @lane(lane), is_urgent)
+    :move(pick, to) => :card(@card(pick), :move(@model_card(pick)?.column else done, @column(to)))
+    :mark_urgent(pick) => :card(@card(pick), :set_urgent(@model_card(pick)?.is_urgent != true))
+    :mark_blocked(pick) => :card(@card(pick), :set_blocked(@model_card(pick)?.is_blocked != true))
+    :pull => {
+      (id, from, to) = try @model.suggestion()
+      :card(id, :pull(from, to))
+    }
+    :night => none
+  }
 }
 
-fn Model.move(edit self, index: Int, to: Int) -> Bool {
-  if to == @cards[index].column or not @accepts(to, @cards[index].is_urgent) { return false }
-  card = @cards[index]
-  @cards[index] = ModelCard { ..card, column: to, age: card.age + card.idle, idle: 0 }
-  true
-}
-
-fn Model.suggestion(self) -> Int? {
-  List
-    .filled_by(@cards.size, i => i)
-    .filter(i => @cards[i].column != last and not @cards[i].is_blocked)
-    .filter(i => @accepts(@cards[i].column + 1, @cards[i].is_urgent))
-    .max_by(i => (@cards[i].column, @cards[i].is_urgent, @cards[i].age, -i))
-}
-
-fn Model.is_old(self, card: ModelCard) -> Bool {
-  younger = @cards.count(other => other.column == last and other.age < card.age)
-  others = @cards.count(other => other.column == last and other.age >= card.age)
-  card.column != last and younger > others
+fn Pair.change_for(self, step: Step) -> Change? {
+  match step {
+    :work(work) => @work_change(work)
+    :retitle(card) => :card(@card(card), :set_title(@new_name()))
+    :set_lane(card, lane) => :card(@card(card), :set_lane(@lane(lane)))
+    :delete(card) => :card(@card(card), :delete)
+    :stale_move(card, from, to) => :card(@card(card), :move(@column(from), @column(to)))
+    :stale_pull(card, to) =>
+      :card(@card(card), :pull(@model_card(card)?.column else done, @column(to)))
+    :add_column(after) => :layout(:add_column(@new_name(), @column(after)))
+    :rename_column(column) => :layout(:rename_column(@column(column), @new_name()))
+    :set_limit(column, limit) => :layout(:set_limit(@column(column), limit.map(n => Limit(n))))
+    :swap_columns(a, b) => :layout(:swap_columns(@column(a), @column(b)))
+    :remove_column(column) => :layout(:remove_column(@column(column)))
+    :add_lane(after) => :layout(:add_lane(@new_name(), @lane(after)))
+    :rename_lane(lane) => :layout(:rename_lane(@lane(lane), @new_name()))
+    :swap_lanes(a, b) => :layout(:swap_lanes(@lane(a), @lane(b)))
+    :remove_lane(lane) => :layout(:remove_lane(@lane(lane)))
+  }
 }
 
 fn is_made(edit board: Board, change: Change, today: Int) -> Bool {
@@ -57,62 +87,103 @@ fn is_made(edit board: Board, change: Change, today: Int) -> Bool {
   true
 }
 
-test "limits, suggestions, ages and flags agree with the model" (steps: List<Step>) {
-  var board = Board.new(), model = Model {}, today = 1
-  order = copy board.layout.column_order
-  apply(edit board, :layout(:set_limit(order[1], 1)), day(today))
+// Returns whether the change was made.
+fn Pair.attempt(edit self, change: Change) -> Bool {
+  @changes += 1
+  made = is_made(edit @board, change, @today)
+  expect made == @model.attempt(change)
+  made
+}
 
-  // Starting with a few cards lets a short run fill a column.
-  opening: List<Step> = [:add(false), :add(false), :night, :add(false), :add(true), :add(true)]
-  for step in opening + steps {
-    match step {
-      :add(is_urgent) => {
-        expect is_made(edit board, :add_card("A card", 0, is_urgent), today)
-        model.cards.push(ModelCard { is_urgent })
-      }
-      :move(pick, to) => {
-        index = pick % model.cards.size
-        wanted: CardChange = :move(order[model.cards[index].column], order[to])
-        expect is_made(edit board, :card(index + 1, wanted), today) == model.move(index, to)
-      }
-      :mark_urgent(pick) => {
-        index = pick % model.cards.size
-        card = model.cards[index]
-        ordinary = model.cards.count(other => other.column == card.column and not other.is_urgent)
-        is_allowed = not card.is_urgent or ordinary < limits[card.column]
-        expect is_made(edit board, :card(index + 1, :set_urgent(not card.is_urgent)), today)
-          == is_allowed
-        if is_allowed { model.cards[index].is_urgent = not card.is_urgent }
-      }
-      :mark_blocked(pick) => {
-        index = pick % model.cards.size
-        model.cards[index].is_blocked = not model.cards[index].is_blocked
-        expect is_made(
-          edit board,
-          :card(index + 1, :set_blocked(model.cards[index].is_blocked)),
-          today,
-        )
-      }
-      :pull => if model.suggestion() is some(index) {
-        from = model.cards[index].column
-        expect is_made(edit board, :card(index + 1, :move(order[from], order[from + 1])), today)
-        expect model.move(index, from + 1)
-      }
-      :night => {
-        today += 1
-        for edit card in model.cards {
-          if card.column == last { card.idle += 1 } else { card.age += 1 }
-        }
-      }
+fn Pair.run(edit self, steps: [Step]) {
+  for step in steps {
+    if @change_for(step) is some(change) {
+      made = @attempt(change)
+
+      // A suggestion can always be taken.
+      expect made or step is not :work(:pull)
+    } else if step is :work(:night) {
+      @today += 1
+      @model.pass_night()
     }
 
-    seen = Overview.new(board, day(today))
-    expect seen.suggestion?.index == model.suggestion()
-    for index, card in board.cards {
-      expected = model.cards[index]
-      expect card.column() == order[expected.column]
-      expect card.history.age(seen.today) == expected.age
-      expect seen.is_old(card) == model.is_old(expected)
+    @compare()
+  }
+
+  expect json.decode_saved<Board>(json.encode(@board)) == @board
+}
+
+fn Pair.compare(self) {
+  shown = @board.layout
+  expect @model.lanes == shown.lane_order.map(id => Place { id, name: shown.lanes[id] })
+  expect @model.columns == shown.column_order.map(id => {
+    Place { id, name: shown.columns[id].name, limit: shown.columns[id].limit }
+  })
+
+  seen = Overview.new(@board, day(@today))
+  suggested = seen.suggestion.map(pull => {
+    card = @board.cards[pull.index]
+    (Int(card.id), Int(card.column()), Int(shown.column_order[pull.position]))
+  })
+
+  expect suggested == @model.suggestion()
+  expect @board.cards.size == @model.cards.size
+  for index, card in @board.cards {
+    expected = @model.cards[index]
+    expect card.id == expected.id and card.title == expected.title
+    expect card.column() == expected.column and card.lane == expected.lane
+    expect card.is_urgent == expected.is_urgent and card.is_blocked == expected.is_blocked
+    expect card.history.age(seen.today) == expected.age()
+    expect card.history.days_by_column(seen.today).map((id, days) => (Int(id), days))
+      == expected.nights.map((id, nights) => (id, nights))
+    expect seen.is_old(card) == @model.is_old(expected)
+  }
+
+  // Each card is drawn once, where its column and lane cross.
+  for across, column in @model.columns {
+    for down, lane in @model.lanes {
+      there = @model.cards.filter(card => card.column == column.id and card.lane == lane.id)
+      expect seen.cells[across][down].map(index => Int(@board.cards[index].id)).sorted()
+        == there.map(card => card.id)
     }
   }
+}
+
+// Starting with a few cards, and room for one in Doing, lets a short run fill a column.
+fn with_five_cards() -> Pair {
+  var pair = Pair {}
+  expect pair.attempt(:layout(:set_limit(doing, 1)))
+  opening: List<Work> = [
+    :add(0, false),
+    :add(1, false),
+    :night,
+    :add(0, false),
+    :add(0, true),
+    :add(1, true),
+  ]
+  pair.run(opening.map(work => Step.work(work)))
+  pair
+}
+
+// Doing is over its limit and Review is full. One card is blocked, and another is finished.
+fn with_work_under_way() -> Pair {
+  var pair = with_five_cards()
+  for (id, to) in [(1, doing), (4, doing), (2, review), (5, review), (3, done)] {
+    expect pair.attempt(:card(id, :move(to_do, to)))
+  }
+
+  pair.run([:work(:mark_blocked(1)), :work(:add(1, false)), :work(:night)])
+  pair
+}
+
+test "limits, suggestions, ages and flags agree with the model" (steps: List<Work>) {
+  var pair = with_five_cards()
+  pair.run(steps.map(work => Step.work(work)))
+}
+
+test "they still do as cards are edited and deleted, and columns, limits and lanes change" (
+  steps: List<(Work, Step)>,
+) {
+  var pair = with_work_under_way()
+  for (work, step) in steps { pair.run([:work(work), step]) }
 }

@@ -1,0 +1,172 @@
+// A slow, plain board that's written from SPEC.md and NOTES.md. It takes the same changes as the
+// real one and shares none of its code. It has no dates, and counts each night as it passes.
+import ./change { CardChange, Change }
+import ./layout { LayoutChange }
+
+// A column, or a lane, which has no limit.
+pub data Place { id: Int, name: Text, limit: Int? = none }
+
+pub data ModelCard {
+  id: Int,
+  title: Text,
+  lane: Int,
+  column: Int,
+  is_urgent: Bool,
+  is_blocked: Bool = false,
+  // The nights that it has spent in each column that it has been in.
+  nights: Map<Int, Int>,
+  // The nights that it has lain finished, which count only if it's reopened.
+  idle: Int = 0,
+}
+
+pub fn ModelCard.age(self) -> Int { @nights.values().sum() }
+
+pub const finished = 0
+
+// Columns are listed from the left and lanes from the top. It starts as a new board does.
+pub data Model {
+  columns: List<Place> = [
+    Place { id: 1, name: "To do" },
+    Place { id: 2, name: "Doing", limit: 3 },
+    Place { id: 3, name: "Review", limit: 2 },
+    Place { id: finished, name: "Done" },
+  ],
+  lanes: List<Place> = [Place { id: 0, name: "Features" }, Place { id: 1, name: "Fixes" }],
+  cards: List<ModelCard> = [],
+  columns_made: Int = 4,
+  lanes_made: Int = 2,
+  cards_made: Int = 0,
+}
+
+type Refused {}
+
+fn insist(condition: Bool) {
+  if not condition { fail Refused {} }
+}
+
+fn position(places: [Place], id: Int) -> Int {
+  places.find_where(place => place.id == id) else fail Refused {}
+}
+
+fn Model.accepts(self, column: Place, is_urgent: Bool) -> Bool {
+  limit = column.limit else return true
+  there = @cards.filter(card => card.column == column.id)
+  there.size < limit or (is_urgent and not there.any(card => card.is_urgent))
+}
+
+// Whether every card is in a column, and each column is within its limit but for one urgent card.
+fn Model.is_sound(self) -> Bool {
+  @cards.all(card => @columns.any(column => column.id == card.column)) and @columns.all(column => {
+    limit = column.limit else return true
+    there = @cards.filter(card => card.column == column.id)
+    there.size <= limit + if there.any(card => card.is_urgent) { 1 } else { 0 }
+  })
+}
+
+// Returns whether the change was made.
+pub fn Model.attempt(edit self, change: Change) -> Bool {
+  var next = copy self
+  next.make(change) catch _ { return false }
+  if not next.is_sound() { return false }
+  self = next
+  true
+}
+
+fn Model.make(edit self, change: Change) {
+  match change {
+    :add_card(title, lane, is_urgent) => {
+      insist(@lanes.any(each => each.id == lane) and @accepts(@columns[0], is_urgent))
+      @cards_made += 1
+      column = @columns[0].id
+      nights = Map.of_pairs([(column, 0)])
+      @cards.push(ModelCard { id: @cards_made, title, lane, column, is_urgent, nights })
+    }
+    :card(id, wanted) => {
+      @change_card(@cards.find_where(card => card.id == id) else fail Refused {}, wanted)
+    }
+    :layout(wanted) => @arrange(wanted)
+  }
+}
+
+fn Model.change_card(edit self, index: Int, change: CardChange) {
+  match change {
+    :move(from, to) => @move(index, from, to)
+    :pull(from, to) => {
+      insist(not @cards[index].is_blocked)
+      @move(index, from, to)
+    }
+    :set_lane(lane) => @cards[index].lane = @lanes[position(@lanes, lane)].id
+    :set_title(title) => @cards[index].title = title
+    :set_urgent(is_urgent) => @cards[index].is_urgent = is_urgent
+    :set_blocked(is_blocked) => @cards[index].is_blocked = is_blocked
+    :delete => _ = @cards.remove(index)
+  }
+}
+
+fn Model.move(edit self, index: Int, from: Int, to: Int) {
+  insist(@cards[index].column == from and from != to)
+  insist(@accepts(@columns[position(@columns, to)], @cards[index].is_urgent))
+  edit card = @cards[index]
+  card.nights.get_or_insert(from, 0) += replace(edit card.idle, 0)
+  _ = card.nights.get_or_insert(to, 0)
+  card.column = to
+}
+
+fn Model.arrange(edit self, change: LayoutChange) {
+  working = copy @columns[..@columns.size - 1]
+  match change {
+    :add_column(name, after) => {
+      at = if after == finished { working.size } else { position(working, after) + 1 }
+      @columns.insert(at, Place { id: @columns_made, name })
+      @columns_made += 1
+    }
+    :rename_column(id, name) => @columns[position(@columns, id)].name = name
+    :set_limit(id, limit) => @columns[position(working, id)].limit = limit
+    :swap_columns(a, b) => @columns.swap(position(working, a), position(working, b))
+    :remove_column(id) => {
+      insist(working.size > 1)
+      _ = @columns.remove(position(working, id))
+    }
+    :add_lane(name, after) => {
+      @lanes.insert(position(@lanes, after) + 1, Place { id: @lanes_made, name })
+      @lanes_made += 1
+    }
+    :rename_lane(id, name) => @lanes[position(@lanes, id)].name = name
+    :swap_lanes(a, b) => @lanes.swap(position(@lanes, a), position(@lanes, b))
+    :remove_lane(id) => {
+      insist(@lanes.size > 1)
+      _ = @lanes.remove(position(@lanes, id))
+      for edit card in @cards {
+        if card.lane == id { card.lane = @lanes[0].id }
+      }
+    }
+  }
+}
+
+pub fn Model.pass_night(edit self) {
+  for edit card in @cards {
+    if card.column == finished { card.idle += 1 } else { card.nights.increment(card.column) }
+  }
+}
+
+// The number of the card to pull, the column that it's in, and the one that it should go to.
+pub fn Model.suggestion(self) -> (Int, Int, Int)? {
+  for at in reverse 1..@columns.size {
+    (from, to) = (@columns[at - 1], @columns[at])
+    ready = @cards.filter(card => {
+      card.column == from.id and not card.is_blocked and @accepts(to, card.is_urgent)
+    })
+
+    if ready.max_by(card => (card.is_urgent, card.age(), -card.id)) is some(best) {
+      return (best.id, from.id, to.id)
+    }
+  }
+
+  none
+}
+
+pub fn Model.is_old(self, card: ModelCard) -> Bool {
+  younger = @cards.count(other => other.column == finished and other.age() < card.age())
+  others = @cards.count(other => other.column == finished and other.age() >= card.age())
+  card.column != finished and younger > others
+}
