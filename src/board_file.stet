@@ -29,7 +29,12 @@ pub fn BoardFile.open(path: Path) -> BoardFile {
 pub fn BoardFile.refresh(edit self) {
   contents = io.read(@path) catch io.Error { reason: :missing, .. } { return }
   if @is_known(contents) { return }
-  @board = Frozen.of(json.decode_saved<Board>(contents))
+  board = json.decode_saved<Board>(contents)
+
+  // Whoever saved it may have died, or may still be busy, between renaming the file and syncing its
+  // name. A power cut would then take back a change that this copy had shown.
+  io.sync_parent(@path)
+  @board = Frozen.of(board)
   @contents = Frozen.of(contents)
 }
 

@@ -82,6 +82,13 @@ test "a file that was edited to break a rule is refused, and left alone" {
   expect saved_text() == damaged
 }
 
+// The log has the number of cards on each board that was shown.
+fn expect_no_loss_in_power_cut() {
+  Disk.restart(Sim.below(9))
+  most_shown = Log.lines.filter_map(line => line.to_int()).max() else 0
+  expect open().board.cards.size >= most_shown
+}
+
 test "no card that was shown is lost, whatever fails" {
   simulate(() => sim.with_crashes(() => {
     var file = open() catch _ { return }
@@ -91,7 +98,28 @@ test "no card that was shown is lost, whatever fails" {
     }
   }))
 
-  Disk.restart(Sim.below(9))
-  most_shown = Log.lines.filter_map(line => line.to_int()).max() else 0
-  expect open().board.cards.size >= most_shown
+  expect_no_loss_in_power_cut()
+}
+
+// Adds a card, and then looks at the file as the interface does, even if that failed.
+fn add_and_look() {
+  var file = open() catch _ { return }
+  Log.line("{file.board.cards.size}")
+  if not file.board.cards.is_empty() { return }
+  file.apply(:add_card("A card", 0, false), day(1)) catch _ {
+    file.refresh() catch _ {}
+  }
+
+  Log.line("{file.board.cards.size}")
+}
+
+test "nor is a card that was seen in the file, after a save that stopped halfway" {
+  simulate(() => sim.with_crashes(() => add_and_look()))
+  expect_no_loss_in_power_cut()
+}
+
+test "nor one whose save failed at its very last step" {
+  simulate(replay: "error(Disk.sync_yielding, 2, failed(other))", () => add_and_look())
+  expect Log.lines == ["0", "1"]
+  expect_no_loss_in_power_cut()
 }
