@@ -4,7 +4,7 @@ import json
 import time { Date }
 import zone { Zone }
 import ./board { Board, Card, CardId }
-import ./board_file { BoardFile }
+import ./board_file { BoardFile, Unconfirmed }
 import ./change { CardChange, Change }
 import ./grid { Cursor }
 import ./layout { ColumnId, LaneId }
@@ -118,6 +118,7 @@ pub fn App.commit(edit self, wanted: Change) -> Bool {
     @warning = match e {
       Refusal(refusal) => refusal.message()
       io.Error(problem) => "Not saved: {problem}"
+      Unconfirmed(save) => "May not be saved, so look before you try again: {save.problem}"
       json.Error(problem) => "Not saved, since the file is damaged: {problem}"
     }
 

@@ -17,6 +17,9 @@ pub type BoardFile {
   contents: Frozen<List<u8>>?,
 }
 
+// A save failed at a step that may have come after the new file took the old one's place.
+pub data Unconfirmed { problem: io.Error }
+
 // A missing file is a new board, which is saved with its first change.
 pub fn BoardFile.open(path: Path) -> BoardFile {
   var file = BoardFile { path, board: Frozen.of(Board.new()), contents: none }
@@ -40,8 +43,9 @@ pub fn BoardFile.refresh(edit self) {
 
 // Makes the change to the board in the file, while other copies of the program wait. So the limits
 // are checked against the newest board, and `board` never shows a change that wasn't saved.
+// If this fails with anything but `Unconfirmed`, the change wasn't made.
 pub fn BoardFile.apply(edit self, wanted: Change, today: Date) {
-  var saved: (Board, List<u8>)? = none
+  var saved: (Board, List<u8>)? = none, before: List<u8>? = none
   io.update(@path, wait: max_wait, found => {
     var board = if found is some(contents) and not @is_known(contents) {
       json.decode_saved<Board>(contents)
@@ -52,8 +56,12 @@ pub fn BoardFile.apply(edit self, wanted: Change, today: Date) {
     change.apply(edit board, wanted, today)
     contents = (json.pretty(json.encode(board)) + "\n").into_bytes()
     saved = (board, contents)
+    before = found
     contents
-  })
+  }) catch io.Error(problem) {
+    if saved is none or @still_holds(before) { fail problem }
+    fail Unconfirmed { problem }
+  }
 
   (board, contents) = take saved else panic("an update that succeeds has made the change")
   @board = Frozen.of(board)
@@ -62,4 +70,10 @@ pub fn BoardFile.apply(edit self, wanted: Change, today: Date) {
 
 fn BoardFile.is_known(self, contents: [u8]) -> Bool {
   @contents is some(known) and known.value == contents
+}
+
+// Whether the file is known to have these contents, or for none, to be missing.
+fn BoardFile.still_holds(self, contents: [u8]?) -> Bool {
+  found = io.read(@path) catch e { return e.reason is :missing and contents is none }
+  contents == found[..]
 }

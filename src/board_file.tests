@@ -2,6 +2,7 @@ import sim
 import system { FakeDisk, FakeLog }
 import tasks
 import ./helpers { day, doing, review, to_do }
+import ./layout { Name }
 import ./refusal { Refusal }
 
 with Fs, Disk, FileInfo, FileControl = FakeDisk.new(), Log = FakeLog.new()
@@ -51,6 +52,13 @@ test "a change that can't be saved isn't shown" {
   Fs.free_bytes = 0
   expect file.apply(:card(1, :delete), day(2)) fails io.Error { reason: :full, .. }
   expect file.board.cards.size == 1 and open().board == file.board
+}
+
+test "a new board that can't be saved leaves no file" {
+  var file = open()
+  Fs.free_bytes = 0
+  expect file.apply(:add_card("A card", 0, false), day(1)) fails io.Error { reason: :full, .. }
+  expect file.board.cards.is_empty() and not io.exists("board.json")
 }
 
 test "if the file goes missing, the next change saves the whole board" {
@@ -122,4 +130,29 @@ test "nor one whose save failed at its very last step" {
   simulate(replay: "error(Disk.sync_yielding, 2, failed(other))", () => add_and_look())
   expect Log.lines == ["0", "1"]
   expect_no_loss_in_power_cut()
+}
+
+test "of several changes at once, those said to be saved are, and those said not to be aren't" {
+  _ = with_cards(each(0, 1))
+  titles: List<Name> = ["Ann's", "Bo's", "Cy's"]
+  var verdicts = List<Bool?>()
+  simulate(() => {
+    verdicts = tasks.map(titles, title => {
+      var file = open() catch _ { return false }
+      file.apply(:add_card(title, 0, false), day(1)) catch e {
+        return if e is Unconfirmed(_) { none } else { false }
+      }
+
+      true
+    })
+  })
+
+  cards = open().board.cards
+  for index, title in titles {
+    count = cards.count(card => card.title == title)
+    expect match verdicts[index] {
+      some(is_saved) => count == if is_saved { 1 } else { 0 }
+      none => count <= 1
+    }
+  }
 }

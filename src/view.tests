@@ -104,6 +104,13 @@ test "a full disk is reported, and what was typed is kept" {
   expect ann.press("\r").contains("To do 2")
 }
 
+test "a change that reached the file isn't called unsaved, which would have it made twice" {
+  var ann = with_sample(), screen = ""
+  _ = ann.press("nOnly once")
+  simulate(replay: "error(Disk.sync_yielding, 2, failed(other))", () => screen = ann.press("\r"))
+  expect screen.contains("May not be saved") and screen.contains("To do 2")
+}
+
 test "a damaged file is reported until it's mended" {
   var ann = with_sample()
   good = io.read("board.json")
