@@ -30,6 +30,8 @@ pub fn BoardFile.open(path: Path) -> BoardFile {
 // Catches up with what teammates have saved. If the file has gone, the board stays as it is, and
 // the next change saves it again.
 pub fn BoardFile.refresh(edit self) {
+  claim identical(self, old self) or (succeeds and io.sync_parent returned _)
+
   contents = io.read(@path) catch io.Error { reason: :missing, .. } { return }
   if @is_known(contents) { return }
   board = json.decode_saved<Board>(contents)
@@ -45,6 +47,8 @@ pub fn BoardFile.refresh(edit self) {
 // are checked against the newest board, and `board` never shows a change that wasn't saved.
 // If this fails with anything but `Unconfirmed`, the change wasn't made.
 pub fn BoardFile.apply(edit self, wanted: Change, today: Date) {
+  claim if succeeds { io.update returned _ } else { identical(self, old self) }
+
   var saved: (Board, List<u8>)? = none, before: List<u8>? = none
   io.update(@path, wait: max_wait, found => {
     var board = if found is some(contents) and not @is_known(contents) {

@@ -12,6 +12,10 @@ import ./app { App }
 import ./board_file { BoardFile }
 import ./view
 
+// Nothing writes a file but `io.update`, which takes turns with teammates and syncs what it saves.
+claim never uses files except [files.read, io.sync_parent, io.update]
+claim never uses io.update except [BoardFile.apply]
+
 // A task board that limits work in progress.
 data Options {
   file: cli.File?,  // where the board is kept, by default board.json

@@ -14,6 +14,12 @@ pub data Overview {
 }
 
 pub fn Overview.new(board: Board, today: Date) -> Overview {
+  // The screen is given the proved answers, for the whole board and for this day.
+  claim result.today == today and result.suggestion == pull.suggest(board, today)
+  claim every card in board.cards {
+    result.is_old(card) == aging.is_old(card, aging.usual_age(board.cards, today), today)
+  }
+
   lanes = board.layout.lane_order
   var cells = List.filled(board.layout.column_order.size, List.filled(lanes.size, List<Size>()))
   for index, card in board.cards {

@@ -38,6 +38,13 @@ pub fn suggest(board: Board, today: Date) -> Pull? {
     }
   }
 
+  // A tie goes to the lowest number.
+  claim if result is some(pull) {
+    every card in board.cards[..pull.index] {
+      if can_pull(board, card, pull.position) { goes_before(board.cards[pull.index], card, today) }
+    }
+  }
+
   for position in reverse 1..board.layout.column_order.size {
     if best_for(board, position, today) is some(index) { return Pull { index, position } }
   }
@@ -56,6 +63,12 @@ fn best_for(board: Board, position: Size, today: Date) -> Size? {
   claim if result is some(index) {
     every card in board.cards {
       if can_pull(board, card, position) { not goes_before(card, board.cards[index], today) }
+    }
+  }
+
+  claim if result is some(index) {
+    every card in board.cards[..index] {
+      if can_pull(board, card, position) { goes_before(board.cards[index], card, today) }
     }
   }
 
