@@ -1,4 +1,4 @@
-import ./helpers { day, put, sample_board, to_do }
+import ./helpers { day, put, rearranged_board, review, sample_board, to_do }
 
 fn drawn(board: Board, size: (Int, Int), cursor: Cursor = Cursor {}) -> Text {
   var frame = Frame.new(size)
@@ -20,6 +20,33 @@ test "each card shows its number, age and flags, and an arrow marks the one to p
                        │ Slow search       │                   │
                        │  #5 4d blocked    │                   │
     """
+}
+
+test "columns and lanes are drawn in the team's order, each with its own cards" {
+  expect drawn(rearranged_board(), (100, 6)) == """
+     To do 1           │ Test 0            │ Review 1/2        │ Doing 3/3 full    │ Done 2
+     Fixes ────────────┼───────────────────┼───────────────────┼───────────────────┼────────────────────
+     (empty)           │                   │                   │→Crash at login !1d│ Typo in footer   2d
+                       │                   │                   │ Slow search    ✗4d│
+     Features ─────────┼───────────────────┼───────────────────┼───────────────────┼────────────────────
+     Invite a teamm… 2d│                   │ Export to CSV *17d│ Dark mode       5d│ Sign-up form     6d
+    """
+}
+
+test "a card shows all of its flags, and has no arrow while it's blocked" {
+  var board = Board.new()
+  _ = put(edit board, layout.done)
+  index = put(edit board, review, is_urgent: true)
+  board.set_blocked(index, true)
+  expect drawn(board, (160, 7)).contains("#2 19d urgent blocked old")
+  expect drawn(board, (80, 5)).contains("!✗*19d")
+  expect not drawn(board, (80, 7)).contains("→")
+}
+
+test "finished cards are listed with the latest first" {
+  var board = Board.new()
+  for moved in [5, 9, 7] { _ = put(edit board, layout.done, moved: moved) }
+  expect Overview.new(board, day(20)).cells[3][0] == [1, 2, 0]
 }
 
 test "cards shrink to one row before any work in progress is hidden" {

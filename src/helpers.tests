@@ -48,3 +48,13 @@ pub fn sample_board() -> Board {
   board.set_blocked(4, true)
   board
 }
+
+// The same cards, after the team has added Test, put Review before Doing and Fixes on top. A
+// position then can't pass for an id, as it can on a new board.
+pub fn rearranged_board() -> Board {
+  var board = sample_board()
+  board.arrange(:add_column("Test", to_do))
+  board.arrange(:swap_columns(doing, review))
+  board.arrange(:swap_lanes(0, 1))
+  board
+}

@@ -22,10 +22,12 @@ pub fn User.new(time_zone: Str = "UTC0") -> User {
   user
 }
 
-// Opens the sample board, at noon on day 20.
-pub fn with_sample() -> User {
+pub fn with_sample() -> User { with_board(sample_board()) }
+
+// Opens the board at noon on day 20.
+pub fn with_board(board: Board) -> User {
   _ = tasks.sleep(day(20).start_of_day() + 12h - Clock.now())
-  io.save("board.json", json.encode(sample_board()))
+  io.save("board.json", json.encode(board))
   User.new()
 }
 

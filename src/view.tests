@@ -1,9 +1,10 @@
 import io
+import json
 import system { FakeDisk, FakeLog }
 import tasks
-import ./helpers { day, doing, review, to_do }
+import ./helpers { day, doing, rearranged_board, review, to_do }
 import ./layout { done }
-import ./user { User, escape, saved, with_sample }
+import ./user { User, escape, saved, with_board, with_sample }
 
 with Fs, Disk, FileInfo, FileControl = FakeDisk.new(), Log = FakeLog.new()
 
@@ -34,6 +35,18 @@ test "a new card goes to the first column of the cursor's lane, and is carried f
   expect saved().cards[0].lane == 0
 }
 
+test "keys follow the team's order of columns and lanes" {
+  var ann = with_board(rearranged_board())
+  expect ann.screen().contains("Pull next, into Done: #6")
+  expect ann.press("pp").contains("Pull next, into Doing: #3")
+  expect saved().cards.filter(card => card.column() == done).map(card => card.id) == [1, 2, 4, 6]
+  _ = ann.press("hhhhkkknA fix\r")
+  expect saved().cards[7].lane == 1
+  _ = ann.press("LLJ")
+  expect saved().cards[7].history.moves.map(move => move.to) == [to_do, 4, review]
+  expect saved().cards[7].lane == 0
+}
+
 test "a blank title is refused, and Esc adds nothing" {
   var ann = User.new()
   expect ann.press("n \r").contains("It can't be blank.")
@@ -52,6 +65,7 @@ test "a full column says why it refuses a card, until the next key" {
 test "reopening a finished card asks first" {
   var ann = with_sample()
   expect ann.press("lllH").contains("Reopen #1?")
+  expect ann.press("nm\r").contains("Reopen #1?")
   _ = ann.press("n")
   expect saved().cards[0].column() == done
   expect ann.press("Hy").contains("#1 19d old")
@@ -70,6 +84,20 @@ test "the day on which the clocks go forward is one day, though it has 23 hours"
   _ = ann.press("nA card\r")
   expect ann.wait(22h).contains("#1 0d")
   expect ann.wait(1h).contains("#1 1d")
+}
+
+test "the user's date is used from the first screen, and from the stroke of midnight" {
+  io.save("board.json", json.encode(helpers.sample_board()))
+
+  // It's 23:00 on day 19 for Ann, though day 20 has begun in UTC.
+  _ = tasks.sleep(day(20).start_of_day() + 9h - Clock.now())
+  var ann = User.new("WEST+10")
+  expect ann.screen().contains("#7 1d")
+
+  // The screen hasn't been refreshed when the key comes.
+  _ = tasks.sleep(1h)
+  _ = ann.press("llL")
+  expect saved().cards[2].history.latest().on == day(20)
 }
 
 test "a card that was moved tomorrow, by a teammate in the east, isn't dated backward" {
@@ -187,6 +215,14 @@ test "deleting asks first, and deletes the card that it asked about" {
   _ = ann.wait(1s)
   expect ann.press("y").contains("Someone else has just changed that.")
   expect saved().cards.map(card => card.id) == [1, 2, 3, 4, 5, 7]
+}
+
+test "a question that's answered no, or escaped, changes nothing" {
+  var ann = with_sample()
+  before = saved()
+  _ = ann.press(each("x", "lllH", "s\tx"))
+  expect not ann.press(each("n", escape)).contains("y for yes")
+  expect saved() == before
 }
 
 test "? lists the keys" {
