@@ -53,6 +53,4 @@ fn upper_median(ages: [Int]) -> Int? {
 proof fn count_below(sorted: [Int], index: Int, bound: Int) {
   require sorted.is_sorted(), 0 <= index < sorted.size
   claim (sorted[index] < bound) == (sorted.count(item => item < bound) > index)
-
-  if sorted[index] >= bound { prove sorted[index..].count(item => item < bound) == 0 }
 }

@@ -92,7 +92,6 @@ fn is_within_limit(cards: [Card], column: ColumnId, limit: Limit?) -> Bool {
   // Both the code and the board's claim rely on this, so it's held to the rule's own words.
   claim result == fits(cards, column, limit)
 
-  proof count_by_urgency(cards, column)
   most = limit else return true
   cards.count(card => card.column() == column) - 1 <= most
     and cards.count(card => card.column() == column and not card.is_urgent) <= most

@@ -25,7 +25,6 @@ fn time_by_column(board: Board, today: Date) -> List<ColumnTime> {
 
   var totals = List.filled(board.layout.columns.size, ColumnTime {})
   for index, card in board.cards {
-    invariant totals.size == board.layout.columns.size
     invariant every column, total in totals {
       total.days == board.cards[..index].sum(earlier => days_spent(earlier.history, column, today))
     }
@@ -51,7 +50,6 @@ fn add_card(edit totals: List<ColumnTime>, days_in: Map<ColumnId, Int>) {
   }
 
   for column, days in days_in {
-    invariant totals.size == (old totals).size
     invariant every id, total in totals {
       was = (old totals)[id]
       if days_in.get(id) is some(added) and not _rest.has(id) {
