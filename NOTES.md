@@ -10,6 +10,9 @@
   days in every column, the first included, have to add up to its age.
 - **May a limit be set below what the column holds?** We refuse that, unless the one card too many
   is urgent, so that rule 1 has no exception. A team lowers a limit as the cards drain.
+- **Should an open board refuse a file that has gone back in time?** We follow the file, so that a
+  backup can be restored. So rule 6 doesn't hold if someone replaces the file, or deletes it and a
+  copy that's behind, or newly started, saves first.
 
 ## Rules that must always hold
 1. A full column accepts only an urgent card, and just one of those at a time. So no column is ever
@@ -19,6 +22,7 @@
 4. A card's days in each column add up to its age, even after it has moved backward.
 5. A card is flagged as old exactly when it's unfinished, and older than most finished cards were.
 6. A change that the board has shown is never lost, even if a teammate has the same board open.
+7. A change does what was asked and nothing else, and one that's refused does nothing.
 
 ## Other rules
 - A limit is a whole number from 1 up, and counts the column's cards in every lane, blocked or not.

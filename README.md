@@ -40,21 +40,40 @@ changes within a second or so.
 Where there's no room for words, `!` means urgent, `✗` blocked and `*` old.
 
 ## What's proved
-- A move to another column is accepted exactly when that column has room, or the card is urgent and
-  no urgent card is there. A new card is never accepted otherwise. No column is ever over its limit
-  by more than one card, which is urgent. A refused change leaves the board as it was.
-- A blocked or finished card is never suggested. The suggested card can be pulled, none can be
-  pulled further to the right, and there's a suggestion whenever there can be. Within a column,
-  urgent cards come first, and then the oldest.
-- A card's days in each column are never negative and add up to its age, whatever its moves. The
-  report's days add up to the ages of all the cards. That each day goes to the right column is only
-  tested.
-- A card counts as old exactly when it's unfinished, and older than over half of the finished cards
-  were.
+- **Limits.** A card gets into a column, whether it's new or moved, only if the column has room, or
+  the card is urgent and no urgent card is there. No column is ever over its limit by more than one
+  card, which is urgent.
+- **Which changes are accepted.** Saving aside, a new card or a move is refused only for a limit,
+  because it names a card, column or lane that has gone, because the card isn't where it was seen or
+  is already there, or because card numbers have run out. A pull is also refused if the card is
+  blocked. Any other edit of a card, column, limit or lane is refused exactly when NOTES.md says.
+- **What a change does.** One that's accepted does what was asked and nothing else: the other cards,
+  the rest of this card, its earlier moves, and the other columns and lanes stay as they were. Only
+  a removed lane's cards change lane with it. One that's refused leaves the board as it was. A
+  card's number is never used again.
+- **The suggestion.** A blocked or finished card is never suggested. The suggested card can be
+  pulled, none can be pulled further to the right, and there's a suggestion whenever there can be.
+  Within a column, urgent cards come first, then the oldest, and then the lowest number.
+- **Days.** Each day of a card's age goes to the column where the card was when that day ended. So
+  its days are never negative and add up to its age, whatever its moves. For each column, the report
+  adds up those days over all the cards, and counts the cards that have been there.
+- **Old cards.** A card counts as old exactly when it's unfinished, and older than over half of the
+  finished cards were.
+- **The file.** A change is taken as made only after its save has succeeded, and what's read from
+  the file is taken up only after a sync. Nothing else in the program writes a file.
+
+The proofs start from a change and a date, and stop at the numbers and cards that the screen is
+given. They don't rule out a panic.
 
 ## What's only tested or checked
-- The screen and the keys are tested, including that they show the answers above.
-- Saving is tested with crashes, power cuts, a full disk and several copies at once.
+- The keys and the screen are tested: that each key asks for the right change, that the screen shows
+  the answers above, with each card in its cell, and the report's averages.
+- That the date is the one in the user's time zone is tested, east and west of UTC, at midnight and
+  across a change of the clocks.
+- That the file holds what was shown, and that no teammate's change is lost, is tested with crashes,
+  power cuts, a full or failing disk and several copies at once. So is that "Not saved" is true.
+  Nothing protects a board from another program that deletes or replaces its file.
+- Random runs of every kind of change are compared with a plain model of the board.
 - A file is checked each time it's read. One that's damaged, or was edited to break a limit, is
   refused and left alone.
 - The built program is run on a board of 20,000 cards.
