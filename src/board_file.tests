@@ -1,3 +1,4 @@
+import file_details
 import sim
 import system { FakeDisk, FakeLog }
 import tasks
@@ -129,6 +130,28 @@ test "nor is a card that was seen in the file, after a save that stopped halfway
 test "nor one whose save failed at its very last step" {
   simulate(replay: "error(Disk.sync_yielding, 2, failed(other))", () => add_and_look())
   expect Log.lines == ["0", "1"]
+  expect_no_loss_in_power_cut()
+}
+
+// Makes board.json lead to a file in another folder, through this many links.
+fn link_to_team_folder(links: Int) {
+  io.make_folders("team")
+  io.make_folders("between")
+  if links == 2 {
+    file_details.make_symlink("../team/board.json", "between/board.json")
+  }
+
+  file_details.make_symlink(
+    if links == 2 { "between/board.json" } else { "team/board.json" },
+    "board.json",
+  )
+  io.sync("between")
+  io.sync(".")
+}
+
+test "nor one in a file that's reached through a link" {
+  link_to_team_folder(each(1, 2))
+  simulate(() => sim.with_crashes(() => add_and_look()))
   expect_no_loss_in_power_cut()
 }
 
