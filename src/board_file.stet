@@ -1,4 +1,5 @@
 // A board that's kept in a JSON file, which several people may have open at once.
+import file_details
 import io
 import json
 import time { Date }
@@ -31,14 +32,17 @@ pub fn BoardFile.open(path: Path) -> BoardFile {
 // the next change saves it again.
 pub fn BoardFile.refresh(edit self) {
   claim identical(self, old self) or (succeeds and io.sync_parent returned _)
+  claim before io.sync_parent(synced) { io.read(synced, _) returned _ }
 
-  contents = io.read(@path) catch io.Error { reason: :missing, .. } { return }
+  // If the user named a link, a save replaces the file that it leads to, in that file's folder.
+  real_path = file_details.resolve_link(@path)
+  contents = io.read(real_path) catch io.Error { reason: :missing, .. } { return }
   if @is_known(contents) { return }
   board = json.decode_saved<Board>(contents)
 
   // Whoever saved it may have died, or may still be busy, between renaming the file and syncing its
   // name. A power cut would then take back a change that this copy had shown.
-  io.sync_parent(@path)
+  io.sync_parent(real_path)
   @board = Frozen.of(board)
   @contents = Frozen.of(contents)
 }
