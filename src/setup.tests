@@ -62,3 +62,10 @@ test "a teammate removes the selected lane" {
   expect ann.press("\r").contains("Someone else has just changed that")
   expect ann.press(escape + escape).contains("Pull next")
 }
+
+test "two people who both put Doing after Review don't cancel each other out" {
+  var ann = with_sample(), bo = User.new()
+  _ = bo.press("sjJ")
+  _ = ann.press("sjJ")
+  expect saved_columns().map(column => column.0) == ["To do", "Review", "Doing", "Done"]
+}

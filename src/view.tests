@@ -200,6 +200,16 @@ test "a title is edited from what it was" {
   expect saved().cards[3].title == "Dark mode, at last"
 }
 
+test "a title that a teammate changes while it's being edited isn't overwritten" {
+  var ann = with_sample(), bo = User.new()
+  _ = ann.press("le")
+  _ = bo.press("le for iOS\r")
+  _ = ann.wait(1s)
+  screen = ann.press("!\r")
+  expect saved().cards[3].title == "Dark mode for iOS"
+  expect screen.contains("Someone else has just changed that.")
+}
+
 test "a blocked card stays blocked and unsuggested, whatever else is done to it" {
   var ann = with_sample()
   _ = ann.press("llb")
