@@ -7,7 +7,7 @@ import ./board { Board, Card, CardId }
 import ./board_file { BoardFile, Unconfirmed }
 import ./change { CardChange, Change }
 import ./grid { Cursor }
-import ./layout { ColumnId, LaneId }
+import ./layout { Column, ColumnId, LaneId, Name }
 import ./overview { Overview, cell_of }
 import ./refusal { Refusal }
 
@@ -15,7 +15,7 @@ import ./refusal { Refusal }
 // while it's open.
 pub type Dialog =
   | new_card(lane: LaneId, is_urgent: Bool)
-  | retitle(CardId)
+  | retitle(CardId, from: Name)
   | move(CardId, from: ColumnId)
   | reopen(CardId, to: ColumnId)
   | delete(CardId, title: Text)
@@ -23,11 +23,11 @@ pub type Dialog =
   | report
   | help
   | new_column(after: ColumnId)
-  | rename_column(ColumnId)
-  | limit(ColumnId, name: Text)
+  | rename_column(ColumnId, from: Name)
+  | limit(ColumnId, from: Column)
   | remove_column(ColumnId, name: Text)
   | new_lane(after: LaneId)
-  | rename_lane(LaneId)
+  | rename_lane(LaneId, from: Name)
   | remove_lane(LaneId, name: Text)
 
 pub type App {
@@ -187,9 +187,9 @@ pub fn App.carry_across(edit self, step: Int) {
 }
 
 pub fn App.carry_down(edit self, step: Int) {
-  if @board().layout.lane_order.get(@cursor.lane + step) is some(lane) {
-    @change_selected(:set_lane(lane))
-  }
+  card = @selected() else return
+  to = @board().layout.lane_order.get(@cursor.lane + step) else return
+  @change_selected(:set_lane(card.lane, to))
 }
 
 // Takes the suggestion, which is the card that the arrow points to.

@@ -286,7 +286,7 @@ pub fn Board.delete_card(edit self, index: Size) {
 
 pub spec fn may_arrange(board: Board, change: LayoutChange) -> Bool {
   layout.may_change(board.layout, change) and match change {
-    :set_limit(id, limit) => fits(board.cards, id, limit)
+    :set_limit(id, _, limit) => fits(board.cards, id, limit)
     :remove_column(id) => every card in board.cards { card.column() != id }
     else => true
   }

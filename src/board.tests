@@ -68,16 +68,16 @@ test "there's an end to card numbers" {
 
 test "a limit can't be set below what the column holds, apart from one urgent card" {
   var board = with_full_review()
-  expect board.arrange(:set_limit(review, 1)) fails :limit_too_low("Review")
+  expect board.arrange(:set_limit(review, 2, 1)) fails :limit_too_low("Review")
   board.set_urgent(0, true)
-  board.arrange(:set_limit(review, 1))
-  board.arrange(:set_limit(review, none))
+  board.arrange(:set_limit(review, 2, 1))
+  board.arrange(:set_limit(review, 1, none))
   _ = put(edit board, review)
 }
 
 test "a limit on the first column holds for new cards" {
   var board = Board.new()
-  board.arrange(:set_limit(to_do, 1))
+  board.arrange(:set_limit(to_do, none, 1))
   _ = put(edit board, to_do)
   expect put(edit board, to_do) fails :full("To do")
   _ = put(edit board, to_do, is_urgent: true)
@@ -104,7 +104,7 @@ test "the column for finished cards stays last, with no limit" {
   var board = Board.new()
   done = layout.done
   change: LayoutChange =
-    each(:set_limit(done, 5), :swap_columns(review, done), :remove_column(done))
+    each(:set_limit(done, none, 5), :swap_columns(review, done), :remove_column(done))
   expect board.arrange(change) fails :done_is_fixed("Done")
   board.arrange(:add_column("Release", done))
   expect board.layout.column_order == [to_do, doing, review, 4, done]

@@ -2,6 +2,8 @@
 //
 // A change is made to the board as it's saved, which a teammate may have changed since the user
 // last saw it. So a change names cards by number, and says what the user wanted and not "toggle".
+// One that replaces something also says what the user saw there, and is refused if that has
+// changed.
 import time { Date }
 import ./board {
   Board, Card, CardId, has_added, has_arranged, has_deleted, has_moved, has_replaced, may_add,
@@ -19,8 +21,8 @@ pub type CardChange =
   | move(from: ColumnId, to: ColumnId)
   // A move that follows a suggestion, which no longer stands if the card has been blocked since.
   | pull(from: ColumnId, to: ColumnId)
-  | set_lane(LaneId)
-  | set_title(Name)
+  | set_lane(from: LaneId, to: LaneId)
+  | set_title(from: Name, to: Name)
   | set_urgent(Bool)
   | set_blocked(Bool)
   | delete
@@ -39,9 +41,10 @@ spec fn may_change_card(was: Board, card: Card, change: CardChange) -> Bool {
   match change {
     :move(from, to) => card.column() == from and may_move(was, card, to)
     :pull(from, to) => card.column() == from and may_move(was, card, to) and not card.is_blocked
-    :set_lane(lane) => was.layout.lane_order.has(lane)
+    :set_lane(from, to) => card.lane == from and was.layout.lane_order.has(to)
+    :set_title(from, _) => card.title == from
     :set_urgent(is_urgent) => is_urgent or not must_stay_urgent(was, card)
-    :set_title(_) | :set_blocked(_) | :delete => true
+    :set_blocked(_) | :delete => true
   }
 }
 
@@ -66,8 +69,8 @@ spec fn has_changed_card(
   card = was.cards.get(index) else return false
   match change {
     :move(_, to) | :pull(_, to) => has_moved(was, now, index, to, today)
-    :set_lane(lane) => has_replaced(was, now, index, Card { ..card, lane })
-    :set_title(title) => has_replaced(was, now, index, Card { ..card, title })
+    :set_lane(_, lane) => has_replaced(was, now, index, Card { ..card, lane })
+    :set_title(_, title) => has_replaced(was, now, index, Card { ..card, title })
     :set_urgent(is_urgent) => has_replaced(was, now, index, Card { ..card, is_urgent })
     :set_blocked(is_blocked) => has_replaced(was, now, index, Card { ..card, is_blocked })
     :delete => has_deleted(was, now, index)
@@ -94,8 +97,14 @@ fn change_card(edit board: Board, id: CardId, change: CardChange, today: Date) {
       if board.cards[index].column() != from { fail Refusal.outdated }
       board.move_card(index, to, today)
     }
-    :set_lane(lane) => board.set_lane(index, lane)
-    :set_title(title) => board.set_title(index, title)
+    :set_lane(from, to) => {
+      if board.cards[index].lane != from { fail Refusal.outdated }
+      board.set_lane(index, to)
+    }
+    :set_title(from, to) => {
+      if board.cards[index].title != from { fail Refusal.outdated }
+      board.set_title(index, to)
+    }
     :set_urgent(is_urgent) => board.set_urgent(index, is_urgent)
     :set_blocked(is_blocked) => board.set_blocked(index, is_blocked)
     :delete => board.delete_card(index)

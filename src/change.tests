@@ -26,15 +26,26 @@ type Step =
   | delete(card: Pick)
   | stale_move(card: Pick, from: Pick, to: Pick)
   | stale_pull(card: Pick, to: Pick)
+  | stale(StaleEdit)
   | add_column(after: Pick)
   | rename_column(Pick)
   | set_limit(Pick, SmallLimit?)
-  | swap_columns(Pick, Pick)
+  | swap_columns(left: Pick)
   | remove_column(Pick)
   | add_lane(after: Pick)
   | rename_lane(Pick)
-  | swap_lanes(Pick, Pick)
+  | swap_lanes(upper: Pick)
   | remove_lane(Pick)
+
+// An edit by someone who may have seen another title, name, lane, limit or order than is there now.
+type StaleEdit =
+  | retitle(card: Pick)
+  | set_lane(card: Pick, from: Pick, to: Pick)
+  | rename_column(Pick)
+  | set_limit(Pick, from: SmallLimit?, to: SmallLimit?)
+  | swap_columns(Pick, Pick)
+  | rename_lane(Pick)
+  | swap_lanes(Pick, Pick)
 
 type Pair { board: Board = Board.new(), model: Model = Model {}, today: Int = 1, changes: Int = 0 }
 
@@ -45,6 +56,30 @@ fn Pair.new_name(self) -> Name { Name.of("Name {@changes}") else panic("it isn't
 
 fn Pair.model_card(self, pick: Pick) -> read model.ModelCard? {
   @model.cards.first_where(card => card.id == @card(pick))
+}
+
+fn as_name(text: Str?) -> Name { Name.of(text else "Gone") else panic("it isn't blank") }
+fn as_limit(limit: Int?) -> Limit? { limit.map(n => Limit(n)) }
+
+fn place(places: [Place], id: Int) -> read Place? { places.first_where(each => each.id == id) }
+
+// The column or lane after this one, or itself if there's none.
+fn next_after(places: [Place], id: Size) -> Size {
+  at = places.find_where(each => each.id == id) else return id
+  places.get(at + 1)?.id else id
+}
+
+fn Pair.stale_change(self, stale: StaleEdit) -> Change {
+  match stale {
+    :retitle(card) => :card(@card(card), :set_title("Earlier", @new_name()))
+    :set_lane(card, from, to) => :card(@card(card), :set_lane(@lane(from), @lane(to)))
+    :rename_column(column) => :layout(:rename_column(@column(column), "Doing", @new_name()))
+    :set_limit(column, from, to) =>
+      :layout(:set_limit(@column(column), as_limit(from), as_limit(to)))
+    :swap_columns(a, b) => :layout(:swap_columns(@column(a), @column(b)))
+    :rename_lane(lane) => :layout(:rename_lane(@lane(lane), "Fixes", @new_name()))
+    :swap_lanes(a, b) => :layout(:swap_lanes(@lane(a), @lane(b)))
+  }
 }
 
 fn Pair.work_change(self, work: Work) -> Change? {
@@ -64,20 +99,32 @@ fn Pair.work_change(self, work: Work) -> Change? {
 fn Pair.change_for(self, step: Step) -> Change? {
   match step {
     :work(work) => @work_change(work)
-    :retitle(card) => :card(@card(card), :set_title(@new_name()))
-    :set_lane(card, lane) => :card(@card(card), :set_lane(@lane(lane)))
+    :retitle(card) => :card(@card(card), :set_title(as_name(@model_card(card)?.title), @new_name()))
+    :set_lane(card, lane) =>
+      :card(@card(card), :set_lane(@model_card(card)?.lane else 0, @lane(lane)))
     :delete(card) => :card(@card(card), :delete)
     :stale_move(card, from, to) => :card(@card(card), :move(@column(from), @column(to)))
     :stale_pull(card, to) =>
       :card(@card(card), :pull(@model_card(card)?.column else done, @column(to)))
+    :stale(stale) => @stale_change(stale)
     :add_column(after) => :layout(:add_column(@new_name(), @column(after)))
-    :rename_column(column) => :layout(:rename_column(@column(column), @new_name()))
-    :set_limit(column, limit) => :layout(:set_limit(@column(column), limit.map(n => Limit(n))))
-    :swap_columns(a, b) => :layout(:swap_columns(@column(a), @column(b)))
+    :rename_column(pick) => {
+      id = @column(pick)
+      :layout(:rename_column(id, as_name(place(@model.columns, id)?.name), @new_name()))
+    }
+    :set_limit(pick, limit) => {
+      id = @column(pick)
+      :layout(:set_limit(id, as_limit(place(@model.columns, id)?.limit), as_limit(limit)))
+    }
+    :swap_columns(left) =>
+      :layout(:swap_columns(@column(left), next_after(@model.columns, @column(left))))
     :remove_column(column) => :layout(:remove_column(@column(column)))
     :add_lane(after) => :layout(:add_lane(@new_name(), @lane(after)))
-    :rename_lane(lane) => :layout(:rename_lane(@lane(lane), @new_name()))
-    :swap_lanes(a, b) => :layout(:swap_lanes(@lane(a), @lane(b)))
+    :rename_lane(pick) => {
+      id = @lane(pick)
+      :layout(:rename_lane(id, as_name(place(@model.lanes, id)?.name), @new_name()))
+    }
+    :swap_lanes(upper) => :layout(:swap_lanes(@lane(upper), next_after(@model.lanes, @lane(upper))))
     :remove_lane(lane) => :layout(:remove_lane(@lane(lane)))
   }
 }
@@ -152,7 +199,7 @@ fn Pair.compare(self) {
 // Starting with a few cards, and room for one in Doing, lets a short run fill a column.
 fn with_five_cards() -> Pair {
   var pair = Pair {}
-  expect pair.attempt(:layout(:set_limit(doing, 1)))
+  expect pair.attempt(:layout(:set_limit(doing, 3, 1)))
   opening: List<Work> = [
     :add(0, false),
     :add(1, false),

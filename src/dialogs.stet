@@ -5,7 +5,7 @@ import ./app { App, Dialog }
 import ./board { CardId }
 import ./change { Change }
 import ./flags { Flag }
-import ./layout { ColumnId, Limit, Name }
+import ./layout { Column, ColumnId, Limit, Name }
 import ./report
 
 pub const warning_style = Style { color: :red, bold: true }
@@ -16,7 +16,8 @@ pub fn show(edit app: App, dialog: Dialog) {
       title = if is_urgent { "New urgent card" } else { "New card" }
       ask_name(edit app, title, name => :add_card(name, lane, is_urgent))
     }
-    :retitle(id) => ask_name(edit app, "Title of #{id}", name => :card(id, :set_title(name)))
+    :retitle(id, from) =>
+      ask_name(edit app, "Title of #{id}", name => :card(id, :set_title(from, name)))
     :move(id, from) => choose_column(edit app, id, from)
     :reopen(id, to) => {
       question = "Its age will count the days since it was finished."
@@ -40,15 +41,16 @@ pub fn show(edit app: App, dialog: Dialog) {
     :help => frame(edit app, "Keys", "Esc closes", (edit _state) => help())
     :new_column(after) =>
       ask_name(edit app, "New column", name => :layout(:add_column(name, after)))
-    :rename_column(id) =>
-      ask_name(edit app, "Column name", name => :layout(:rename_column(id, name)))
-    :limit(id, name) => ask_limit(edit app, id, name)
+    :rename_column(id, from) =>
+      ask_name(edit app, "Column name", name => :layout(:rename_column(id, from, name)))
+    :limit(id, from) => ask_limit(edit app, id, from)
     :remove_column(id, name) => {
       consequence = "The days that cards have spent there will still be reported."
       confirm(edit app, "Remove {name}?", consequence, :layout(:remove_column(id)))
     }
     :new_lane(after) => ask_name(edit app, "New lane", name => :layout(:add_lane(name, after)))
-    :rename_lane(id) => ask_name(edit app, "Lane name", name => :layout(:rename_lane(id, name)))
+    :rename_lane(id, from) =>
+      ask_name(edit app, "Lane name", name => :layout(:rename_lane(id, from, name)))
     :remove_lane(id, name) => {
       consequence = "Any cards in it will go to the top lane."
       confirm(edit app, "Remove {name}?", consequence, :layout(:remove_lane(id)))
@@ -76,17 +78,17 @@ fn ask_name(edit app: App, title: Str, change_for: fn(Name) -> Change) {
   })
 }
 
-fn ask_limit(edit app: App, id: ColumnId, name: Str) {
-  frame(edit app, "Limit for {name}", "Enter saves, Esc cancels", (edit state) => {
+fn ask_limit(edit app: App, id: ColumnId, from: Column) {
+  frame(edit app, "Limit for {from.name}", "Enter saves, Esc cancels", (edit state) => {
     if not ui.text_input("limit", edit state.typed, placeholder: "a number of cards, or none") {
       return
     }
 
     typed = state.typed.trim().lower_ascii()
     if typed == "none" {
-      state.submit(:layout(:set_limit(id, none)))
+      state.submit(:layout(:set_limit(id, from.limit, none)))
     } else if typed.to_int() is some(number) and Limit.of(number) is some(limit) {
-      state.submit(:layout(:set_limit(id, limit)))
+      state.submit(:layout(:set_limit(id, from.limit, limit)))
     } else {
       state.warning = "Type a whole number from 1 up, or the word none."
     }

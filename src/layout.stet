@@ -52,15 +52,16 @@ pub fn Layout.new() -> Layout {
 }
 
 // A new column or lane goes after the one that's named, though never after the last column.
+// `from` is what the user saw, and a swap names two neighbors as they were seen.
 pub type LayoutChange =
   | add_column(Name, after: ColumnId)
-  | rename_column(ColumnId, Name)
-  | set_limit(ColumnId, Limit?)
-  | swap_columns(ColumnId, ColumnId)
+  | rename_column(ColumnId, from: Name, to: Name)
+  | set_limit(ColumnId, from: Limit?, to: Limit?)
+  | swap_columns(left: ColumnId, right: ColumnId)
   | remove_column(ColumnId)
   | add_lane(Name, after: LaneId)
-  | rename_lane(LaneId, Name)
-  | swap_lanes(LaneId, LaneId)
+  | rename_lane(LaneId, from: Name, to: Name)
+  | swap_lanes(upper: LaneId, lower: LaneId)
   | remove_lane(LaneId)
 
 // Whether the change would be allowed on a board with no cards.
@@ -68,23 +69,29 @@ pub spec fn may_change(layout: Layout, change: LayoutChange) -> Bool {
   columns = layout.column_order
   lanes = layout.lane_order
   match change {
-    :add_column(_, id) | :rename_column(id, _) => columns.has(id)
-    :set_limit(id, _) => columns.has(id) and id != done
-    :swap_columns(a, b) => columns.has(a) and columns.has(b) and a != done and b != done
+    :add_column(_, id) => columns.has(id)
+    :rename_column(id, from, _) => columns.has(id) and layout.columns[id].name == from
+    :set_limit(id, from, _) => columns.has(id) and id != done and layout.columns[id].limit == from
+    :swap_columns(left, right) => is_just_before(columns, left, right) and right != done
     :remove_column(id) => columns.has(id) and id != done and columns.size > 2
-    :add_lane(_, id) | :rename_lane(id, _) => lanes.has(id)
-    :swap_lanes(a, b) => lanes.has(a) and lanes.has(b)
+    :add_lane(_, id) => lanes.has(id)
+    :rename_lane(id, from, _) => lanes.has(id) and layout.lanes[id] == from
+    :swap_lanes(upper, lower) => is_just_before(lanes, upper, lower)
     :remove_lane(id) => lanes.has(id) and lanes.size > 1
   }
+}
+
+spec fn is_just_before(order: [Size], first: Size, second: Size) -> Bool {
+  order.find(first) is some(i) and order.find(second) is some(j) and j == i + 1
 }
 
 // Whether `now` is `was` with this change and no other.
 pub spec fn has_changed(was: Layout, now: Layout, change: LayoutChange) -> Bool {
   columns = match change {
     :add_column(name, _) => now.columns == was.columns + [Column { name, limit: none }]
-    :rename_column(id, name) => was.columns.get(id) is some(column)
+    :rename_column(id, _, name) => was.columns.get(id) is some(column)
       and now.columns == was.columns.with_item_at(id, Column { ..column, name })
-    :set_limit(id, limit) => was.columns.get(id) is some(column)
+    :set_limit(id, _, limit) => was.columns.get(id) is some(column)
       and now.columns == was.columns.with_item_at(id, Column { ..column, limit })
     else => now.columns == was.columns
   }
@@ -104,7 +111,8 @@ pub spec fn has_changed(was: Layout, now: Layout, change: LayoutChange) -> Bool 
 
   lanes = match change {
     :add_lane(name, _) => now.lanes == was.lanes + [name]
-    :rename_lane(id, name) => id < was.lanes.size and now.lanes == was.lanes.with_item_at(id, name)
+    :rename_lane(id, _, name) =>
+      id < was.lanes.size and now.lanes == was.lanes.with_item_at(id, name)
     else => now.lanes == was.lanes
   }
 
@@ -145,15 +153,21 @@ pub fn Layout.apply(edit self, change: LayoutChange) {
       @column_order.insert(position, @columns.size)
       @columns.push(Column { name })
     }
-    :rename_column(id, name) => {
+    :rename_column(id, from, to) => {
       _ = position_in(@column_order, id)
-      @columns[id].name = name
+      if @columns[id].name != from { fail Refusal.outdated }
+      @columns[id].name = to
     }
-    :set_limit(id, limit) => {
+    :set_limit(id, from, to) => {
       _ = @working_position(id)
-      @columns[id].limit = limit
+      if @columns[id].limit != from { fail Refusal.outdated }
+      @columns[id].limit = to
     }
-    :swap_columns(a, b) => @column_order.swap(@working_position(a), @working_position(b))
+    :swap_columns(left, right) => {
+      position = @working_position(left)
+      if @working_position(right) != position + 1 { fail Refusal.outdated }
+      @column_order.swap(position, position + 1)
+    }
     :remove_column(id) => {
       position = @working_position(id)
       if @column_order.size == 2 { fail Refusal.last_column }
@@ -163,11 +177,16 @@ pub fn Layout.apply(edit self, change: LayoutChange) {
       @lane_order.insert(position_in(@lane_order, after) + 1, @lanes.size)
       @lanes.push(name)
     }
-    :rename_lane(id, name) => {
+    :rename_lane(id, from, to) => {
       _ = position_in(@lane_order, id)
-      @lanes[id] = name
+      if @lanes[id] != from { fail Refusal.outdated }
+      @lanes[id] = to
     }
-    :swap_lanes(a, b) => @lane_order.swap(position_in(@lane_order, a), position_in(@lane_order, b))
+    :swap_lanes(upper, lower) => {
+      position = position_in(@lane_order, upper)
+      if position_in(@lane_order, lower) != position + 1 { fail Refusal.outdated }
+      @lane_order.swap(position, position + 1)
+    }
     :remove_lane(id) => {
       position = position_in(@lane_order, id)
       if @lane_order.size == 1 { fail Refusal.last_lane }

@@ -48,6 +48,18 @@ fn position(places: [Place], id: Int) -> Int {
   places.find_where(place => place.id == id) else fail Refused {}
 }
 
+fn rename(edit places: [Place], id: Int, from: Str, to: Str) {
+  edit place = places[position(places, id)]
+  insist(place.name == from)
+  place.name = to
+}
+
+fn swap_neighbors(edit places: [Place], first: Int, second: Int) {
+  at = position(places, first)
+  insist(places.get(at + 1)?.id == second)
+  places.swap(at, at + 1)
+}
+
 fn Model.accepts(self, column: Place, is_urgent: Bool) -> Bool {
   limit = column.limit else return true
   there = @cards.filter(card => card.column == column.id)
@@ -95,8 +107,10 @@ fn Model.change_card(edit self, index: Int, change: CardChange) {
       insist(not @cards[index].is_blocked)
       @move(index, from, to)
     }
-    :set_lane(lane) => @cards[index].lane = @lanes[position(@lanes, lane)].id
-    :set_title(title) => @cards[index].title = title
+    :set_lane(from, to) => {
+      insist(replace(edit @cards[index].lane, @lanes[position(@lanes, to)].id) == from)
+    }
+    :set_title(from, to) => insist(replace(edit @cards[index].title, to) == from)
     :set_urgent(is_urgent) => @cards[index].is_urgent = is_urgent
     :set_blocked(is_blocked) => @cards[index].is_blocked = is_blocked
     :delete => _ = @cards.remove(index)
@@ -120,9 +134,16 @@ fn Model.arrange(edit self, change: LayoutChange) {
       @columns.insert(at, Place { id: @columns_made, name })
       @columns_made += 1
     }
-    :rename_column(id, name) => @columns[position(@columns, id)].name = name
-    :set_limit(id, limit) => @columns[position(working, id)].limit = limit
-    :swap_columns(a, b) => @columns.swap(position(working, a), position(working, b))
+    :rename_column(id, from, to) => rename(edit @columns, id, from, to)
+    :set_limit(id, from, to) => {
+      edit column = @columns[position(working, id)]
+      insist(column.limit == from)
+      column.limit = to
+    }
+    :swap_columns(left, right) => {
+      insist(right != finished)
+      swap_neighbors(edit @columns, left, right)
+    }
     :remove_column(id) => {
       insist(working.size > 1)
       _ = @columns.remove(position(working, id))
@@ -131,8 +152,8 @@ fn Model.arrange(edit self, change: LayoutChange) {
       @lanes.insert(position(@lanes, after) + 1, Place { id: @lanes_made, name })
       @lanes_made += 1
     }
-    :rename_lane(id, name) => @lanes[position(@lanes, id)].name = name
-    :swap_lanes(a, b) => @lanes.swap(position(@lanes, a), position(@lanes, b))
+    :rename_lane(id, from, to) => rename(edit @lanes, id, from, to)
+    :swap_lanes(upper, lower) => swap_neighbors(edit @lanes, upper, lower)
     :remove_lane(id) => {
       insist(@lanes.size > 1)
       _ = @lanes.remove(position(@lanes, id))

@@ -35,8 +35,11 @@ fn columns(edit app: App) {
   id = order[app.setup_column]
   column = shown.columns[id]
   if ui.is_pressed(:char('a'), help: "add") { app.open(:new_column(id)) }
-  if ui.is_pressed(:char('e'), help: "rename") { app.open(:rename_column(id), column.name) }
-  if ui.is_pressed(:char('l'), help: "limit") { app.open(:limit(id, column.name)) }
+  if ui.is_pressed(:char('e'), help: "rename") {
+    app.open(:rename_column(id, column.name), column.name)
+  }
+
+  if ui.is_pressed(:char('l'), help: "limit") { app.open(:limit(id, column)) }
   if ui.is_pressed(:char('x'), help: "remove") { app.open(:remove_column(id, column.name)) }
   app.setup_column = step_or_swap(edit app, order, app.setup_column, (a, b) => :swap_columns(a, b))
 }
@@ -48,9 +51,10 @@ fn lanes(edit app: App) {
     ui.list("lanes", order.size, app.setup_lane, row => ui.label(shown.lanes[order[row]]))
 
   id = order[app.setup_lane]
+  name = shown.lanes[id]
   if ui.is_pressed(:char('a'), help: "add") { app.open(:new_lane(id)) }
-  if ui.is_pressed(:char('e'), help: "rename") { app.open(:rename_lane(id), shown.lanes[id]) }
-  if ui.is_pressed(:char('x'), help: "remove") { app.open(:remove_lane(id, shown.lanes[id])) }
+  if ui.is_pressed(:char('e'), help: "rename") { app.open(:rename_lane(id, name), name) }
+  if ui.is_pressed(:char('x'), help: "remove") { app.open(:remove_lane(id, name)) }
   app.setup_lane = step_or_swap(edit app, order, app.setup_lane, (a, b) => :swap_lanes(a, b))
 }
 
@@ -64,10 +68,12 @@ fn step_or_swap(
 ) -> Size {
   var selected = row
   for way in [Direction.up, Direction.down] {
-    neighbor = order.get(row + way.rows) else continue
-    if way.is_stepped() { selected = row + way.rows }
-    if way.is_carried() and app.commit(:layout(swap_of(order[row], neighbor))) {
-      selected = row + way.rows
+    next = row + way.rows
+    if not 0 <= next < order.size { continue }
+    if way.is_stepped() { selected = next }
+    first = min(row, next)
+    if way.is_carried() and app.commit(:layout(swap_of(order[first], order[first + 1]))) {
+      selected = next
     }
   }
 

@@ -90,6 +90,8 @@ test "an edit never undoes one that a teammate has made since it was begun" {
   at_last = facts(saved())
   for subject, _ in before { expect after_bo.has(subject) or not at_last.has(subject) }
   for subject, value in after_bo {
+    // A removed lane's cards go to the top lane, even one that has only just arrived.
+    if subject.starts_with("lane of") and not at_last.has("name of lane {value}") { continue }
     if before.get(subject) != value and at_last.get(subject) is some(last) {
       expect (subject, last) == (subject, value)
     }

@@ -106,6 +106,6 @@ fn card_keys(edit app: App, card: Card) {
   }
 
   if ui.is_pressed(:enter) { app.open(:history(card.id)) }
-  if ui.is_pressed(:char('e')) { app.open(:retitle(card.id), card.title) }
+  if ui.is_pressed(:char('e')) { app.open(:retitle(card.id, card.title), card.title) }
   if ui.is_pressed(:char('x')) { app.open(:delete(card.id, card.title)) }
 }
