@@ -194,6 +194,15 @@ test "m takes a card past a full column, but not into it" {
   expect saved().cards[2].column() == to_do
 }
 
+test "m moves a card to the column that was chosen, though a teammate adds one before it" {
+  var ann = with_sample(), bo = User.new()
+  _ = ann.press("lm\x1b[B")
+  _ = bo.press("saReady\r")
+  _ = ann.wait(1s)
+  _ = ann.press("\r")
+  expect saved().cards[3].column() == review
+}
+
 test "a title is edited from what it was" {
   var ann = with_sample()
   _ = ann.press("le, at last\r")
