@@ -1,8 +1,8 @@
-// Two people edit the same card, column or lane at once, in every way that the keys allow.
+// Two people work on the same card, column or lane at once, in every way that the keys allow.
 import system { FakeDisk, FakeLog }
 import ./board { Board }
 import ./helpers { review, sample_board }
-import ./user { User, saved, with_board }
+import ./user { User, escape, saved, with_board }
 
 with Fs, Disk, FileInfo, FileControl = FakeDisk.new(), Log = FakeLog.new()
 
@@ -68,11 +68,17 @@ fn facts(board: Board) -> Map<Text, Text> {
   known
 }
 
-test "an edit never undoes one that a teammate has made since it was begun" {
-  set_time_limit(120s)
+// Its columns are To do, Doing, Review, Test and Done, and its lanes Features, Fixes and Chores.
+fn roomy_board() -> Board {
   var board = sample_board()
   board.arrange(:add_lane("Chores", 1))
   board.arrange(:add_column("Test", review))
+  board
+}
+
+test "an edit never undoes one that a teammate has made since it was begun" {
+  set_time_limit(120s)
+  board = roomy_board()
   var ann = with_board(board), bo = User.new()
   (anns_start, anns_end) = each(edits(5))
   (bos_start, bos_end) = each(edits(6))
@@ -96,4 +102,21 @@ test "an edit never undoes one that a teammate has made since it was begun" {
       expect (subject, last) == (subject, value)
     }
   }
+}
+
+test "whatever is selected stays selected, however a teammate rearranges the board" {
+  var ann = with_board(roomy_board()), bo = User.new()
+  (select, act, subject, value) = each(
+    ("lj", "b", "6 is blocked", "true"),
+    ("jj", "nNew\r", "lane of 8", "2"),
+    ("ljm\x1b[B", "\r", "column of 6", "{review}"),
+    ("sjj", "e!\r", "name of column {review}", "Review!"),
+    ("sjj" + escape, "se!\r", "name of column {review}", "Review!"),
+    ("s\tjj", "e!\r", "name of lane 2", "Chores!"),
+  )
+  _ = ann.press(select)
+  _ = bo.press(each("saX\r", "sjJ", "sjjJ", "sjjjxy", "s\taX\r", "s\tjJ", "s\txy"))
+  _ = ann.wait(1s)
+  _ = ann.press(act)
+  expect facts(saved())[subject] == value
 }
