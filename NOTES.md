@@ -47,6 +47,8 @@
   just removed, a move of a card that they've just moved, or a pull of one that they've just blocked.
 - An edit of a title, name or limit is refused if a teammate has changed it since the edit was begun.
   Press Esc and begin again. So is a swap of two columns or lanes that are no longer as they were seen.
+- When a teammate rearranges the board, whatever is selected stays selected. The list that `m` opens
+  has the columns that there were when it opened.
 - If the disk fails so late in a save that the change may be in the file, the board says "May not be
   saved", and shows whatever the file holds. "Not saved" always means that the change wasn't made.
 - A missing file is a new board, which is first saved when it's changed. If the file disappears while

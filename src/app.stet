@@ -16,7 +16,7 @@ import ./refusal { Refusal }
 pub type Dialog =
   | new_card(lane: LaneId, is_urgent: Bool)
   | retitle(CardId, from: Name)
-  | move(CardId, from: ColumnId)
+  | move(CardId, from: ColumnId, choices: List<Destination>)
   | reopen(CardId, to: ColumnId)
   | delete(CardId, title: Text)
   | history(CardId)
@@ -29,6 +29,8 @@ pub type Dialog =
   | new_lane(after: LaneId)
   | rename_lane(LaneId, from: Name)
   | remove_lane(LaneId, name: Text)
+
+pub data Destination { id: ColumnId, name: Text }
 
 pub type App {
   file: BoardFile,
@@ -96,24 +98,53 @@ pub fn App.step_down(edit self, step: Int) {
 
 // ## Keeping up with the file
 
+// What's selected on both pages, by id, since a change may put it in another position.
+data Selection {
+  card: CardId?,
+  column: ColumnId,
+  lane: LaneId,
+  setup_column: ColumnId?,
+  setup_lane: LaneId?,
+}
+
+fn App.selection(self) -> Selection {
+  shown = @board().layout
+  Selection {
+    card: @selected()?.id,
+    column: shown.column_order[@cursor.column],
+    lane: shown.lane_order[@cursor.lane],
+    setup_column: shown.column_order.get(@setup_column),
+    setup_lane: shown.lane_order.get(@setup_lane),
+  }
+}
+
 // Catches up with teammates' changes, and with the date.
 pub fn App.refresh(edit self) {
-  selected = @selected()?.id
+  selected = @selection()
   @file_problem = none
   @file.refresh() catch e { @file_problem = "Can't read the board: {e}" }
   @look_again(selected)
 }
 
-// The cursor stays with this card, or where it was if the card has gone.
-fn App.look_again(edit self, selected: CardId?) {
+// Each selection stays with its card, column or lane, or where it was if that has gone.
+fn App.look_again(edit self, selected: Selection) {
   @seen = Frozen.of(Overview.new(@board(), today_in(@zone.value)))
-  if selected is some(id) and @board().find(id) is some(index) { return @go_to_card(index) }
-  @go_near(@cursor.column, @cursor.lane, @cursor.row)
+  (columns, lanes) = (@board().layout.column_order, @board().layout.lane_order)
+  @setup_column = position_of(selected.setup_column, columns) else @setup_column
+  @setup_lane = position_of(selected.setup_lane, lanes) else @setup_lane
+  if selected.card is some(id) and @board().find(id) is some(index) { return @go_to_card(index) }
+  @go_near(
+    columns.find(selected.column) else @cursor.column,
+    lanes.find(selected.lane) else @cursor.lane,
+    @cursor.row,
+  )
 }
+
+fn position_of(id: Size?, order: [Size]) -> Size? { order.find(try id) }
 
 // Saves the change and returns true, or else sets `warning`.
 pub fn App.commit(edit self, wanted: Change) -> Bool {
-  selected = @selected()?.id
+  selected = @selection()
   @file.apply(wanted, today_in(@zone.value)) catch e {
     @warning = match e {
       Refusal(refusal) => refusal.message()
@@ -168,6 +199,15 @@ pub fn App.submit(edit self, wanted: Change) {
 
 pub fn App.begin_card(edit self, is_urgent: Bool) {
   @open(:new_card(@board().layout.lane_order[@cursor.lane], is_urgent))
+}
+
+// The list doesn't change while it's open, so the row that's chosen can't come to mean another
+// column.
+pub fn App.begin_move(edit self, card: Card) {
+  shown = @board().layout
+  others = shown.column_order.filter(id => id != card.column())
+  choices = others.map(id => Destination { id, name: shown.columns[id].name })
+  @open(:move(card.id, card.column(), choices))
 }
 
 pub fn App.change_selected(edit self, wanted: CardChange) {

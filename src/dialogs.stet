@@ -1,7 +1,7 @@
 // The boxes that open over a page. Esc closes any of them.
 import extra/term_ui as ui
 import extra/tui { Style }
-import ./app { App, Dialog }
+import ./app { App, Destination, Dialog }
 import ./board { CardId }
 import ./change { Change }
 import ./flags { Flag }
@@ -18,7 +18,7 @@ pub fn show(edit app: App, dialog: Dialog) {
     }
     :retitle(id, from) =>
       ask_name(edit app, "Title of #{id}", name => :card(id, :set_title(from, name)))
-    :move(id, from) => choose_column(edit app, id, from)
+    :move(id, from, choices) => choose_column(edit app, id, from, choices)
     :reopen(id, to) => {
       question = "Its age will count the days since it was finished."
       confirm(edit app, "Reopen #{id}?", question, :card(id, :move(layout.done, to)))
@@ -104,14 +104,13 @@ fn confirm(edit app: App, title: Str, consequence: Str, wanted: Change) {
 }
 
 // This is how a card gets past a full column.
-fn choose_column(edit app: App, id: CardId, from: ColumnId) {
+fn choose_column(edit app: App, id: CardId, from: ColumnId, choices: [Destination]) {
   frame(edit app, "Move #{id} to", "Enter moves it, Esc cancels", (edit state) => {
-    others = state.board().layout.column_order.filter(column => column != from)
-    state.choice = ui.list("columns", others.size, state.choice, height: :at_most(12), row => {
-      ui.label(state.board().layout.columns[others[row]].name)
+    state.choice = ui.list("columns", choices.size, state.choice, height: :at_most(12), row => {
+      ui.label(choices[row].name)
     })
 
-    if ui.is_pressed(:enter) { state.carry(id, from, others[state.choice]) }
+    if ui.is_pressed(:enter) { state.carry(id, from, choices[state.choice].id) }
   })
 }
 

@@ -3,7 +3,7 @@ import extra/term_ui as ui
 import extra/tui { Style }
 import ./app { App }
 import ./direction { Direction }
-import ./layout { LayoutChange }
+import ./layout
 
 pub fn show(edit app: App) {
   ui.row(height: :fill, () => {
@@ -41,7 +41,10 @@ fn columns(edit app: App) {
 
   if ui.is_pressed(:char('l'), help: "limit") { app.open(:limit(id, column)) }
   if ui.is_pressed(:char('x'), help: "remove") { app.open(:remove_column(id, column.name)) }
-  app.setup_column = step_or_swap(edit app, order, app.setup_column, (a, b) => :swap_columns(a, b))
+  app.setup_column = step(app.setup_column, order.size)
+  if carried_pair(order, app.setup_column) is some((left, right)) {
+    _ = app.commit(:layout(:swap_columns(left, right)))
+  }
 }
 
 fn lanes(edit app: App) {
@@ -55,27 +58,24 @@ fn lanes(edit app: App) {
   if ui.is_pressed(:char('a'), help: "add") { app.open(:new_lane(id)) }
   if ui.is_pressed(:char('e'), help: "rename") { app.open(:rename_lane(id, name), name) }
   if ui.is_pressed(:char('x'), help: "remove") { app.open(:remove_lane(id, name)) }
-  app.setup_lane = step_or_swap(edit app, order, app.setup_lane, (a, b) => :swap_lanes(a, b))
+  app.setup_lane = step(app.setup_lane, order.size)
+  if carried_pair(order, app.setup_lane) is some((upper, lower)) {
+    _ = app.commit(:layout(:swap_lanes(upper, lower)))
+  }
 }
 
-// Handles the keys that go up and down a list, or take its selected row along, as on the board.
-// Returns the row that's selected afterward.
-fn step_or_swap(
-  edit app: App,
-  order: [Size],
-  row: Size,
-  swap_of: fn(Size, Size) -> LayoutChange,
-) -> Size {
-  var selected = row
+// Returns the row that's selected after any key that goes up or down the list.
+fn step(row: Size, count: Size) -> Size {
   for way in [Direction.up, Direction.down] {
-    next = row + way.rows
-    if not 0 <= next < order.size { continue }
-    if way.is_stepped() { selected = next }
-    first = min(row, next)
-    if way.is_carried() and app.commit(:layout(swap_of(order[first], order[first + 1]))) {
-      selected = next
-    }
+    if 0 <= row + way.rows < count and way.is_stepped() { return row + way.rows }
   }
 
-  selected
+  row
+}
+
+// Returns the two neighbors to swap, if a key carries the selected row along, as on the board.
+fn carried_pair(order: [Size], row: Size) -> (Size, Size)? {
+  if row > 0 and Direction.up.is_carried() { return (order[row - 1], order[row]) }
+  if row + 1 < order.size and Direction.down.is_carried() { return (order[row], order[row + 1]) }
+  none
 }

@@ -96,7 +96,7 @@ fn board_keys(edit app: App) {
 }
 
 fn card_keys(edit app: App, card: Card) {
-  if ui.is_pressed(:char('m'), help: "move") { app.open(:move(card.id, card.column())) }
+  if ui.is_pressed(:char('m'), help: "move") { app.begin_move(card) }
   if ui.is_pressed(:char('b'), help: "block") {
     app.change_selected(:set_blocked(not card.is_blocked))
   }

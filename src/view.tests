@@ -203,6 +203,15 @@ test "m moves a card to the column that was chosen, though a teammate adds one b
   expect saved().cards[3].column() == review
 }
 
+test "m refuses a column that a teammate has removed, and doesn't take the next one instead" {
+  var ann = with_board(rearranged_board()), bo = User.new()
+  _ = ann.press("jm")
+  _ = bo.press("sjxy")
+  _ = ann.wait(1s)
+  expect ann.press("\r").contains("Someone else has just changed that.")
+  expect saved().cards[6].column() == to_do
+}
+
 test "a title is edited from what it was" {
   var ann = with_sample()
   _ = ann.press("le, at last\r")
