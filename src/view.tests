@@ -150,6 +150,14 @@ test "a damaged file is reported until it's mended" {
   expect not ann.wait(1s).contains("Can't read")
 }
 
+test "a file that has gone is reported until a change saves it again" {
+  var ann = with_sample()
+  io.remove("board.json")
+  expect ann.wait(1s).contains("file has gone")
+  expect not ann.press("b").contains("file has gone")
+  expect saved().cards.size == 7
+}
+
 test "p pulls the suggested card, and the suggestion works its way from the right" {
   var ann = with_sample()
   expect ann.screen().contains("Pull next, into Done: #3 Export to CSV")
