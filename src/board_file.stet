@@ -32,6 +32,10 @@ pub fn BoardFile.open(path: Path) -> BoardFile {
 // the next change saves it again.
 pub fn BoardFile.refresh(edit self) {
   claim identical(self, old self) or (succeeds and io.sync_parent returned _)
+  claim if succeeds and @contents is some(known) {
+    any io.read(_, _) returned found { known.value == found }
+  }
+
   claim before io.sync_parent(synced) { io.read(synced, _) returned _ }
 
   // If the user named a link, a save replaces the file that it leads to, in that file's folder.
