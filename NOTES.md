@@ -52,4 +52,4 @@
 - If the disk fails so late in a save that the change may be in the file, the board says "May not be
   saved", and shows whatever the file holds. "Not saved" always means that the change wasn't made.
 - A missing file is a new board, which is first saved when it's changed. If the file disappears while
-  the board is open, the next change writes it again.
+  the board is open, the board says so, and the next change writes it again.

@@ -122,7 +122,14 @@ fn App.selection(self) -> Selection {
 pub fn App.refresh(edit self) {
   selected = @selection()
   @file_problem = none
-  @file.refresh() catch e { @file_problem = "Can't read the board: {e}" }
+  @file.refresh() catch e {
+    @file_problem = if e is io.Error { reason: :missing, .. } {
+      "The board's file has gone. Make a change before you quit, to save it again."
+    } else {
+      "Can't read the board: {e}"
+    }
+  }
+
   @look_again(selected)
 }
 
@@ -158,6 +165,7 @@ pub fn App.commit(edit self, wanted: Change) -> Bool {
     return false
   }
 
+  @file_problem = none
   @look_again(selected)
   @select_added(wanted)
   true

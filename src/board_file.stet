@@ -28,8 +28,8 @@ pub fn BoardFile.open(path: Path) -> BoardFile {
   file
 }
 
-// Catches up with what teammates have saved. If the file has gone, the board stays as it is, and
-// the next change saves it again.
+// Catches up with what teammates have saved. If the file has gone, this fails and the board stays
+// as it is, for the next change to save again.
 pub fn BoardFile.refresh(edit self) {
   claim identical(self, old self) or (succeeds and io.sync_parent returned _)
   claim if succeeds and @contents is some(known) {
@@ -40,7 +40,11 @@ pub fn BoardFile.refresh(edit self) {
 
   // If the user named a link, a save replaces the file that it leads to, in that file's folder.
   real_path = file_details.resolve_link(@path)
-  contents = io.read(real_path) catch io.Error { reason: :missing, .. } { return }
+  contents = io.read(real_path) catch e {
+    if e.reason is :missing and @contents is none { return }
+    fail e
+  }
+
   if @is_known(contents) { return }
   board = json.decode_saved<Board>(contents)
 

@@ -65,7 +65,7 @@ test "a new board that can't be saved leaves no file" {
 test "if the file goes missing, the next change saves the whole board" {
   var file = with_cards(2)
   io.remove("board.json")
-  file.refresh()
+  expect file.refresh() fails io.Error { reason: :missing, .. }
   file.apply(:card(1, :set_urgent(true)), day(2))
   expect open().board.cards.size == 2
 }
