@@ -202,6 +202,12 @@ test "m takes a card past a full column, but not into it" {
   expect saved().cards[2].column() == to_do
 }
 
+test "j and k go through m's list, as the arrows do" {
+  var ann = with_sample()
+  _ = ann.press("lm" + each("j", "jjk", "kj", "jjjjk") + "\r")
+  expect saved().cards[3].column() == review
+}
+
 test "m moves a card to the column that was chosen, though a teammate adds one before it" {
   var ann = with_sample(), bo = User.new()
   _ = ann.press("lm\x1b[B")
