@@ -4,6 +4,7 @@ import extra/tui { Style }
 import ./app { App, Destination, Dialog }
 import ./board { CardId }
 import ./change { Change }
+import ./direction { step_in_list }
 import ./flags { Flag }
 import ./layout { Column, ColumnId, Limit, Name }
 import ./report
@@ -110,6 +111,7 @@ fn choose_column(edit app: App, id: CardId, from: ColumnId, choices: [Destinatio
       ui.label(choices[row].name)
     })
 
+    state.choice = step_in_list(state.choice, choices.size)
     if ui.is_pressed(:enter) { state.carry(id, from, choices[state.choice].id) }
   })
 }

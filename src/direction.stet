@@ -14,3 +14,12 @@ pub fn Direction.is_stepped(self) -> Bool { ui.is_pressed(@arrow) or ui.is_press
 pub fn Direction.is_carried(self) -> Bool {
   ui.is_pressed(@arrow, mods: :shift) or ui.is_pressed(:char(@capital))
 }
+
+// Returns the row that's selected after any key that goes up or down a list.
+pub fn step_in_list(row: Size, count: Size) -> Size {
+  for way in [Direction.up, Direction.down] {
+    if 0 <= row + way.rows < count and way.is_stepped() { return row + way.rows }
+  }
+
+  row
+}

@@ -2,7 +2,7 @@
 import extra/term_ui as ui
 import extra/tui { Style }
 import ./app { App }
-import ./direction { Direction }
+import ./direction { Direction, step_in_list }
 import ./layout
 
 pub fn show(edit app: App) {
@@ -41,7 +41,7 @@ fn columns(edit app: App) {
 
   if ui.is_pressed(:char('l'), help: "limit") { app.open(:limit(id, column)) }
   if ui.is_pressed(:char('x'), help: "remove") { app.open(:remove_column(id, column.name)) }
-  app.setup_column = step(app.setup_column, order.size)
+  app.setup_column = step_in_list(app.setup_column, order.size)
   if carried_pair(order, app.setup_column) is some((left, right)) {
     _ = app.commit(:layout(:swap_columns(left, right)))
   }
@@ -58,19 +58,10 @@ fn lanes(edit app: App) {
   if ui.is_pressed(:char('a'), help: "add") { app.open(:new_lane(id)) }
   if ui.is_pressed(:char('e'), help: "rename") { app.open(:rename_lane(id, name), name) }
   if ui.is_pressed(:char('x'), help: "remove") { app.open(:remove_lane(id, name)) }
-  app.setup_lane = step(app.setup_lane, order.size)
+  app.setup_lane = step_in_list(app.setup_lane, order.size)
   if carried_pair(order, app.setup_lane) is some((upper, lower)) {
     _ = app.commit(:layout(:swap_lanes(upper, lower)))
   }
-}
-
-// Returns the row that's selected after any key that goes up or down the list.
-fn step(row: Size, count: Size) -> Size {
-  for way in [Direction.up, Direction.down] {
-    if 0 <= row + way.rows < count and way.is_stepped() { return row + way.rows }
-  }
-
-  row
 }
 
 // Returns the two neighbors to swap, if a key carries the selected row along, as on the board.
