@@ -48,6 +48,28 @@ test "of three people who reach for two places at once, two get them" {
   expect open().board.cards.map(card => card.column() == review) == got_in
 }
 
+test "a change gives up after 3 s if a teammate's copy is stuck in a save, through a link or not" {
+  link_to_team_folder(1)
+  _ = with_cards(1)
+  their_path: Path = each("board.json", "team/board.json")
+  _ = tasks.map([true, false], is_teammate => {
+    if is_teammate {
+      return io.update(their_path, found => {
+        _ = tasks.sleep(1m)
+        found else panic("it was saved")
+      })
+    }
+
+    _ = tasks.sleep(1s)
+    var file = open()
+    began = Clock.monotonic()
+    expect file.apply(:card(1, :delete), day(2)) fails io.Error { reason: :busy, .. }
+    expect 3s <= Clock.monotonic() - began < 4s
+  })
+
+  expect open().board.cards.size == 1
+}
+
 test "a change that can't be saved isn't shown" {
   var file = with_cards(1)
   Fs.free_bytes = 0

@@ -1,5 +1,6 @@
 import system { FakeDisk, FakeLog }
-import ./user { User, dialog_lines, escape, with_sample }
+import ./helpers { rearranged_board }
+import ./user { User, dialog_lines, escape, with_board, with_sample }
 
 with Fs, Disk, FileInfo, FileControl = FakeDisk.new(), Log = FakeLog.new()
 
@@ -14,6 +15,18 @@ test "the report has each column's cards, days and average" {
     "Finished: 2, most of them in 6 days or less.",
     "Unfinished and older than that: 1.",
     "Esc closes",
+  ]
+}
+
+test "the report follows the team's order of columns, and counts the finished cards in the last" {
+  var ann = with_board(rearranged_board())
+  expect dialog_lines(ann.press("r"))[1..7] == [
+    "To do 7 10 1.4",
+    "Test 0 0 -",
+    "Review 2 7 3.5",
+    "Doing 6 20 3.3",
+    "All 7 37",
+    "Finished: 2, most of them in 6 days or less.",
   ]
 }
 
