@@ -12,7 +12,14 @@
   is urgent, so that rule 1 has no exception. A team lowers a limit as the cards drain.
 - **Should an open board refuse a file that has gone back in time?** We follow the file, so that a
   backup can be restored. So rule 6 doesn't hold if someone replaces the file, or deletes it and a
-  copy that's behind, or newly started, saves first.
+  copy that's behind, or newly started, saves first. A newly started copy doesn't warn of that, and
+  its first card replaces the whole board on every screen. The alternative is for an open board to
+  keep what it has, and ask.
+- **Should a move with a wrong date be correctable?** It isn't. One move from a clock that's ten years
+  ahead makes the card ten years old, and its later moves take that date. The only remedies are to
+  delete the card or edit the file. The alternative is to ask before saving a date that's far ahead.
+- **Will the team share the file between machines?** We take it that they log in to one. Copies take
+  turns to save only there, so on a network or synced folder, rule 6 isn't assured.
 
 ## Rules that must always hold
 1. A full column accepts only an urgent card, and just one of those at a time. So no column is ever

@@ -20,8 +20,8 @@ most finished ones were, suggests the next card to pull, and reports the time sp
     tmp/main              # keeps the board in board.json
     tmp/main team.json    # or in a file that you name
 
-Each change is saved as it's made. Several people can have one file open, and see each other's
-changes within a second or so.
+Each change is saved as it's made. Several people on one machine can have the same file open, and see
+each other's changes within a second or so. Each needs to be able to write the file and its folder.
 
 | Key | What it does |
 |-|-|
@@ -46,7 +46,8 @@ Where there's no room for words, `!` means urgent, `✗` blocked and `*` old.
 - **Which changes are accepted.** Saving aside, a new card or a move is refused only for a limit,
   because it names a card, column or lane that has gone, because the card isn't where it was seen or
   is already there, or because card numbers have run out. A pull is also refused if the card is
-  blocked. Any other edit of a card, column, limit or lane is refused exactly when NOTES.md says.
+  blocked. An edit of a title, name or limit is refused if that's no longer what the user saw. Any
+  other refusal of an edit to a card, column, limit or lane is exactly as NOTES.md says.
 - **What a change does.** One that's accepted does what was asked and nothing else: the other cards,
   the rest of this card, its earlier moves, and the other columns and lanes stay as they were. Only
   a removed lane's cards change lane with it. One that's refused leaves the board as it was. A
@@ -60,7 +61,7 @@ Where there's no room for words, `!` means urgent, `✗` blocked and `*` old.
 - **Old cards.** A card counts as old exactly when it's unfinished, and older than over half of the
   finished cards were.
 - **The file.** A change is taken as made only after its save has succeeded, and what's read from
-  the file is taken up only after a sync. Nothing else in the program writes a file.
+  the file is taken up only after its folder is synced. Nothing else in the program writes a file.
 
 The proofs start from a change and a date, and stop at the numbers and cards that the screen is
 given. They don't rule out a panic.
@@ -68,11 +69,14 @@ given. They don't rule out a panic.
 ## What's only tested or checked
 - The keys and the screen are tested: that each key asks for the right change, that the screen shows
   the answers above, with each card in its cell, and the report's averages.
+- That one person's edit doesn't undo another's is tested for pairs of editing keys. So is that a
+  selection stays put when a teammate rearranges the board.
 - That the date is the one in the user's time zone is tested, east and west of UTC, at midnight and
   across a change of the clocks.
 - That the file holds what was shown, and that no teammate's change is lost, is tested with crashes,
-  power cuts, a full or failing disk and several copies at once. So is that "Not saved" is true.
-  Nothing protects a board from another program that deletes or replaces its file.
+  power cuts, a full or failing disk and several copies at once. So is a power cut when the file is
+  reached through a link, and that "Not saved" is true. An open board warns if its file has gone, but
+  nothing protects it from another program that replaces the file.
 - Random runs of every kind of change are compared with a plain model of the board.
 - A file is checked each time it's read. One that's damaged, or was edited to break a limit, is
   refused and left alone.
