@@ -61,7 +61,7 @@ Where there's no room for words, `!` means urgent, `✗` blocked and `*` old.
 - **Old cards.** A card counts as old exactly when it's unfinished, and older than over half of the
   finished cards were.
 - **The file.** A change is taken as made only after its save has succeeded, and what's read from
-  the file is taken up only after its folder is synced. Nothing else in the program writes a file.
+  the file is taken up only after a sync. Nothing else in the program writes a file.
 
 The proofs start from a change and a date, and stop at the numbers and cards that the screen is
 given. They don't rule out a panic.
