@@ -1,15 +1,6 @@
 # Notes
 
 ## Open questions about the spec
-- **What does "just one of those at a time" count?** We take the strict reading, column by column: a
-  full column takes an urgent card only if it holds no urgent card already, however that one got
-  there. Two columns may each be over their limit at once.
-- **Is "most finished ones" more than half?** We take it so. Many teams use 85%, which flags fewer
-  cards, and later.
-- **When does a card's age begin?** On the day that it's added, and not when work starts, since its
-  days in every column, the first included, have to add up to its age.
-- **May a limit be set below what the column holds?** We refuse that, unless the one card too many
-  is urgent, so that rule 1 has no exception. A team lowers a limit as the cards drain.
 - **Should an open board refuse a file that has gone back in time?** We follow the file, so that a
   backup can be restored. So rule 6 doesn't hold if someone replaces the file, or deletes it and a
   copy that's behind, or newly started, saves first. A newly started copy doesn't warn of that, and
@@ -18,8 +9,6 @@
 - **Should a move with a wrong date be correctable?** It isn't. One move from a clock that's ten years
   ahead makes the card ten years old, and its later moves take that date. The only remedies are to
   delete the card or edit the file. The alternative is to ask before saving a date that's far ahead.
-- **Will the team share the file between machines?** We take it that they log in to one. Copies take
-  turns to save only there, so on a network or synced folder, rule 6 isn't assured.
 
 ## Rules that must always hold
 1. A full column accepts only an urgent card, and just one of those at a time. So no column is ever
@@ -33,6 +22,9 @@
 
 ## Other rules
 - A limit is a whole number from 1 up, and counts the column's cards in every lane, blocked or not.
+- The one urgent card is counted for each column: a full column takes one only if it holds none,
+  however that got there. Two columns may each be over their limit at once.
+- A limit below what the column holds is refused, unless the one card too many is urgent.
 - A new card starts in the first column, in the cursor's lane, and that column's limit applies.
 - A card in the last column is finished. That column can be renamed, but not moved, removed or limited.
 - A card can't lose its urgent mark while that's what lets its column be over the limit.
@@ -41,9 +33,10 @@
   urgent one further left, and a tie goes to the lowest number.
 - Days are calendar days in the user's time zone, weekends included. A card added today is 0 days old.
 - A move is never dated before the card's last one, even if the clock is behind.
+- Age begins on the day that a card is added, and not when work starts.
 - Age stops when a card is finished. Reopening it asks first, and the days that it lay finished then
   count toward its age, in the last column.
-- No card is old until one has been finished.
+- "Most" finished cards means more than half. No card is old until one has been finished.
 - The report covers finished and unfinished cards. A column's average is over the cards that have
   been in it.
 - Deleting a card asks first, and takes its history out of the report and of what counts as old. Its
@@ -60,3 +53,4 @@
   saved", and shows whatever the file holds. "Not saved" always means that the change wasn't made.
 - A missing file is a new board, which is first saved when it's changed. If the file disappears while
   the board is open, the board says so, and the next change writes it again.
+- A board is shared on one machine only. On a network or synced folder, copies don't take turns.
