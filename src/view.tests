@@ -54,6 +54,13 @@ test "a blank title is refused, and Esc adds nothing" {
   expect not io.exists("board.json")
 }
 
+test "a title of only a zero-width space is blank, though a title may contain one" {
+  var ann = User.new()
+  expect ann.press("n\u{200b}\r").contains("It can't be blank.")
+  _ = ann.press(escape + "na\u{200b}b\r")
+  expect saved().cards.map(card => card.title) == ["a\u{200b}b"]
+}
+
 test "a full column says why it refuses a card, until the next key" {
   var ann = with_sample()
   expect ann.press("L").contains("Doing is full. Finish something there first.")
