@@ -61,6 +61,33 @@ test "a title of only a zero-width space is blank, though a title may contain on
   expect saved().cards.map(card => card.title) == ["a\u{200b}b"]
 }
 
+// Spaces, joiners, marks of direction, a soft hyphen, a filler and an accent with no letter.
+const unseen: List<Text> = [
+  " ",
+  "\u{a0}",
+  "\u{3000}",
+  "\u{200b}",
+  "\u{200c}\u{200d}",
+  "\u{2060}",
+  "\u{feff}",
+  "\u{200e}",
+  "\u{fe0f}",
+  "\u{ad}",
+  "\u{3164}",
+  "\u{301}",
+]
+
+test "every title and name needs a character that can be seen, and one is enough" {
+  var ann = with_sample()
+  before = saved()
+  _ = ann.press(each("n", "N", "e", "sa", "se", "s\ta", "s\te") + "\x15")
+  nothing = each(unseen)
+  expect ann.press(each(nothing, "{nothing} {nothing}") + "\r").contains("It can't be blank.")
+  expect saved() == before
+  _ = ann.press("é\r")
+  expect saved() != before
+}
+
 test "a full column says why it refuses a card, until the next key" {
   var ann = with_sample()
   expect ann.press("L").contains("Doing is full. Finish something there first.")
