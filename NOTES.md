@@ -25,6 +25,8 @@
 - The one urgent card is counted for each column: a full column takes one only if it holds none,
   however that got there. Two columns may each be over their limit at once.
 - A limit below what the column holds is refused, unless the one card too many is urgent.
+- A title or name of only spaces and zero-width or invisible characters is refused as blank. One that's
+  already in a file stays.
 - A new card starts in the first column, in the cursor's lane, and that column's limit applies.
 - A card in the last column is finished. That column can be renamed, but not moved, removed or limited.
 - A card can't lose its urgent mark while that's what lets its column be over the limit.

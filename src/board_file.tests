@@ -26,6 +26,12 @@ test "a board reads back as it was saved" {
   expect saved_text().contains(`"on": "2027-03-05"`)
 }
 
+test "a file that already has an invisible title still opens" {
+  _ = with_cards(1)
+  io.save("board.json", saved_text().replace("Card 1", "\u{200b}"))
+  expect open().board.cards[0].title == "\u{200b}"
+}
+
 test "a change that was meant for an older board is refused" {
   var mine = with_cards(2), theirs = open()
   theirs.apply(:card(1, :move(to_do, review)), day(2))

@@ -204,8 +204,16 @@ fn Layout.working_position(self, id: ColumnId) -> Size {
   position_in(@column_order, id)
 }
 
-// Returns what the user typed without the spaces around it, or none if that leaves nothing.
-pub fn parse_name(typed: Str) -> Name? { Name.of(unicode.trim(typed)) }
+// Returns what the user typed without the spaces around it, or none if nothing in it can be seen.
+// That isn't a rule of `Name`, since a file that already has such a name still has to open.
+pub fn parse_name(typed: Str) -> Name? {
+  if typed.chars.all(is_invisible) { return none }
+  Name.of(unicode.trim(typed))
+}
+
+fn is_invisible(char: Char) -> Bool {
+  char.is_space() or unicode.char_width(char) == 0 or unicode.is_default_ignorable(char)
+}
 
 expect parse_name("  Code review ") == "Code review"
 expect parse_name(" \u{a0}") is none
