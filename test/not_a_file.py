@@ -1,0 +1,12 @@
+#!/usr/bin/env python3
+"""Gives the built program something other than an ordinary file, which it has to refuse at once."""
+import os, subprocess
+
+
+def expect_refusal(path):
+    ended = subprocess.run([os.environ["PROGRAM"], path], input=b"", capture_output=True, timeout=10)
+    assert ended.returncode == 1 and b"can't read the board" in ended.stderr, (path, ended)
+
+
+os.mkfifo("pipe")
+expect_refusal("pipe")
