@@ -16,6 +16,11 @@ import ./view
 claim never uses files except [files.read, io.sync_parent, io.update]
 claim never uses io.update except [BoardFile.apply]
 
+// Nothing is read that was seen to be other than an ordinary file, since a pipe might never end.
+claim before io.read(path, _) {
+  last io.stat(path) returned found and (found is none or found?.kind == :file)
+}
+
 // A task board that limits work in progress.
 data Options {
   file: cli.File?,  // where the board is kept, by default board.json

@@ -1,6 +1,6 @@
 #!/usr/bin/env python3
 """Gives the built program something other than an ordinary file, which it has to refuse at once."""
-import os, subprocess
+import os, socket, subprocess
 
 
 def expect_refusal(path):
@@ -9,4 +9,11 @@ def expect_refusal(path):
 
 
 os.mkfifo("pipe")
-expect_refusal("pipe")
+os.mkdir("folder")
+with socket.socket(socket.AF_UNIX) as listener:
+    listener.bind("socket")
+
+for number, path in enumerate(["pipe", "folder", "socket", "/dev/null"]):
+    expect_refusal(path)
+    os.symlink(path, f"link{number}")
+    expect_refusal(f"link{number}")
