@@ -53,6 +53,7 @@
   has the columns that there were when it opened.
 - If the disk fails so late in a save that the change may be in the file, the board says "May not be
   saved", and shows whatever the file holds. "Not saved" always means that the change wasn't made.
+- Anything but an ordinary file, or a link to one, is refused, at the start or later.
 - A missing file is a new board, which is first saved when it's changed. If the file disappears while
   the board is open, the board says so, and the next change writes it again.
 - A board is shared on one machine only. On a network or synced folder, copies don't take turns.

@@ -40,7 +40,7 @@ pub fn BoardFile.refresh(edit self) {
 
   // If the user named a link, a save replaces the file that it leads to, in that file's folder.
   real_path = file_details.resolve_link(@path)
-  contents = io.read(real_path) catch e {
+  contents = read_ordinary(real_path) catch e {
     if e.reason is :missing and @contents is none { return }
     fail e
   }
@@ -90,6 +90,18 @@ fn BoardFile.is_known(self, contents: [u8]) -> Bool {
 
 // Whether the file is known to have these contents, or for none, to be missing.
 fn BoardFile.still_holds(self, contents: [u8]?) -> Bool {
-  found = io.read(@path) catch e { return e.reason is :missing and contents is none }
+  found = read_ordinary(@path) catch e { return e.reason is :missing and contents is none }
   contents == found[..]
+}
+
+pub fn read_ordinary(path: Path) -> List<u8> {
+  claim before io.read(source, _) {
+    last io.stat(source) returned seen and (seen is none or seen?.kind == :file)
+  }
+
+  if io.stat(path) is some(found) and found.kind != :file {
+    fail io.error(path, if found.kind is :folder { :is_folder } else { :not_file })
+  }
+
+  io.read(path)
 }

@@ -16,10 +16,8 @@ import ./view
 claim never uses files except [files.read, io.sync_parent, io.update]
 claim never uses io.update except [BoardFile.apply]
 
-// Nothing is read that was seen to be other than an ordinary file, since a pipe might never end.
-claim before io.read(path, _) {
-  last io.stat(path) returned found and (found is none or found?.kind == :file)
-}
+// Nothing is read without a look at what it is, since a pipe might never end.
+claim never uses io.read except [board_file.read_ordinary]
 
 // A task board that limits work in progress.
 data Options {

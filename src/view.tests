@@ -1,3 +1,4 @@
+import file_details
 import io
 import json
 import system { FakeDisk, FakeLog }
@@ -182,6 +183,14 @@ test "a damaged file is reported until it's mended" {
   io.save("board.json", good)
   _ = ann.press("z")
   expect not ann.wait(1s).contains("Can't read")
+}
+
+test "a pipe that takes the file's place is reported, and doesn't freeze the board" {
+  var ann = with_sample()
+  io.remove("board.json")
+  file_details.make_pipe("board.json", 0o600)
+  expect ann.wait(1s).contains("Can't read the board")
+  expect ann.press("b").contains("Not saved")
 }
 
 test "a file that has gone is reported until a change saves it again" {
