@@ -1,10 +1,13 @@
 // What happens when the user's clock is far from every date on the board.
 import clock { FakeClock }
 import io
+import sim
 import system { FakeDisk, FakeLog }
 import time { Date }
-import ./helpers { doing, review }
-import ./user { User, escape, saved }
+import ./board { Board }
+import ./helpers { day, doing, put, review }
+import ./layout { done }
+import ./user { User, escape, saved, with_board }
 
 with Fs, Disk, FileInfo, FileControl = FakeDisk.new(), Log = FakeLog.new(), Clock = FakeClock.new()
 
@@ -59,4 +62,43 @@ test "the first card on an empty board never asks" {
   set_clock("2037-01-03")
   _ = ann.press("xynB\r")
   expect saved().cards.map(card => card.title) == ["B"]
+}
+
+// In steps of five days, so that ties and gaps of just 30 days are common.
+type Step = Int where -25 <= it <= 25
+
+test "a key asks just when it would save a far date, and y then does as it would have done" (
+  steps: [Step; 4],
+  now: Step,
+) {
+  var board = Board.new()
+  _ = put(edit board, doing, added: steps[0] * 5, moved: steps[1] * 5)
+  _ = put(edit board, done, added: steps[2] * 5, moved: steps[3] * 5)
+  var ann = with_board(board)
+  today = now * 5
+  set_clock("{day(today)}")
+
+  // Look outward from today, the earlier side first.
+  dates = saved_dates()
+  var gap = 0
+  while not dates.has(day(today - gap)) and not dates.has(day(today + gap)) { gap += 1 }
+  nearest = if dates.has(day(today - gap)) { day(today - gap) } else { day(today + gap) }
+
+  dating: List<Text> = ["nB\r", "NB\r", "p", "lL", "lH", "lm\r", "lllHy", "lllm\ry"]
+  others: List<Text> = ["lb", "lu", "lJ", "le!\r", "lxy", "saX\r", "sJ", "sjl5\r", "s\txy"]
+  keys = sim.one_of(dating + others)
+  screen = ann.press(keys)
+  expect screen.contains(question) == (dating.has(keys) and gap > 30)
+  if screen.contains(question) {
+    expect saved() == board
+    expect screen.contains("{day(today)}") and screen.contains("{nearest}")
+    _ = ann.press("y")
+  }
+
+  expect saved() != board and ann.app.dialog is none
+  expect (saved_dates().size == dates.size + 1) == dating.has(keys)
+}
+
+fn saved_dates() -> List<Date> {
+  saved().cards.flat_map(card => card.history.moves.map(move => move.on))
 }
