@@ -6,9 +6,6 @@
   copy that's behind, or newly started, saves first. A newly started copy doesn't warn of that, and
   its first card replaces the whole board on every screen. The alternative is for an open board to
   keep what it has, and ask.
-- **Should a move with a wrong date be correctable?** It isn't. One move from a clock that's ten years
-  ahead makes the card ten years old, and its later moves take that date. The only remedies are to
-  delete the card or edit the file. The alternative is to ask before saving a date that's far ahead.
 
 ## Rules that must always hold
 1. A full column accepts only an urgent card, and just one of those at a time. So no column is ever
@@ -35,6 +32,10 @@
   urgent one further left, and a tie goes to the lowest number.
 - Days are calendar days in the user's time zone, weekends included. A card added today is 0 days old.
 - A move is never dated before the card's last one, even if the clock is behind.
+- Adding a card, or moving or pulling one to another column, asks first if the saved board has cards
+  and none of their dates is within 30 days of today. That comes before any limit is checked, and after
+  "Reopen?". `y` covers only the date that was shown, so it asks again if the clock has since gone to
+  another far one.
 - Age begins on the day that a card is added, and not when work starts.
 - Age stops when a card is finished. Reopening it asks first, and the days that it lay finished then
   count toward its age, in the last column.

@@ -39,6 +39,14 @@ each other's changes within a second or so. Each needs to be able to write the f
 
 Where there's no room for words, `!` means urgent, `✗` blocked and `*` old.
 
+## A wrong clock
+If no date on the board is within 30 days of today, either way, then adding a card or moving one to
+another column asks first. It shows today and the board's nearest date, the earlier on a tie. `y` goes
+ahead, and `n` or Esc changes nothing.
+
+A saved date can't be corrected. Smaller errors pass without a question, as does any date for the first
+card on an empty board, or one that's near a wrong date that was already accepted.
+
 ## What's proved
 - **Limits.** A card gets into a column, whether it's new or moved, only if the column has room, or
   the card is urgent and no urgent card is there. No column is ever over its limit by more than one
@@ -60,6 +68,9 @@ Where there's no room for words, `!` means urgent, `✗` blocked and `*` old.
   adds up those days over all the cards, and counts the cards that have been there.
 - **Old cards.** A card counts as old exactly when it's unfinished, and older than over half of the
   finished cards were.
+- **Far dates.** No card is added or moved on a day that's over 30 days from all of the board's dates,
+  unless that day is given as confirmed. No other change needs confirming. The nearest date is one of
+  the board's, and the earlier on a tie.
 - **The file.** A change is taken as made only after its save has succeeded, and what's read from
   the file is taken up only after a sync. Nothing else in the program writes a file.
 
@@ -69,6 +80,7 @@ given. They don't rule out a panic.
 ## What's only tested or checked
 - The keys and the screen are tested: that each key asks for the right change, that the screen shows
   the answers above, with each card in its cell, and the report's averages.
+- That only `y` confirms a date, and only the one that was shown, is tested.
 - That one person's edit doesn't undo another's is tested for pairs of editing keys. So is that a
   selection stays put when a teammate rearranges the board.
 - That the date is the one in the user's time zone is tested, east and west of UTC, at midnight and

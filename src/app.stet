@@ -10,6 +10,7 @@ import ./grid { Cursor }
 import ./layout { Column, ColumnId, LaneId, Name }
 import ./overview { Overview, cell_of }
 import ./refusal { Refusal }
+import ./wrong_clock { FarDate }
 
 // What's open over the page. It holds ids and not positions, since a teammate's change may arrive
 // while it's open.
@@ -18,6 +19,7 @@ pub type Dialog =
   | retitle(CardId, from: Name)
   | move(CardId, from: ColumnId, choices: List<Destination>)
   | reopen(CardId, to: ColumnId)
+  | confirm_date(FarDate, Change)
   | delete(CardId, title: Text)
   | history(CardId)
   | report
@@ -149,11 +151,15 @@ fn App.look_again(edit self, selected: Selection) {
 
 fn position_of(id: Size?, order: [Size]) -> Size? { order.find(try id) }
 
-// Saves the change and returns true, or else sets `warning`.
-pub fn App.commit(edit self, wanted: Change) -> Bool {
+// Saves the change and returns true, or else sets `warning` or asks about the date.
+pub fn App.commit(edit self, wanted: Change, confirmed: Date? = none) -> Bool {
   selected = @selection()
-  @file.apply(wanted, today_in(@zone.value)) catch e {
+  @file.apply(wanted, today_in(@zone.value), confirmed) catch e {
     @warning = match e {
+      FarDate(far) => {
+        @open(:confirm_date(far, wanted))
+        none
+      }
       Refusal(refusal) => refusal.message()
       io.Error(problem) => "Not saved: {problem}"
       Unconfirmed(save) => "May not be saved, so look before you try again: {save.problem}"
@@ -199,8 +205,8 @@ pub fn App.open(edit self, dialog: Dialog, typed: Str = "") {
 pub fn App.close(edit self) { @dialog = none }
 
 // If the change is refused, the dialog stays open with what was typed.
-pub fn App.submit(edit self, wanted: Change) {
-  if @commit(wanted) { @close() }
+pub fn App.submit(edit self, wanted: Change, confirmed: Date? = none) {
+  if @commit(wanted, confirmed) { @close() }
 }
 
 // ## Cards

@@ -5,6 +5,7 @@ import json
 import time { Date }
 import ./board { Board }
 import ./change { Change }
+import ./wrong_clock { far_date, must_confirm }
 
 // How long a change waits for a teammate's to be saved. The screen is frozen meanwhile.
 const max_wait = 3s
@@ -57,9 +58,13 @@ pub fn BoardFile.refresh(edit self) {
 
 // Makes the change to the board in the file, while other copies of the program wait. So the limits
 // are checked against the newest board, and `board` never shows a change that wasn't saved.
-// If this fails with anything but `Unconfirmed`, the change wasn't made.
-pub fn BoardFile.apply(edit self, wanted: Change, today: Date) {
+// If this fails with anything but `Unconfirmed`, the change wasn't made. It fails with `FarDate` if
+// the clock may be wrong, unless `confirmed` says that the user has agreed to this very date.
+pub fn BoardFile.apply(edit self, wanted: Change, today: Date, confirmed: Date? = none) {
   claim if succeeds { io.update returned _ } else { identical(self, old self) }
+  claim before change.apply(changed, made, date) {
+    confirmed == date or not must_confirm(changed, made, date)
+  }
 
   var saved: (Board, List<u8>)? = none, before: List<u8>? = none
   io.update(@path, wait: max_wait, found => {
@@ -69,6 +74,7 @@ pub fn BoardFile.apply(edit self, wanted: Change, today: Date) {
       copy @board.value
     }
 
+    if confirmed != today and far_date(board, wanted, today) is some(far) { fail far }
     change.apply(edit board, wanted, today)
     contents = (json.pretty(json.encode(board)) + "\n").into_bytes()
     saved = (board, contents)

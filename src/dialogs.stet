@@ -1,4 +1,5 @@
 // The boxes that open over a page. Esc closes any of them.
+import time { Date }
 import extra/term_ui as ui
 import extra/tui { Style }
 import ./app { App, Destination, Dialog }
@@ -23,6 +24,11 @@ pub fn show(edit app: App, dialog: Dialog) {
     :reopen(id, to) => {
       question = "Its age will count the days since it was finished."
       confirm(edit app, "Reopen #{id}?", question, :card(id, :move(layout.done, to)))
+    }
+    :confirm_date(far, wanted) => {
+      dates = "Today is {far.today} by this clock.\nThe nearest date on the board is {far.nearest}."
+      question = "{dates}\nOnce it's saved, a date can't be corrected."
+      confirm(edit app, "Is the date right?", question, wanted, far.today)
     }
     :delete(id, title) => {
       confirm(
@@ -96,10 +102,10 @@ fn ask_limit(edit app: App, id: ColumnId, from: Column) {
   })
 }
 
-fn confirm(edit app: App, title: Str, consequence: Str, wanted: Change) {
+fn confirm(edit app: App, title: Str, consequence: Str, wanted: Change, date: Date? = none) {
   frame(edit app, title, "y for yes, n for no", (edit state) => {
     ui.text(consequence)
-    if ui.is_pressed(:char('y')) { state.submit(wanted) }
+    if ui.is_pressed(:char('y')) { state.submit(wanted, date) }
     if ui.is_pressed(:char('n')) { state.close() }
   })
 }

@@ -5,16 +5,18 @@ import sim
 import system { FakeDisk, FakeLog }
 import time { Date }
 import ./board { Board }
-import ./helpers { day, doing, put, review }
+import ./helpers { day, doing, put, review, to_do }
 import ./layout { done }
-import ./user { User, escape, saved, with_board }
+import ./user { User, escape, saved, with_board, with_sample }
 
 with Fs, Disk, FileInfo, FileControl = FakeDisk.new(), Log = FakeLog.new(), Clock = FakeClock.new()
 
 const question = "Is the date right?"
 
 fn set_clock(date: Str) {
-  Clock.ms = (Date.parse(date) else panic("no such day")).start_of_day().ms()
+  noon = (Date.parse(date) else panic("no such day")).start_of_day() + 12h
+  jump = noon - Clock.now()
+  Clock.ms += jump.ms()
 }
 
 fn with_one_card() -> User {
@@ -101,4 +103,41 @@ test "a key asks just when it would save a far date, and y then does as it would
 
 fn saved_dates() -> List<Date> {
   saved().cards.flat_map(card => card.history.moves.map(move => move.on))
+}
+
+test "of two dates that are as near, the earlier is shown" {
+  var board = Board.new()
+  first = each(-20, 60)
+  _ = put(edit board, to_do, added: first)
+  _ = put(edit board, to_do, added: 40 - first)
+  var ann = with_board(board)
+  expect ann.press("p").contains("on the board is {day(-20)}")
+}
+
+test "y doesn't get a card into a full column" {
+  var ann = with_sample()
+  set_clock("2037-01-03")
+  expect ann.press("L").contains(question)
+  expect ann.press("y").contains("Doing is full")
+  expect saved().count_in(doing) == 3
+}
+
+test "y agrees only to the date that was shown" {
+  var ann = with_one_card()
+  set_clock("2027-03-01")
+  _ = ann.press("p")
+  set_clock("2037-01-03")
+  expect ann.press("y").contains("Today is 2037-01-03")
+
+  // Ann puts the clock right before she answers.
+  set_clock("2027-01-09")
+  _ = ann.press("y")
+  expect saved_dates().map(date => "{date}") == ["2027-01-06", "2027-01-09"]
+}
+
+test "a teammate's date counts before it has appeared" {
+  var ann = with_one_card(), bo = User.new()
+  set_clock("2027-03-01")
+  _ = bo.press("nB\ry")
+  expect not ann.press("p").contains(question)
 }

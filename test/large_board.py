@@ -44,7 +44,8 @@ def press(keys, expected):
 
 try:
     press("", f"Pull next, into Doing: #{count}")
-    press("p", "1/3")
+    press("p", "right?")  # Its last move was years ago.
+    press("y", "1/3")
     press("r", f"Finished: {count - 1}, most of them in 5 days or less.")
     press("\x1b", "Pull next")
     press("q", "\x1b[?1049l")

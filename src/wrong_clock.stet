@@ -1,0 +1,71 @@
+// A saved date can't be corrected, so one that's far from all the others has to be confirmed.
+import time { Date }
+import ./board { Board }
+import ./change { Change }
+
+const max_days_apart = 30
+
+// Today, and the date on the board that's nearest to it.
+pub data FarDate { today: Date, nearest: Date }
+
+spec fn days_apart(a: Date, b: Date) -> Int {
+  max(a.day_number() - b.day_number(), b.day_number() - a.day_number())
+}
+
+// Whether the change adds or moves a card, on a board whose dates are all over 30 days from today.
+pub spec fn must_confirm(board: Board, change: Change, today: Date) -> Bool {
+  (change is :add_card(_, _, _) | :card(_, :move(_, _)) | :card(_, :pull(_, _)))
+    and board.cards.size > 0
+    and every card in board.cards {
+      every move in card.history.moves { days_apart(move.on, today) > 30 }
+    }
+}
+
+// Returns what to ask the user before this change, or none if it can go ahead.
+pub fn far_date(board: Board, change: Change, today: Date) -> FarDate? {
+  claim (result is not none) == must_confirm(board, change, today)
+  claim if result is some(far) {
+    far.today == today and far.nearest == nearest_date(board, today)
+  }
+
+  if not saves_a_date(change) { return none }
+  nearest = try nearest_date(board, today)
+  if distance(nearest, today) <= max_days_apart { return none }
+  FarDate { today, nearest }
+}
+
+fn saves_a_date(change: Change) -> Bool {
+  match change {
+    :add_card(_, _, _) | :card(_, :move(_, _) | :pull(_, _)) => true
+    :card(_, :set_lane(_, _) | :set_title(_, _) | :set_urgent(_) | :set_blocked(_) | :delete) =>
+      false
+    :layout(_) => false
+  }
+}
+
+// On a tie, this is the earlier date.
+fn nearest_date(board: Board, today: Date) -> Date? {
+  claim (result is none) == board.cards.is_empty()
+  claim if result is some(nearest) {
+    any card in board.cards {
+      any move in card.history.moves { move.on == nearest }
+    }
+  }
+
+  claim if result is some(nearest) {
+    every card in board.cards {
+      every move in card.history.moves { is_as_near(nearest, move.on, today) }
+    }
+  }
+
+  dates = board.cards.flat_map(card => card.history.moves.map(move => move.on))
+  dates.min_by(date => (distance(date, today), date.day_number()))
+}
+
+spec fn is_as_near(date: Date, other: Date, today: Date) -> Bool {
+  days_apart(date, today) < days_apart(other, today)
+    or (days_apart(date, today) == days_apart(other, today)
+      and date.day_number() <= other.day_number())
+}
+
+fn distance(a: Date, b: Date) -> Int { (a.day_number() - b.day_number()).abs() }
