@@ -2,7 +2,7 @@
 import io
 import system { FakeDisk, FakeLog }
 import ./board { Board }
-import ./user { User, saved }
+import ./user { User, escape, saved }
 
 with Fs, Disk, FileInfo, FileControl = FakeDisk.new(), Log = FakeLog.new()
 
@@ -32,4 +32,76 @@ test "a waiting question doesn't delete another board's card of the same number"
   screen = x.press("y")
   expect titles(saved()) == "A P Q R"
   expect screen.contains("Not saved")
+}
+
+// ## Any run of events
+
+type Who = Int where 0 <= it <= 2
+type Edit = add | block | delete | rename_lane
+type Event = edits(Who, Edit) | looks(Who) | restarts(Who) | backs_up | restores(u8) | removes
+
+// The model of a board is the set of edits that made it, each known by when it was made.
+data Teammate { user: User, edits: Set<Int> = Set() }
+data Backup { contents: List<u8>, edits: Set<Int> }
+
+fn keys_for(wanted: Edit, user: User) -> Text {
+  match wanted {
+    :block if user.selected_id() is not none => "b"
+    :delete if user.selected_id() is not none => "xy"
+    :rename_lane => "s\te!\r"
+    else => "nSame title\r"
+  }
+}
+
+test "whatever happens to the file, a board follows it just when no shown edit would be lost" (
+  events: List<Event>,
+) {
+  var team = List.filled_by(3, _ => Teammate { user: User.new() })
+  var in_file: Set<Int>? = none, backups = List<Backup>()
+  for now, event in events {
+    match event {
+      :edits(who, wanted) => {
+        edit mate = team[who]
+        (shown, contents) = (copy mate.user.app.board(), copy Fs.files.get("board.json"))
+        base = in_file else mate.edits
+        screen = mate.user.press(keys_for(wanted, mate.user))
+        _ = mate.user.press(escape + escape)
+        expect screen.contains("Not saved") == not base.has_all(mate.edits)
+        if screen.contains("Someone else has just changed that") {
+          expect base != mate.edits and Fs.files.get("board.json") == contents
+          mate.edits = base
+        } else if base.has_all(mate.edits) {
+          expect mate.user.app.board() == saved() and Fs.files.get("board.json") != contents
+          mate.edits = base.union(Set.of([Int(now)]))
+          in_file = mate.edits
+        } else {
+          expect mate.user.app.board() == shown and Fs.files.get("board.json") == contents
+        }
+      }
+      :looks(who) => {
+        edit mate = team[who]
+        shown = copy mate.user.app.board()
+        _ = mate.user.wait(1s)
+        if in_file is some(edits) and edits.has_all(mate.edits) {
+          expect mate.user.app.board() == saved()
+          mate.edits = edits
+        } else {
+          expect mate.user.app.board() == shown
+        }
+      }
+      :restarts(who) => team[who] = Teammate { user: User.new(), edits: in_file else Set() }
+      :backs_up => if in_file is some(edits) {
+        backups.push(Backup { contents: io.read("board.json"), edits })
+      }
+      :restores(which) => if not backups.is_empty() {
+        backup = backups[which % backups.size]
+        io.save("board.json", backup.contents)
+        in_file = backup.edits
+      }
+      :removes => {
+        io.remove("board.json")
+        in_file = none
+      }
+    }
+  }
 }
