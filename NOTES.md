@@ -1,11 +1,7 @@
 # Notes
 
 ## Open questions about the spec
-- **Should an open board refuse a file that has gone back in time?** We follow the file, so that a
-  backup can be restored. So rule 6 doesn't hold if someone replaces the file, or deletes it and a
-  copy that's behind, or newly started, saves first. A newly started copy doesn't warn of that, and
-  its first card replaces the whole board on every screen. The alternative is for an open board to
-  keep what it has, and ask.
+None.
 
 ## Rules that must always hold
 1. A full column accepts only an urgent card, and just one of those at a time. So no column is ever
@@ -16,6 +12,8 @@
 5. A card is flagged as old exactly when it's unfinished, and older than most finished cards were.
 6. A change that the board has shown is never lost, even if a teammate has the same board open.
 7. A change does what was asked and nothing else, and one that's refused does nothing.
+8. An open board never drops a change that it has shown because its file was replaced, unless its
+   user chooses that. A file from an earlier version has this from its first new save.
 
 ## Other rules
 - A limit is a whole number from 1 up, and counts the column's cards in every lane, blocked or not.

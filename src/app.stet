@@ -4,7 +4,7 @@ import json
 import time { Date }
 import zone { Zone }
 import ./board { Board, Card, CardId }
-import ./board_file { BoardFile, Unconfirmed }
+import ./board_file { BoardFile, Replaced, Unconfirmed }
 import ./change { CardChange, Change }
 import ./grid { Cursor }
 import ./layout { Column, ColumnId, LaneId, Name }
@@ -125,10 +125,11 @@ pub fn App.refresh(edit self) {
   selected = @selection()
   @file_problem = none
   @file.refresh() catch e {
-    @file_problem = if e is io.Error { reason: :missing, .. } {
-      "The board's file has gone. Make a change before you quit, to save it again."
-    } else {
-      "Can't read the board: {e}"
+    @file_problem = match e {
+      io.Error { reason: :missing, .. } =>
+        "The board's file has gone. Make a change before you quit, to save it again."
+      Replaced(_) => "The file now holds a board that didn't grow from this one."
+      else => "Can't read the board: {e}"
     }
   }
 
@@ -162,6 +163,7 @@ pub fn App.commit(edit self, wanted: Change, confirmed: Date? = none) -> Bool {
       }
       Refusal(refusal) => refusal.message()
       io.Error(problem) => "Not saved: {problem}"
+      Replaced(_) => "Not saved, since the file now holds a different board."
       Unconfirmed(save) => "May not be saved, so look before you try again: {save.problem}"
       json.Error(problem) => "Not saved, since the file is damaged: {problem}"
     }

@@ -7,6 +7,9 @@ import ./refusal { Refusal }
 
 pub type CardId = Size
 
+// A random number that tells one saved change from every other.
+pub type Stamp = Int
+
 pub data Card {
   id: CardId,
   title: Name,
@@ -22,6 +25,9 @@ pub type Board {
   pub readonly layout: Layout,
   pub readonly cards: List<Card> = [],
   pub readonly next_card_id: CardId = 1,
+  // One for each change that was saved, oldest first. A file from before there were stamps has
+  // none.
+  pub readonly stamps: List<Stamp> = [],
 }
   // No column is over its limit by more than one card, and that card is urgent.
   // allow(slow-guard): a team has a handful of columns.
@@ -44,6 +50,7 @@ pub type Board {
   claim every method { keeps_histories(old self, self) }
   claim every method except [delete_card] { keeps_cards(old self, self) }
   claim every method except [set_blocked, set_urgent] { keeps_marks(old self, self) }
+  claim every method except [stamp] { @stamps == old @stamps }
 
 pub Board is Json { is_saved = true }
 
@@ -98,6 +105,19 @@ fn is_within_limit(cards: [Card], column: ColumnId, limit: Limit?) -> Bool {
 }
 
 pub fn Board.new() -> Board { Board { layout: Layout.new() } }
+
+pub fn Board.stamp(edit self, stamp: Stamp) {
+  claim identical(self, Board { ..old self, stamps: @stamps }) and @stamps == old @stamps + [stamp]
+
+  @stamps.push(stamp)
+}
+
+// Whether this is the earlier board, or was made from it by any number of saved changes.
+pub fn Board.grew_from(self, earlier: Board) -> Bool {
+  claim result == earlier.stamps.is_prefix_of(@stamps)
+
+  @stamps.first_items(earlier.stamps.size) == earlier.stamps
+}
 
 pub fn Board.find(self, id: CardId) -> Size? {
   claim every index, card in @cards { (card.id == id) == (result == index) }

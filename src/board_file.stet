@@ -10,6 +10,12 @@ import ./wrong_clock { far_date, must_confirm }
 // How long a change waits for a teammate's to be saved. The screen is frozen meanwhile.
 const max_wait = 3s
 
+// Stamps are below this, so that other tools that read JSON don't round them.
+const stamp_range = 1 << 53
+
+// A board in the file that didn't grow from the one that's open.
+pub data Rival { board: Board, contents: List<u8> }
+
 // The interface copies its state for each key, so the large parts are frozen.
 pub type BoardFile {
   path: Path,
@@ -17,7 +23,12 @@ pub type BoardFile {
   pub readonly board: Frozen<Board>,
   // What the file held then, so that it's only parsed again if it has changed.
   contents: Frozen<List<u8>>?,
+  // What the last refresh found in its place.
+  pub readonly rival: Frozen<Rival>? = none,
 }
+
+// The file holds a rival.
+pub data Replaced {}
 
 // A save failed at a step that may have come after the new file took the old one's place.
 pub data Unconfirmed { problem: io.Error }
@@ -29,15 +40,19 @@ pub fn BoardFile.open(path: Path) -> BoardFile {
   file
 }
 
-// Catches up with what teammates have saved. If the file has gone, this fails and the board stays
-// as it is, for the next change to save again.
+// Catches up with what teammates have saved. If the file has gone or been replaced, this fails and
+// the board stays as it is.
 pub fn BoardFile.refresh(edit self) {
-  claim identical(self, old self) or (succeeds and io.sync_parent returned _)
+  claim @board.grew_from((old @board).value)
+  claim identical(self, BoardFile { ..old self, rival: @rival })
+    or (succeeds and io.sync_parent returned _)
   claim if succeeds and @contents is some(known) {
     any io.read(_, _) returned found { known.value == found }
   }
 
   claim before io.sync_parent(synced) { io.read(synced, _) returned _ }
+
+  last_rival = @rival.take()
 
   // If the user named a link, a save replaces the file that it leads to, in that file's folder.
   real_path = file_details.resolve_link(@path)
@@ -47,11 +62,21 @@ pub fn BoardFile.refresh(edit self) {
   }
 
   if @is_known(contents) { return }
+  if last_rival is some(rival) and rival.contents == contents {
+    @rival = rival
+    fail Replaced {}
+  }
+
   board = json.decode_saved<Board>(contents)
 
   // Whoever saved it may have died, or may still be busy, between renaming the file and syncing its
   // name. A power cut would then take back a change that this copy had shown.
   io.sync_parent(real_path)
+  if not board.grew_from(@board.value) {
+    @rival = Frozen.of(Rival { board, contents })
+    fail Replaced {}
+  }
+
   @board = Frozen.of(board)
   @contents = Frozen.of(contents)
 }
@@ -62,10 +87,13 @@ pub fn BoardFile.refresh(edit self) {
 // the clock may be wrong, unless `confirmed` says that the user has agreed to this very date.
 pub fn BoardFile.apply(edit self, wanted: Change, today: Date, confirmed: Date? = none) {
   claim if succeeds { io.update returned _ } else { identical(self, old self) }
+  claim @board.grew_from((old @board).value)
+  claim if succeeds { @board.stamps.size > (old @board).stamps.size }
   claim before change.apply(changed, made, date) {
     confirmed == date or not must_confirm(changed, made, date)
   }
 
+  stamp = Random.below(stamp_range)
   var saved: (Board, List<u8>)? = none, before: List<u8>? = none
   io.update(@path, wait: max_wait, found => {
     var board = if found is some(contents) and not @is_known(contents) {
@@ -74,8 +102,10 @@ pub fn BoardFile.apply(edit self, wanted: Change, today: Date, confirmed: Date? 
       copy @board.value
     }
 
+    if not board.grew_from(@board.value) { fail Replaced {} }
     if confirmed != today and far_date(board, wanted, today) is some(far) { fail far }
     change.apply(edit board, wanted, today)
+    board.stamp(stamp)
     contents = (json.pretty(json.encode(board)) + "\n").into_bytes()
     saved = (board, contents)
     before = found

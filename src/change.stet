@@ -81,6 +81,7 @@ pub fn apply(edit board: Board, change: Change, today: Date) {
   claim succeeds == is_allowed(old board, change)
   claim if succeeds { has_made(old board, board, change, today) }
   claim if fails { identical(board, old board) }
+  claim board.stamps == (old board).stamps
 
   match change {
     :add_card(title, lane, is_urgent) => board.add_card(title, lane, is_urgent, today)

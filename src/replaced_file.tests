@@ -34,6 +34,33 @@ test "a waiting question doesn't delete another board's card of the same number"
   expect screen.contains("Not saved")
 }
 
+test "a copy that was suspended follows 501 changes, though none of its cards is left" {
+  var x = after_adding("A"), y = User.new()
+  _ = y.press("xynB\r" + "b".repeat(499))
+  expect saved().stamps.size == 502
+  _ = x.wait(1s)
+  expect x.app.board() == saved() and x.app.file_problem is none
+  expect io.list_names(".") == ["board.json"]
+}
+
+// As the program saved a board before there were stamps.
+const old_file = """
+  \{"layout": \{"columns": [\{"name": "Done"}, \{"name": "To do"}], "column_order": [1, 0],
+    "lanes": ["Features"], "lane_order": [0]},
+   "cards": [\{"id": 1, "title": "A", "lane": 0, "is_urgent": false, "is_blocked": false,
+    "history": \{"moves": [\{"to": 1, "on": "2027-03-01"}]}}], "next_card_id": 2}
+  """
+
+test "an old file opens, and is protected from its first new save" {
+  io.save("board.json", old_file)
+  var x = User.new()
+  _ = after_adding("B")
+  expect x.wait(1s).contains("To do 2")
+  io.save("board.json", old_file)
+  screen = x.wait(1s)
+  expect screen.contains("To do 2") and screen.contains("didn't grow from this one")
+}
+
 // ## Any run of events
 
 type Who = Int where 0 <= it <= 2
