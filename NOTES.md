@@ -14,6 +14,8 @@ None.
 7. A change does what was asked and nothing else, and one that's refused does nothing.
 8. An open board never drops a change that it has shown because its file was replaced, unless its
    user chooses that. A file from an earlier version has this from its first new save.
+9. Whichever board the user keeps, both can still be opened afterward.
+10. Teammates who only use the program on one file are never asked which board to keep.
 
 ## Other rules
 - A limit is a whole number from 1 up, and counts the column's cards in every lane, blocked or not.
@@ -56,3 +58,8 @@ None.
 - A missing file is a new board, which is first saved when it's changed. If the file disappears while
   the board is open, the board says so, and the next change writes it again.
 - A board is shared on one machine only. On a network or synced folder, copies don't take turns.
+- The question of which board to keep stands below the board or the setup page, whose keys still work.
+  An answer isn't taken if the file has changed since the question was shown. If the file goes or can't
+  be read, the question gives way to the warning about that.
+- A board is set aside as FILE.aside-N, with the lowest N that's free and a new file's permissions. If
+  FILE is a link, that's beside the file that it leads to. The program never removes one.

@@ -4,7 +4,7 @@ import json
 import time { Date }
 import zone { Zone }
 import ./board { Board, Card, CardId }
-import ./board_file { BoardFile, Replaced, Unconfirmed }
+import ./board_file { BoardFile, ChangedAgain, HalfKept, Replaced, Unconfirmed }
 import ./change { CardChange, Change }
 import ./grid { Cursor }
 import ./layout { Column, ColumnId, LaneId, Name }
@@ -50,6 +50,8 @@ pub type App {
   pub choice: Size = 0,
   // Why the last key did nothing.
   pub warning: Text? = none,
+  // Where the last key set a board aside.
+  pub notice: Text? = none,
   // Why the screen may be behind the file.
   pub readonly file_problem: Text? = none,
 }
@@ -195,6 +197,37 @@ fn App.select_added(edit self, made: Change) {
     else => {}
   }
 }
+
+// ## A file that was replaced
+
+pub type Keep = mine | files
+
+// The number of cards on the file's board, if the user has to choose between that and their own.
+pub fn App.rival_cards(self) -> Size? { @file.rival?.board.cards.size }
+
+pub fn App.keep(edit self, wanted: Keep) {
+  selected = @selection()
+  @notice = match wanted {
+    :mine => "The file's board is set aside as\n{@file.keep_mine()}"
+    :files => "Your board is set aside as\n{@file.take_rival()}"
+  } catch e {
+    @warning = match e {
+      ChangedAgain(_) => "The file has changed again. Take another look."
+      io.Error(problem) => not_set_aside(problem)
+      HalfKept(half) => {
+        @notice = "The file's board is set aside as\n{half.aside}"
+        "Yours may not be saved: {half.problem}"
+      }
+    }
+
+    return @refresh()
+  }
+
+  @file_problem = none
+  @look_again(selected)
+}
+
+fn not_set_aside(problem: io.Error) -> Text { "Not saved: can't set the board aside: {problem}" }
 
 // ## Dialogs
 

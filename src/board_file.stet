@@ -30,6 +30,12 @@ pub type BoardFile {
 // The file holds a rival.
 pub data Replaced {}
 
+// The file no longer holds the rival that the user was asked about.
+pub data ChangedAgain {}
+
+// The rival was set aside, but the open board may not have taken its place.
+pub data HalfKept { aside: Path, problem: io.Error }
+
 // A save failed at a step that may have come after the new file took the old one's place.
 pub data Unconfirmed { problem: io.Error }
 
@@ -106,7 +112,7 @@ pub fn BoardFile.apply(edit self, wanted: Change, today: Date, confirmed: Date? 
     if confirmed != today and far_date(board, wanted, today) is some(far) { fail far }
     change.apply(edit board, wanted, today)
     board.stamp(stamp)
-    contents = (json.pretty(json.encode(board)) + "\n").into_bytes()
+    contents = encode(board)
     saved = (board, contents)
     before = found
     contents
@@ -119,6 +125,65 @@ pub fn BoardFile.apply(edit self, wanted: Change, today: Date, confirmed: Date? 
   @board = Frozen.of(board)
   @contents = Frozen.of(contents)
 }
+
+// Saves the open board in the rival's place, and returns where the rival was set aside.
+pub fn BoardFile.keep_mine(edit self) -> Path {
+  claim identical(@board, old @board)
+  claim before io.update(_) {
+    any io.save_new(_, kept) returned _ { old @rival is some(asked) and kept == asked.contents }
+  }
+
+  rival = @unchanged_rival()
+  aside = save_beside(@path, rival.contents)
+  contents = encode(@board.value)
+  io.update(@path, wait: max_wait, found => {
+    if found != rival.contents[..] { fail io.error(@path, :changed) }
+    contents
+  }) catch problem {
+    fail HalfKept { aside, problem }
+  }
+
+  @contents = Frozen.of(contents)
+  @rival = none
+  aside
+}
+
+// Opens the rival, and returns where the board that was open was set aside.
+pub fn BoardFile.take_rival(edit self) -> Path {
+  claim if fails { identical(self, old self) }
+  claim if succeeds {
+    any io.save_new(_, kept) returned _ { kept == encode((old @board).value) }
+  }
+
+  rival = @unchanged_rival()
+  aside = save_beside(@path, encode(@board.value))
+  @board = Frozen.of(rival.board)
+  @contents = Frozen.of(rival.contents)
+  @rival = none
+  aside
+}
+
+// An answer is about the rival that the user saw, so this fails if the file holds anything else.
+fn BoardFile.unchanged_rival(self) -> Frozen<Rival> {
+  rival = @rival else fail ChangedAgain {}
+  if not @still_holds(rival.contents) { fail ChangedAgain {} }
+  rival
+}
+
+// Saves a new file beside the board's, under the first unused name, and returns that.
+pub fn save_beside(path: Path, contents: [u8]) -> Path {
+  // The user can write in the folder that a link leads to, but perhaps not in its own.
+  real_path = file_details.resolve_link(path)
+  var number = 0
+  loop {
+    number += 1
+    aside: Path = "{real_path}.aside-{number}"
+    io.save_new(aside, contents, wait: max_wait) catch io.Error { reason: :exists, .. } { continue }
+    return aside
+  }
+}
+
+fn encode(board: Board) -> List<u8> { (json.pretty(json.encode(board)) + "\n").into_bytes() }
 
 fn BoardFile.is_known(self, contents: [u8]) -> Bool {
   @contents is some(known) and known.value == contents

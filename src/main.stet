@@ -12,9 +12,11 @@ import ./app { App }
 import ./board_file { BoardFile }
 import ./view
 
-// Nothing writes a file but `io.update`, which takes turns with teammates and syncs what it saves.
-claim never uses files except [files.read, io.sync_parent, io.update]
-claim never uses io.update except [BoardFile.apply]
+// Nothing writes a file but `io.update`, which takes turns with teammates and syncs what it saves,
+// and `io.save_new`, which replaces nothing.
+claim never uses files except [files.read, io.sync_parent, io.update, io.save_new]
+claim never uses io.update except [BoardFile.apply, BoardFile.keep_mine]
+claim never uses io.save_new except [board_file.save_beside]
 
 // Nothing is read without a look at what it is, since a pipe might never end.
 claim never uses io.read except [board_file.read_ordinary]

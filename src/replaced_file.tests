@@ -1,12 +1,27 @@
 // What happens to an open board when its file is deleted, or another is put in its place.
+import file_details
 import io
+import json
+import sim
 import system { FakeDisk, FakeLog }
+import tasks
 import ./board { Board }
+import ./helpers { doing, to_do }
 import ./user { User, escape, saved }
 
 with Fs, Disk, FileInfo, FileControl = FakeDisk.new(), Log = FakeLog.new()
 
 fn titles(board: Board) -> Text { board.cards.map(card => card.title).join(" ") }
+
+const question = "Which board do you want to keep?"
+
+fn asks(screen: Str, mine: Int, files: Int) -> Bool {
+  screen.contains("mine, with {mine} card") and screen.contains("file's, with {files} card")
+}
+
+fn aside(number: Int) -> Board {
+  json.decode_saved<Board>(io.read("./board.json.aside-{number}"))
+}
 
 // Starts a copy of the program, and adds a card for each word.
 fn after_adding(words: Str) -> User {
@@ -18,9 +33,25 @@ fn after_adding(words: Str) -> User {
 test "a newly started copy's board doesn't wipe one whose file was deleted" {
   var x = after_adding("A B C")
   io.remove("board.json")
-  _ = after_adding("D")
-  _ = x.wait(1s)
+  var y = after_adding("D")
+  screen = x.wait(1s)
   expect titles(x.app.board()) == "A B C"
+  expect asks(screen, 3, 1) and ["#1 0d", "#2 0d", "#3 0d"].all(card => screen.contains(card))
+  expect x.press("1").contains("board.json.aside-1")
+  expect titles(saved()) == "A B C" and titles(aside(1)) == "D"
+  expect asks(y.wait(1s), 1, 3)
+  expect y.press("2").contains("board.json.aside-2")
+  expect titles(y.app.board()) == "A B C" and titles(aside(1)) == "D"
+}
+
+test "an older copy is asked about, though it has as many cards" {
+  var x = after_adding("A")
+  backup = io.read("board.json")
+  _ = x.press("L")
+  io.save("board.json", backup)
+  expect asks(x.wait(1s), 1, 1)
+  expect not x.press("2").contains(question)
+  expect x.app.board().cards[0].column() == to_do and aside(1).cards[0].column() == doing
 }
 
 test "a waiting question doesn't delete another board's card of the same number" {
@@ -31,7 +62,96 @@ test "a waiting question doesn't delete another board's card of the same number"
   _ = after_adding("P Q R")
   screen = x.press("y")
   expect titles(saved()) == "A P Q R"
-  expect screen.contains("Not saved")
+  expect screen.contains("Not saved") and not screen.contains(question)
+  expect x.press("12").contains("Delete #2?")
+  expect asks(x.press("n"), 2, 4)
+}
+
+test "one person's answer ends another's question about the same board" {
+  var x = after_adding("A")
+  backup = io.read("board.json")
+  _ = x.press("nB\r")
+  var y = User.new()
+  io.save("board.json", backup)
+  expect asks(x.wait(1s), 2, 1) and asks(y.wait(1s), 2, 1)
+  _ = x.press("1" + each("", "nC\r"))
+  expect not y.wait(1s).contains(question) and y.app.board() == saved()
+}
+
+// Someone who has A and B on screen, and is being asked about a file that holds D.
+fn asked() -> User {
+  var x = after_adding("A B")
+  io.remove(file_details.resolve_link("board.json"))
+  _ = after_adding("D")
+  expect asks(x.wait(1s), 2, 1)
+  x
+}
+
+test "an answer about a file that has changed again isn't taken" {
+  var x = asked()
+  _ = after_adding("E F")
+  expect asks(if each(true, false) { x.wait(1s) } else { x.press(each("1", "2")) }, 2, 3)
+  expect titles(saved()) == "D E F" and io.list_names(".") == ["board.json"]
+}
+
+test "if a board can't be set aside, it says so and keeps asking" {
+  var x = asked()
+  Fs.free_bytes = 0
+  screen = x.press(each("1", "2"))
+  expect screen.contains("can't set the board aside") and asks(screen, 2, 1)
+  expect titles(saved()) == "D" and titles(x.app.board()) == "A B"
+}
+
+test "the setup page asks too" {
+  var x = asked()
+  screen = x.press("sJ")
+  expect screen.contains("Not saved") and asks(screen, 2, 1)
+  expect not x.press(each("1", "2")).contains(question)
+}
+
+test "a linked board is set aside beside the file that the link leads to" {
+  io.make_folders("team")
+  file_details.make_symlink("team/board.json", "board.json")
+  var x = asked()
+  expect x.press(each("1", "2")).contains("team/board.json.aside-1")
+  expect io.list_names("team") == ["board.json", "board.json.aside-1"]
+}
+
+// The titles on each board that can be opened, whether it's the file or was set aside.
+fn boards_on_disk() -> List<Text> {
+  names = io.list_names(".").filter(name => name.starts_with("board.json"))
+  names.map(name => titles(json.decode_saved<Board>(io.read("./{name}"))))
+}
+
+test "whatever fails during an answer, neither board is lost" {
+  var x = asked(), screen = ""
+  key = each("1", "2")
+  simulate(() => screen = x.press(key))
+  Disk.restart(Sim.below(9))
+  expect boards_on_disk().has("D")
+  expect boards_on_disk().has("A B")
+    or (titles(x.app.board()) == "A B" and x.app.warning is not none)
+  expect titles(saved()) == "D" or screen.contains("board.json.aside-1")
+}
+
+test "two answers and a teammate's new card at the same time lose nothing" {
+  var y = after_adding("C")
+  io.remove("board.json")
+  x = asked()
+  _ = y.wait(1s)
+  turns = [(x, "1"), (y, each("1", "2")), (User.new(), "nE\r")]
+  var shown = List<Text>()
+  simulate(only: [:slow], () => {
+    shown = tasks.map(turns, turn => {
+      var user = copy turn.0
+      _ = user.press(turn.1)
+      titles(user.app.board())
+    })
+  })
+
+  // An answer that came too late leaves its board on the screen.
+  for board in ["A B", "C"] { expect shown.has(board) or boards_on_disk().has(board) }
+  expect boards_on_disk().has(shown[2])
 }
 
 test "a copy that was suspended follows 501 changes, though none of its cards is left" {
@@ -65,7 +185,15 @@ test "an old file opens, and is protected from its first new save" {
 
 type Who = Int where 0 <= it <= 2
 type Edit = add | block | delete | rename_lane
-type Event = edits(Who, Edit) | looks(Who) | restarts(Who) | backs_up | restores(u8) | removes
+
+type Event =
+  | edits(Who, Edit)
+  | looks(Who)
+  | answers(Who, keeps_own: Bool)
+  | restarts(Who)
+  | backs_up
+  | restores(u8)
+  | removes
 
 // The model of a board is the set of edits that made it, each known by when it was made.
 data Teammate { user: User, edits: Set<Int> = Set() }
@@ -84,7 +212,7 @@ test "whatever happens to the file, a board follows it just when no shown edit w
   events: List<Event>,
 ) {
   var team = List.filled_by(3, _ => Teammate { user: User.new() })
-  var in_file: Set<Int>? = none, backups = List<Backup>()
+  var in_file: Set<Int>? = none, backups = List<Backup>(), set_aside = 0
   for now, event in events {
     match event {
       :edits(who, wanted) => {
@@ -108,13 +236,26 @@ test "whatever happens to the file, a board follows it just when no shown edit w
       :looks(who) => {
         edit mate = team[who]
         shown = copy mate.user.app.board()
-        _ = mate.user.wait(1s)
+        expect mate.user.wait(1s).contains(question)
+          == not (in_file else mate.edits).has_all(mate.edits)
         if in_file is some(edits) and edits.has_all(mate.edits) {
           expect mate.user.app.board() == saved()
           mate.edits = edits
         } else {
           expect mate.user.app.board() == shown
         }
+      }
+      :answers(who, keeps_own) => {
+        edit mate = team[who]
+        edits = in_file else continue
+        if edits.has_all(mate.edits) { continue }
+        (own, files) = (copy mate.user.app.board(), saved())
+        expect asks(mate.user.wait(1s), own.cards.size, files.cards.size)
+        _ = mate.user.press(if keeps_own { "1" } else { "2" })
+        set_aside += 1
+        expect (saved(), aside(set_aside)) == if keeps_own { (own, files) } else { (files, own) }
+        expect mate.user.app.board() == saved()
+        if keeps_own { in_file = mate.edits } else { mate.edits = edits }
       }
       :restarts(who) => team[who] = Teammate { user: User.new(), edits: in_file else Set() }
       :backs_up => if in_file is some(edits) {

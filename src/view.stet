@@ -15,18 +15,46 @@ const refresh_interval = 1s
 // This runs again after every key or timer, so change the state only inside a handler, such as
 // `if ui.is_pressed(…)` or `if ui.every(…)`.
 pub fn show(edit app: App) {
-  // A warning stays until the next key.
+  // A warning or a notice stays until the next key.
   ui.intercept_keys(_ => {
     app.warning = none
+    app.notice = none
     false
   })
 
   if ui.every("refresh", refresh_interval) { app.refresh() }
 
+  if question(app) is not none { question_keys(edit app) }
   if app.is_in_setup { setup.show(edit app) } else { board_page(edit app) }
   status_line(app)
+  if app.notice is some(notice) { ui.text(notice, style: Style { bold: true }) }
+  if question(app) is some(choices) {
+    ui.panel(
+      "Which board do you want to keep?",
+      border_style: warning_style,
+      () => ui.text(choices),
+    )
+  }
+
   ui.key_help()
   if app.dialog is some(dialog) { dialogs.show(edit app, dialog) }
+}
+
+// This waits for a dialog to close, and isn't one itself, so the user can look over their board
+// before they answer, and a title that they were about to type can't answer for them.
+fn question(app: App) -> Text? {
+  if app.dialog is not none { return none }
+  theirs = (try app.rival_cards()).with_noun("card", "cards")
+  mine = app.board().cards.size.with_noun("card", "cards")
+  """
+    1  Keep mine, with {mine}, and set the file's aside
+    2  Take the file's, with {theirs}, and set mine aside
+    """
+}
+
+fn question_keys(edit app: App) {
+  if ui.is_pressed(:char('1')) { app.keep(:mine) }
+  if ui.is_pressed(:char('2')) { app.keep(:files) }
 }
 
 fn board_page(edit app: App) {

@@ -360,6 +360,9 @@ test "whatever two people press, each ends up seeing the saved board" (actions: 
       :resize(columns, rows) => ann.session.resize((columns, rows))
       :wait => _ = ann.wait(7h)
     }
+
+    // Neither is ever asked which board to keep.
+    expect ann.app.rival_cards() is none and bo.app.rival_cards() is none
   }
 
   _ = (ann.wait(1s), bo.wait(1s))
