@@ -63,3 +63,6 @@ None.
   be read, the question gives way to the warning about that.
 - A board is set aside as FILE.aside-N, with the lowest N that's free and a new file's permissions. If
   FILE is a link, that's beside the file that it leads to. The program never removes one.
+- `q` looks at the file once more, and sets the board aside if that's replaced, missing, damaged or
+  unreadable. If that fails, it says so and doesn't quit. A new board that was never changed isn't set
+  aside. Ctrl-C, a signal and a closed terminal do the same, but end the program even if it fails.

@@ -54,6 +54,8 @@ pub type App {
   pub notice: Text? = none,
   // Why the screen may be behind the file.
   pub readonly file_problem: Text? = none,
+  // Where the board was set aside on the way out.
+  pub readonly left_in: Path? = none,
 }
 
 pub fn App.new(take file: BoardFile, take zone: Zone) -> App {
@@ -225,6 +227,19 @@ pub fn App.keep(edit self, wanted: Keep) {
 
   @file_problem = none
   @look_again(selected)
+}
+
+// Returns true if the program can end without losing the board, or else sets `warning`.
+pub fn App.leave(edit self) -> Bool {
+  selected = @selection()
+  @left_in = @file.leave() catch problem {
+    @warning = not_set_aside(problem)
+    @refresh()
+    return false
+  }
+
+  @look_again(selected)
+  true
 }
 
 fn not_set_aside(problem: io.Error) -> Text { "Not saved: can't set the board aside: {problem}" }

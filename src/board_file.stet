@@ -163,6 +163,19 @@ pub fn BoardFile.take_rival(edit self) -> Path {
   aside
 }
 
+// Sets the open board aside and returns where, unless the file is seen to have all of it.
+pub fn BoardFile.leave(edit self) -> Path? {
+  claim if succeeds and (old @contents) is not none {
+    BoardFile.refresh returned _
+      or any io.save_new(_, kept) returned _ { kept == encode((old @board).value) }
+  }
+
+  // A new board that was never changed has nothing to lose.
+  if @contents is none { return none }
+  @refresh() catch _ { return save_beside(@path, encode(@board.value)) }
+  none
+}
+
 // An answer is about the rival that the user saw, so this fails if the file holds anything else.
 fn BoardFile.unchanged_rival(self) -> Frozen<Rival> {
   rival = @rival else fail ChangedAgain {}

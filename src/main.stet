@@ -56,7 +56,12 @@ pub fn main() -> u8 {
     return io.report(1, "taskboard: can't use the terminal: {e}")
   }
 
-  // Each change was saved as it was made, so there's nothing left to do.
+  // Ctrl-C, a signal or a closed terminal mustn't lose a board that q would have set aside.
+  if ending is :interrupted and not as_cleanup(() => app.leave()) and app.warning is some(why) {
+    io.print_error("taskboard: {why}")
+  }
+
+  if app.left_in is some(path) { Console.print("Your board is set aside as {path}") }
   match ending {
     :quit => 0
     :interrupted => 130  // as a shell reports Ctrl-C

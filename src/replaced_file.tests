@@ -65,6 +65,8 @@ test "a waiting question doesn't delete another board's card of the same number"
   expect screen.contains("Not saved") and not screen.contains(question)
   expect x.press("12").contains("Delete #2?")
   expect asks(x.press("n"), 2, 4)
+  _ = x.press("q")
+  expect x.session.has_quit() and titles(saved()) == "A P Q R" and titles(aside(1)) == "A B"
 }
 
 test "one person's answer ends another's question about the same board" {
@@ -97,7 +99,8 @@ test "an answer about a file that has changed again isn't taken" {
 test "if a board can't be set aside, it says so and keeps asking" {
   var x = asked()
   Fs.free_bytes = 0
-  screen = x.press(each("1", "2"))
+  screen = x.press(each("1", "2", "q"))
+  expect not x.session.has_quit()
   expect screen.contains("can't set the board aside") and asks(screen, 2, 1)
   expect titles(saved()) == "D" and titles(x.app.board()) == "A B"
 }
@@ -107,6 +110,33 @@ test "the setup page asks too" {
   screen = x.press("sJ")
   expect screen.contains("Not saved") and asks(screen, 2, 1)
   expect not x.press(each("1", "2")).contains(question)
+}
+
+test "q sets the board aside if the file has lost it, even before the screen says so" {
+  var x = after_adding("A B")
+  io.remove("board.json")
+  match each("missing", "damaged", "replaced") {
+    "damaged" => io.save("board.json", "shopping list")
+    "replaced" => _ = after_adding("D")
+    else => {}
+  }
+
+  before = copy Fs.files.get("board.json")
+  _ = x.press("q")
+  expect x.session.has_quit() and titles(aside(1)) == "A B" and Fs.files.get("board.json") == before
+}
+
+test "q sets nothing aside from a new board, or one that the file has or has grown from" {
+  var x = after_adding(each("", "A"))
+  _ = after_adding(each("", "B"))
+  _ = x.press("q")
+  expect x.session.has_quit() and io.list_names(".").all(name => name == "board.json")
+}
+
+test "q at the question quits from the setup page too" {
+  var x = asked()
+  _ = x.press("sq")
+  expect x.session.has_quit() and titles(aside(1)) == "A B"
 }
 
 test "a linked board is set aside beside the file that the link leads to" {
@@ -125,7 +155,7 @@ fn boards_on_disk() -> List<Text> {
 
 test "whatever fails during an answer, neither board is lost" {
   var x = asked(), screen = ""
-  key = each("1", "2")
+  key = each("1", "2", "q")
   simulate(() => screen = x.press(key))
   Disk.restart(Sim.below(9))
   expect boards_on_disk().has("D")

@@ -24,6 +24,7 @@ pub fn show(edit app: App) {
 
   if ui.every("refresh", refresh_interval) { app.refresh() }
 
+  // These come first, since q means something else on the setup page.
   if question(app) is not none { question_keys(edit app) }
   if app.is_in_setup { setup.show(edit app) } else { board_page(edit app) }
   status_line(app)
@@ -49,12 +50,18 @@ fn question(app: App) -> Text? {
   """
     1  Keep mine, with {mine}, and set the file's aside
     2  Take the file's, with {theirs}, and set mine aside
+    q  Set mine aside and quit
     """
 }
 
 fn question_keys(edit app: App) {
   if ui.is_pressed(:char('1')) { app.keep(:mine) }
   if ui.is_pressed(:char('2')) { app.keep(:files) }
+  if ui.is_pressed(:char('q')) { quit(edit app) }
+}
+
+fn quit(edit app: App) {
+  if app.leave() { ui.quit() }
 }
 
 fn board_page(edit app: App) {
@@ -120,7 +127,7 @@ fn board_keys(edit app: App) {
   if ui.is_pressed(:char('r'), help: "report") { app.open(:report) }
   if ui.is_pressed(:char('s'), help: "setup") { app.is_in_setup = true }
   if ui.is_pressed(:char('?'), help: "keys") { app.open(:help) }
-  if ui.is_pressed(:char('q'), help: "quit") { ui.quit() }
+  if ui.is_pressed(:char('q'), help: "quit") { quit(edit app) }
 }
 
 fn card_keys(edit app: App, card: Card) {

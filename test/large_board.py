@@ -1,6 +1,7 @@
 #!/usr/bin/env python3
-"""Opens a board of many years' work in the built program, pulls a card and reads the report."""
-import datetime, fcntl, json, os, pty, select, struct, subprocess, sys, termios, time
+"""Opens a board of many years' work in the built program, pulls a card, reads the report,
+and keeps the board when a backup is put back."""
+import datetime, fcntl, json, os, pty, select, shutil, struct, subprocess, sys, termios, time
 
 count = int(sys.argv[1]) if len(sys.argv) > 1 else 20_000
 done, to_do, doing, review = range(4)
@@ -23,6 +24,7 @@ layout = {
 }
 with open("large.json", "w") as file:
     json.dump({"layout": layout, "cards": cards, "next_card_id": count + 1}, file)
+shutil.copy("large.json", "backup.json")
 
 terminal, its_side = pty.openpty()
 fcntl.ioctl(terminal, termios.TIOCSWINSZ, struct.pack("HHHH", 24, 80, 0, 0))
@@ -48,6 +50,9 @@ try:
     press("y", "1/3")
     press("r", f"Finished: {count - 1}, most of them in 5 days or less.")
     press("\x1b", "Pull next")
+    os.replace("backup.json", "large.json")
+    press("", "keep?")
+    press("1", "large.json.aside-1")
     press("q", "\x1b[?1049l")
     assert program.wait(60) == 0
 finally:
