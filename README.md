@@ -39,6 +39,30 @@ each other's changes within a second or so. Each needs to be able to write the f
 
 Where there's no room for words, `!` means urgent, `✗` blocked and `*` old.
 
+## A replaced file
+An open board follows teammates' changes, however many it has missed. If the file comes to hold a board
+that didn't grow from the one on screen, such as another board or an older copy, the screen keeps its
+own, refuses every change, and asks:
+
+| Key | What it does |
+|-|-|
+| `1` | Set the file's board aside, and save yours as the file |
+| `2` | Set yours aside, and take the file's |
+| `q` | Set yours aside, print where, and quit. It does that too while the file is missing or damaged |
+
+A board is set aside beside the file, under an unused name such as `board.json.aside-1`, and opens like
+any other. If it can't be, the question stays. Ctrl-C tries too, but quits either way.
+
+**To restore a backup,** copy it over the file, and answer `2` on every open board. Anyone who answers
+`1` puts their own board back. Or have everyone quit first, but then nothing is set aside.
+
+**What can't be noticed:**
+- A file that's replaced while nobody has it open, or the loss of a change that no open board has shown.
+- An edit by hand. Boards are told apart by the file's `stamps`, a random number for each saved change.
+- A replacement of a file from an earlier version, until the open board has shown a change that this
+  version saved. From then on, the earlier version can't read the file.
+- A file that's put in place in the very instant of a save, which may overwrite it.
+
 ## A wrong clock
 If no date on the board is within 30 days of today, either way, then adding a card or moving one to
 another column asks first. It shows today and the board's nearest date, the earlier on a tie. `y` goes
@@ -72,7 +96,11 @@ card on an empty board, or one that's near a wrong date that was already accepte
   unless that day is given as confirmed. No other change needs confirming. The nearest date is one of
   the board's, and the earlier on a tie.
 - **The file.** A change is taken as made only after its save has succeeded, and what's read from
-  the file is taken up only after a sync. Nothing else in the program writes a file.
+  the file is taken up only after a sync. Only a change or the answer `1` replaces a file, and the
+  only other write is of a new file, to set a board aside.
+- **A replaced file.** Each saved change adds a stamp. Looking at the file or making a change never
+  leaves the open board without a stamp that it had. `1` saves the board that was asked about in a new
+  file before it replaces anything, and `2` gives up the open board only after saving it in one.
 
 The proofs start from a change and a date, and stop at the numbers and cards that the screen is
 given. They don't rule out a panic.
@@ -87,8 +115,13 @@ given. They don't rule out a panic.
   across a change of the clocks.
 - That the file holds what was shown, and that no teammate's change is lost, is tested with crashes,
   power cuts, a full or failing disk and several copies at once. So is a power cut when the file is
-  reached through a link, and that "Not saved" is true. An open board warns if its file has gone, but
-  nothing protects it from another program that replaces the file.
+  reached through a link, and that "Not saved" is true.
+- That stamps tell boards apart is tested, with three copies and random runs of edits, backups,
+  restores, deletions and answers. So is that teammates alone are never asked. Two changes could draw
+  the same stamp, by a chance of 1 in 2^53.
+- That a board that was set aside opens again, and that an answer is only taken for the file that was
+  asked about, are tested. So are answers on a failing disk or at the same time, and each way to quit.
+- That blank names are refused is tested, and so are pipes, sockets, devices and folders as the file.
 - Random runs of every kind of change are compared with a plain model of the board.
 - A file is checked each time it's read. One that's damaged, or was edited to break a limit, is
   refused and left alone.
