@@ -1,4 +1,5 @@
 // What happens to an open board when its file is deleted, or another is put in its place.
+import clock { FakeRandom }
 import file_details
 import io
 import json
@@ -10,6 +11,9 @@ import ./helpers { doing, to_do }
 import ./user { User, escape, saved }
 
 with Fs, Disk, FileInfo, FileControl = FakeDisk.new(), Log = FakeLog.new()
+
+// A test with parameters would otherwise be given the same "random" stamp, 0, again and again.
+with Random = FakeRandom.new()
 
 fn titles(board: Board) -> Text { board.cards.map(card => card.title).join(" ") }
 
@@ -241,6 +245,22 @@ fn keys_for(wanted: Edit, user: User) -> Text {
 test "whatever happens to the file, a board follows it just when no shown edit would be lost" (
   events: List<Event>,
 ) {
+  compare_with_model(events)
+}
+
+test "two boards that each grew from one backup by one edit are told apart" {
+  compare_with_model([
+    :edits(0, :add),
+    :backs_up,
+    :edits(1, :block),
+    :restores(0),
+    :edits(0, :block),
+    :edits(1, :rename_lane),
+    :looks(1),
+  ])
+}
+
+fn compare_with_model(events: [Event]) {
   var team = List.filled_by(3, _ => Teammate { user: User.new() })
   var in_file: Set<Int>? = none, backups = List<Backup>(), set_aside = 0
   for now, event in events {
