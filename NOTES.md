@@ -9,13 +9,20 @@ None.
 2. A blocked card is never suggested.
 3. The suggested card can really be pulled, and none further to the right can.
 4. A card's days in each column add up to its age, even after it has moved backward.
-5. A card is flagged as old exactly when it's unfinished, and older than most finished cards were.
+5. A card is flagged as old exactly when it's started, unfinished, and has more days in progress than
+   most finished cards that were started. While the board has no work column, it's exactly when it's
+   unfinished, and older than most finished cards were.
 6. A change that the board has shown is never lost, even if a teammate has the same board open.
 7. A change does what was asked and nothing else, and one that's refused does nothing.
 8. An open board never drops a change that it has shown because its file was replaced, unless its
    user chooses that. A file from an earlier version has this from its first new save.
 9. Whichever board the user keeps, both can still be opened afterward.
 10. Teammates who only use the program on one file are never asked which board to keep.
+11. No card is suggested or pulled from a work column unless it's ready, by a mark made since it last
+    entered that column.
+12. A card's ready days in a column are never negative, or more than its days there.
+13. A ready card is always in a work column, and the last column is never one.
+14. The program saves only the board's file, and the boards set aside beside it.
 
 ## Other rules
 - A limit is a whole number from 1 up, and counts the column's cards in every lane, blocked or not.
@@ -27,19 +34,25 @@ None.
 - A new card starts in the first column, in the cursor's lane, and that column's limit applies.
 - A card in the last column is finished. That column can be renamed, but not moved, removed or limited.
 - A card can't lose its urgent mark while that's what lets its column be over the limit.
-- A blocked card can still be moved by hand. Marks stay on a card until someone takes them off.
+- A blocked card can still be moved by hand. Blocked and urgent marks stay until someone takes them off.
+- If a teammate has just done what `d` or `w` asks, it stays done, and no second mark is listed.
+- A removed work column still starts the cards that were in it, but it isn't one that the board has. If
+  no other is left, tiles, order and flags go by age, and only the history and the report show days in
+  progress.
+- Ready days stay in the history and the report after their column stops being a work column.
 - The suggestion is always a move of one column to the right. A card further right comes before an
   urgent one further left, and a tie goes to the lowest number.
 - Days are calendar days in the user's time zone, weekends included. A card added today is 0 days old.
-- A move is never dated before the card's last one, even if the clock is behind.
-- Adding a card, or moving or pulling one to another column, asks first if the saved board has cards
-  and none of their dates is within 30 days of today. That comes before any limit is checked, and after
-  "Reopen?". `y` covers only the date that was shown, so it asks again if the clock has since gone to
-  another far one.
+- No move or ready mark is dated before the card's last one of either kind, even if the clock is behind.
+- Adding a card, moving or pulling one to another column, or `d` in a work column, asks first if the
+  saved board has cards and none of their dates is within 30 days of today. That comes before any limit
+  is checked, and after "Reopen?". `y` covers only the date that was shown, so it asks again if the
+  clock has since gone to another far one.
 - Age begins on the day that a card is added, and not when work starts.
 - Age stops when a card is finished. Reopening it asks first, and the days that it lay finished then
   count toward its age, in the last column.
-- "Most" finished cards means more than half. No card is old until one has been finished.
+- "Most" finished cards means more than half. No card is old until there's a finished one to compare
+  it with.
 - The report covers finished and unfinished cards. A column's average is over the cards that have
   been in it.
 - Deleting a card asks first, and takes its history out of the report and of what counts as old. Its
@@ -47,7 +60,8 @@ None.
 - Only an empty column can be removed, and its days are still reported. A removed lane's cards go to
   the top lane. A board keeps at least two columns and one lane.
 - A change that can't be saved isn't made. Nor is one to a card, column or lane that a teammate has
-  just removed, a move of a card that they've just moved, or a pull of one that they've just blocked.
+  just removed, a move or a `d` of a card that they've just moved, or a pull of one that they've just
+  blocked, or left not ready in a work column.
 - An edit of a title, name or limit is refused if a teammate has changed it since the edit was begun.
   Press Esc and begin again. So is a swap of two columns or lanes that are no longer as they were seen.
 - When a teammate rearranges the board, whatever is selected stays selected. The list that `m` opens
