@@ -26,6 +26,8 @@ pub type BoardFile {
   // What the last refresh found in its place.
   pub readonly rival: Frozen<Rival>? = none,
 }
+  // It's always the file that was opened.
+  claim every method { identical(@path, old @path) }
 
 // The file holds a rival.
 pub data Replaced {}
@@ -41,6 +43,8 @@ pub data Unconfirmed { problem: io.Error }
 
 // A missing file is a new board, which is saved with its first change.
 pub fn BoardFile.open(path: Path) -> BoardFile {
+  claim if succeeds { identical(result.path, path) }
+
   var file = BoardFile { path, board: Frozen.of(Board.new()), contents: none }
   file.refresh()
   file
@@ -92,6 +96,7 @@ pub fn BoardFile.refresh(edit self) {
 // If this fails with anything but `Unconfirmed`, the change wasn't made. It fails with `FarDate` if
 // the clock may be wrong, unless `confirmed` says that the user has agreed to this very date.
 pub fn BoardFile.apply(edit self, wanted: Change, today: Date, confirmed: Date? = none) {
+  claim before io.update(target) { identical(target, old @path) }
   claim if succeeds { io.update returned _ } else { identical(self, old self) }
   claim @board.grew_from((old @board).value)
   claim if succeeds { @board.stamps.size > (old @board).stamps.size }
@@ -128,6 +133,8 @@ pub fn BoardFile.apply(edit self, wanted: Change, today: Date, confirmed: Date? 
 
 // Saves the open board in the rival's place, and returns where the rival was set aside.
 pub fn BoardFile.keep_mine(edit self) -> Path {
+  claim before io.update(target) { identical(target, old @path) }
+  claim before io.save_new(target) { is_beside(target, old @path) }
   claim identical(@board, old @board)
   claim before io.update(_) {
     any io.save_new(_, kept) returned _ { old @rival is some(asked) and kept == asked.contents }
@@ -150,6 +157,7 @@ pub fn BoardFile.keep_mine(edit self) -> Path {
 
 // Opens the rival, and returns where the board that was open was set aside.
 pub fn BoardFile.take_rival(edit self) -> Path {
+  claim before io.save_new(target) { is_beside(target, old @path) }
   claim if fails { identical(self, old self) }
   claim if succeeds {
     any io.save_new(_, kept) returned _ { kept == encode((old @board).value) }
@@ -165,6 +173,7 @@ pub fn BoardFile.take_rival(edit self) -> Path {
 
 // Sets the open board aside and returns where, unless the file is seen to have all of it.
 pub fn BoardFile.leave(edit self) -> Path? {
+  claim before io.save_new(target) { is_beside(target, old @path) }
   claim if succeeds and (old @contents) is not none {
     BoardFile.refresh returned _
       or any io.save_new(_, kept) returned _ { kept == encode((old @board).value) }
@@ -183,14 +192,25 @@ fn BoardFile.unchanged_rival(self) -> Frozen<Rival> {
   rival
 }
 
+fn aside_path(file: Path, number: Int) -> Path { "{file}.aside-{number}" }
+
+// Whether `aside` is FILE.aside-N, where FILE is `path`, or the file that a link there leads to.
+spec fn is_beside(aside: Path, path: Path) -> Bool {
+  any file_details.resolve_link(link) returned real_path {
+    identical(link, path) and any number: Int { identical(aside, aside_path(real_path, number)) }
+  }
+}
+
 // Saves a new file beside the board's, under the first unused name, and returns that.
 pub fn save_beside(path: Path, contents: [u8]) -> Path {
+  claim before io.save_new(target) { is_beside(target, path) }
+
   // The user can write in the folder that a link leads to, but perhaps not in its own.
   real_path = file_details.resolve_link(path)
   var number = 0
   loop {
     number += 1
-    aside: Path = "{real_path}.aside-{number}"
+    aside = aside_path(real_path, number)
     io.save_new(aside, contents, wait: max_wait) catch io.Error { reason: :exists, .. } { continue }
     return aside
   }

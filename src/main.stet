@@ -18,6 +18,17 @@ claim never uses files except [files.read, io.sync_parent, io.update, io.save_ne
 claim never uses io.update except [BoardFile.apply, BoardFile.keep_mine]
 claim never uses io.save_new except [board_file.save_beside]
 
+claim never uses board_file.save_beside except [
+  BoardFile.keep_mine,
+  BoardFile.take_rival,
+  BoardFile.leave,
+]
+
+// Those methods save only at the path that was opened, or beside it, and that's the user's choice.
+claim before BoardFile.open(path) {
+  any cli.read<Options>(_) returned options { identical(path, options.board_path()) }
+}
+
 // Nothing is read without a look at what it is, since a pipe might never end.
 claim never uses io.read except [board_file.read_ordinary]
 
@@ -27,6 +38,8 @@ data Options {
 }
 
 Options is cli.Cli { file as "FILE" }
+
+fn Options.board_path(self) -> Path { @file?.path() else "board.json" }
 
 // How long the program has to finish after a signal such as SIGTERM.
 const time_to_stop = 5s
@@ -47,7 +60,7 @@ fn run_on_screen(edit app: App) -> ui.Ending {
 pub fn main() -> u8 {
   options = cli.read<Options>("taskboard") catch e { return cli.report(e) }
   local_zone = zone.local(system.time_zone()) catch e { return io.report(1, "taskboard: {e}") }
-  file = BoardFile.open(options.file?.path() else "board.json") catch e {
+  file = BoardFile.open(options.board_path()) catch e {
     return io.report(1, "taskboard: can't read the board: {e}")
   }
 
