@@ -30,6 +30,7 @@ type Step =
   | add_column(after: Pick)
   | rename_column(Pick)
   | set_limit(Pick, SmallLimit?)
+  | set_work(Pick, Bool)
   | swap_columns(left: Pick)
   | remove_column(Pick)
   | add_lane(after: Pick)
@@ -116,6 +117,7 @@ fn Pair.change_for(self, step: Step) -> Change? {
       id = @column(pick)
       :layout(:set_limit(id, as_limit(place(@model.columns, id)?.limit), as_limit(limit)))
     }
+    :set_work(column, is_work) => :layout(:set_work(@column(column), is_work))
     :swap_columns(left) =>
       :layout(:swap_columns(@column(left), next_after(@model.columns, @column(left))))
     :remove_column(column) => :layout(:remove_column(@column(column)))
@@ -164,7 +166,8 @@ fn Pair.compare(self) {
   shown = @board.layout
   expect @model.lanes == shown.lane_order.map(id => Place { id, name: shown.lanes[id] })
   expect @model.columns == shown.column_order.map(id => {
-    Place { id, name: shown.columns[id].name, limit: shown.columns[id].limit }
+    column = shown.columns[id]
+    Place { id, name: column.name, limit: column.limit, is_work: column.is_work }
   })
 
   seen = Overview.new(@board, day(@today))

@@ -14,7 +14,8 @@ pub type Limit = Int where it >= 1, "must be at least 1"
 // A card in this column is finished. It can be renamed, but it's always the last.
 pub const done: ColumnId = 0
 
-pub data Column { name: Name, limit: Limit? = none }
+// Cards are worked on in a work column, and only wait in any other.
+pub data Column { name: Name, limit: Limit? = none, is_work: Bool = false }
 
 pub type Layout {
   pub readonly columns: List<Column>,
@@ -25,6 +26,7 @@ pub type Layout {
   // There's a column to start in, and another to finish in, which always has room.
   claim @column_order.size >= 2 and @column_order[@column_order.size - 1] == done
   claim @columns.size > 0 and @columns[done].limit is none
+  claim not @columns[done].is_work
   claim @lane_order.size >= 1
   // Whatever is shown exists, and is shown once.
   // allow(slow-guard): a team has a handful of these.
@@ -42,8 +44,8 @@ pub fn Layout.new() -> Layout {
     columns: [
       Column { name: "Done" },
       Column { name: "To do" },
-      Column { name: "Doing", limit: 3 },
-      Column { name: "Review", limit: 2 },
+      Column { name: "Doing", limit: 3, is_work: true },
+      Column { name: "Review", limit: 2, is_work: true },
     ],
     column_order: [1, 2, 3, done],
     lanes: ["Features", "Fixes"],
@@ -57,6 +59,7 @@ pub type LayoutChange =
   | add_column(Name, after: ColumnId)
   | rename_column(ColumnId, from: Name, to: Name)
   | set_limit(ColumnId, from: Limit?, to: Limit?)
+  | set_work(ColumnId, Bool)
   | swap_columns(left: ColumnId, right: ColumnId)
   | remove_column(ColumnId)
   | add_lane(Name, after: LaneId)
@@ -72,6 +75,7 @@ pub spec fn may_change(layout: Layout, change: LayoutChange) -> Bool {
     :add_column(_, id) => columns.has(id)
     :rename_column(id, from, _) => columns.has(id) and layout.columns[id].name == from
     :set_limit(id, from, _) => columns.has(id) and id != done and layout.columns[id].limit == from
+    :set_work(id, _) => columns.has(id) and id != done
     :swap_columns(left, right) => is_just_before(columns, left, right) and right != done
     :remove_column(id) => columns.has(id) and id != done and columns.size > 2
     :add_lane(_, id) => lanes.has(id)
@@ -88,11 +92,14 @@ spec fn is_just_before(order: [Size], first: Size, second: Size) -> Bool {
 // Whether `now` is `was` with this change and no other.
 pub spec fn has_changed(was: Layout, now: Layout, change: LayoutChange) -> Bool {
   columns = match change {
-    :add_column(name, _) => now.columns == was.columns + [Column { name, limit: none }]
+    :add_column(name, _) =>
+      now.columns == was.columns + [Column { name, limit: none, is_work: false }]
     :rename_column(id, _, name) => was.columns.get(id) is some(column)
       and now.columns == was.columns.with_item_at(id, Column { ..column, name })
     :set_limit(id, _, limit) => was.columns.get(id) is some(column)
       and now.columns == was.columns.with_item_at(id, Column { ..column, limit })
+    :set_work(id, is_work) => was.columns.get(id) is some(column)
+      and now.columns == was.columns.with_item_at(id, Column { ..column, is_work })
     else => now.columns == was.columns
   }
 
@@ -159,17 +166,22 @@ pub fn Layout.apply(edit self, change: LayoutChange) {
       @columns[id].name = to
     }
     :set_limit(id, from, to) => {
-      _ = @working_position(id)
+      _ = @unfinished_position(id)
       if @columns[id].limit != from { fail Refusal.outdated }
       @columns[id].limit = to
     }
+    :set_work(id, is_work) => {
+      if id == done { fail Refusal.done_is_not_work(@columns[done].name) }
+      _ = position_in(@column_order, id)
+      @columns[id].is_work = is_work
+    }
     :swap_columns(left, right) => {
-      position = @working_position(left)
-      if @working_position(right) != position + 1 { fail Refusal.outdated }
+      position = @unfinished_position(left)
+      if @unfinished_position(right) != position + 1 { fail Refusal.outdated }
       @column_order.swap(position, position + 1)
     }
     :remove_column(id) => {
-      position = @working_position(id)
+      position = @unfinished_position(id)
       if @column_order.size == 2 { fail Refusal.last_column }
       _ = @column_order.remove(position)
     }
@@ -199,7 +211,7 @@ pub fn Layout.apply(edit self, change: LayoutChange) {
 fn position_in(order: [Size], id: Size) -> Size { order.find(id) else fail Refusal.outdated }
 
 // The position of any column but the one for finished cards.
-fn Layout.working_position(self, id: ColumnId) -> Size {
+fn Layout.unfinished_position(self, id: ColumnId) -> Size {
   if id == done { fail Refusal.done_is_fixed(@columns[done].name) }
   position_in(@column_order, id)
 }

@@ -3,8 +3,8 @@
 import ./change { CardChange, Change }
 import ./layout { LayoutChange }
 
-// A column, or a lane, which has no limit.
-pub data Place { id: Int, name: Text, limit: Int? = none }
+// A column, or a lane, which has no limit and isn't for work.
+pub data Place { id: Int, name: Text, limit: Int? = none, is_work: Bool = false }
 
 pub data ModelCard {
   id: Int,
@@ -27,8 +27,8 @@ pub const finished = 0
 pub data Model {
   columns: List<Place> = [
     Place { id: 1, name: "To do" },
-    Place { id: 2, name: "Doing", limit: 3 },
-    Place { id: 3, name: "Review", limit: 2 },
+    Place { id: 2, name: "Doing", limit: 3, is_work: true },
+    Place { id: 3, name: "Review", limit: 2, is_work: true },
     Place { id: finished, name: "Done" },
   ],
   lanes: List<Place> = [Place { id: 0, name: "Features" }, Place { id: 1, name: "Fixes" }],
@@ -127,26 +127,27 @@ fn Model.move(edit self, index: Int, from: Int, to: Int) {
 }
 
 fn Model.arrange(edit self, change: LayoutChange) {
-  working = copy @columns[..@columns.size - 1]
+  unfinished = copy @columns[..@columns.size - 1]
   match change {
     :add_column(name, after) => {
-      at = if after == finished { working.size } else { position(working, after) + 1 }
+      at = if after == finished { unfinished.size } else { position(unfinished, after) + 1 }
       @columns.insert(at, Place { id: @columns_made, name })
       @columns_made += 1
     }
     :rename_column(id, from, to) => rename(edit @columns, id, from, to)
     :set_limit(id, from, to) => {
-      edit column = @columns[position(working, id)]
+      edit column = @columns[position(unfinished, id)]
       insist(column.limit == from)
       column.limit = to
     }
+    :set_work(id, is_work) => @columns[position(unfinished, id)].is_work = is_work
     :swap_columns(left, right) => {
       insist(right != finished)
       swap_neighbors(edit @columns, left, right)
     }
     :remove_column(id) => {
-      insist(working.size > 1)
-      _ = @columns.remove(position(working, id))
+      insist(unfinished.size > 1)
+      _ = @columns.remove(position(unfinished, id))
     }
     :add_lane(name, after) => {
       @lanes.insert(position(@lanes, after) + 1, Place { id: @lanes_made, name })

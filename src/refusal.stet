@@ -8,6 +8,7 @@ pub type Refusal =
   | limit_too_low(Name)
   | not_empty(Name)
   | done_is_fixed(Name)
+  | done_is_not_work(Name)
   | last_column
   | last_lane
   | out_of_card_numbers
@@ -22,6 +23,7 @@ pub fn Refusal.message(self) -> Text {
     :limit_too_low(column) => "{column} holds more cards than that. Move some out first."
     :not_empty(column) => "{column} still has cards. Move them out first."
     :done_is_fixed(column) => "{column} is for finished cards, so it stays last and has no limit."
+    :done_is_not_work(column) => "{column} is for finished cards, so it can't be a work column."
     :last_column => "A board needs a column to start in."
     :last_lane => "A board needs a lane."
     :out_of_card_numbers => "There are no card numbers left."

@@ -210,6 +210,7 @@ test "an old file opens, and is protected from its first new save" {
   var x = User.new()
   _ = after_adding("B")
   expect x.wait(1s).contains("To do 2")
+  expect saved().layout.columns.all(column => not column.is_work)
   io.save("board.json", old_file)
   screen = x.wait(1s)
   expect screen.contains("To do 2") and screen.contains("didn't grow from this one")

@@ -25,6 +25,7 @@ fn columns(edit app: App) {
     column = shown.columns[order[row]]
     ui.row(() => {
       ui.label(column.name, width: :fill)
+      if column.is_work { ui.label(" work  ", style: Style { color: :cyan }) }
       ui.label(match column.limit {
         some(limit) => "limit {limit}"
         none => if order[row] == layout.done { "finished cards" } else { "no limit" }
@@ -40,6 +41,10 @@ fn columns(edit app: App) {
   }
 
   if ui.is_pressed(:char('l'), help: "limit") { app.open(:limit(id, column)) }
+  if ui.is_pressed(:char('w'), help: "work") {
+    _ = app.commit(:layout(:set_work(id, not column.is_work)))
+  }
+
   if ui.is_pressed(:char('x'), help: "remove") { app.open(:remove_column(id, column.name)) }
   app.setup_column = step_in_list(app.setup_column, order.size)
   if carried_pair(order, app.setup_column) is some((left, right)) {

@@ -69,3 +69,26 @@ test "two people who both put Doing after Review don't cancel each other out" {
   _ = ann.press("sjJ")
   expect saved_columns().map(column => column.0) == ["To do", "Review", "Doing", "Done"]
 }
+
+// The columns that the page says are work columns.
+fn listed_as_work(screen: Str) -> List<Text> {
+  names = saved_columns().map(column => column.0)
+  names.filter(name => screen.lines().any(line => line.contains(name) and line.contains(" work  ")))
+}
+
+test "Doing and Review are work columns, an added column isn't, and w changes that" {
+  var ann = User.new()
+  expect listed_as_work(ann.press("sjjaTest\r")) == ["Doing", "Review"]
+  expect listed_as_work(ann.press("w")) == ["Doing", "Review", "Test"]
+  expect listed_as_work(ann.press("kw")) == ["Doing", "Test"]
+
+  // In the list of lanes, it does nothing.
+  expect listed_as_work(ann.press("\tw")) == ["Doing", "Test"]
+}
+
+test "the last column can't be a work column" {
+  var ann = with_sample()
+  before = saved()
+  expect ann.press("sjjjw").contains("Done is for finished cards, so it can't be a work column.")
+  expect saved() == before
+}

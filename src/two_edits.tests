@@ -25,6 +25,7 @@ fn edits(digit: Int) -> List<(Text, Text)> {
     ("sj", "J"),
     ("sj", "K"),
     ("sjj", "K"),
+    ("sj", "w"),
     ("sje{digit}", "\r"),
     ("sjl{digit}", "\r"),
     ("sja{digit}", "\r"),
@@ -55,6 +56,7 @@ fn facts(board: Board) -> Map<Text, Text> {
   for at, id in shown.column_order {
     known["name of column {id}"] = shown.columns[id].name
     known["limit of column {id}"] = "{shown.columns[id].limit else 0}"
+    known["{id} is for work"] = "{shown.columns[id].is_work}"
     for other_at, other in shown.column_order {
       known["{id} is left of {other}"] = "{at < other_at}"
     }
