@@ -1,7 +1,7 @@
 // The cards on a board, and the limits that every change to them has to keep.
 import json { Json }
 import time { Date }
-import ./history { History, Move, has_recorded }
+import ./history { History, Move, has_marked, has_recorded }
 import ./layout { ColumnId, LaneId, Layout, LayoutChange, Limit, Name }
 import ./refusal { Refusal }
 
@@ -40,6 +40,10 @@ pub type Board {
   }
   claim every card in @cards {
     every move in card.history.moves { move.to < @layout.columns.size }
+  }
+  // A ready card is in a work column.
+  claim every card in @cards {
+    not card.history.is_ready() or @layout.is_work(card.column())
   }
   // No two cards have one number, and a number is never used again.
   claim every i in 1..@cards.size { @cards[i - 1].id < @cards[i].id }
@@ -203,7 +207,7 @@ pub spec fn has_moved(was: Board, now: Board, index: Int, to: ColumnId, today: D
   card = was.cards.get(index) else return false
   moved = now.cards.get(index)?.history else return false
   has_replaced(was, now, index, Card { ..card, history: moved })
-    and has_recorded(card.history, moved, to, today)
+    and has_recorded(card.history, moved, to, false, today)
 }
 
 pub spec fn may_move(board: Board, card: Card, to: ColumnId) -> Bool {
@@ -221,6 +225,25 @@ pub fn Board.move_card(edit self, index: Size, to: ColumnId, today: Date) {
 
   if @entry_refusal(to, @cards[index].is_urgent) is some(refusal) { fail refusal }
   @cards[index].history.record(to, today)
+}
+
+// Whether the two boards differ only in the ready mark of the card at this index.
+pub spec fn has_set_ready(was: Board, now: Board, index: Int, is_ready: Bool, today: Date) -> Bool {
+  card = was.cards.get(index) else return false
+  marked = now.cards.get(index)?.history else return false
+  has_replaced(was, now, index, Card { ..card, history: marked })
+    and has_marked(card.history, marked, is_ready, today)
+}
+
+pub fn Board.set_ready(edit self, index: Size, is_ready: Bool, today: Date) {
+  require index < @cards.size
+  claim succeeds == (old @layout).is_work((old @cards[index]).column())
+  claim if succeeds { has_set_ready(old self, self, index, is_ready, today) }
+  claim if fails { identical(self, old self) }
+
+  column = @cards[index].column()
+  if not @layout.is_work(column) { fail Refusal.not_work(@layout.columns[column].name) }
+  @cards[index].history.mark(is_ready, today)
 }
 
 // Whether this card is in a column that's over its limit, and no other card there is urgent.
@@ -307,6 +330,9 @@ pub fn Board.delete_card(edit self, index: Size) {
 pub spec fn may_arrange(board: Board, change: LayoutChange) -> Bool {
   layout.may_change(board.layout, change) and match change {
     :set_limit(id, _, limit) => fits(board.cards, id, limit)
+    :set_work(id, false) => every card in board.cards {
+      not (card.column() == id and card.history.is_ready())
+    }
     :remove_column(id) => every card in board.cards { card.column() != id }
     else => true
   }
@@ -342,6 +368,11 @@ pub fn Board.arrange(edit self, change: LayoutChange) {
 
   if @cards.first_where(card => not next.column_order.has(card.column())) is some(stranded) {
     fail Refusal.not_empty(next.columns[stranded.column()].name)
+  }
+
+  if @cards.first_where(card => card.history.is_ready() and not next.is_work(card.column()))
+      is some(ready) {
+    fail Refusal.has_ready_card(next.columns[ready.column()].name)
   }
 
   for edit card in @cards {

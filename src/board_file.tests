@@ -101,6 +101,7 @@ test "if the file goes missing, the next change saves the whole board" {
 test "a file that was edited to break a rule is refused, and left alone" {
   var file = with_cards(3)
   for id in 1..=3 { file.apply(:card(id, :move(to_do, doing)), day(2)) }
+  file.apply(:card(1, :set_ready(doing, true)), day(2))
   (right, wrong) = each(
     (`"limit": 3`, `"limit": 2`),
     (`"limit": 3`, `"limit": 0`),
@@ -110,6 +111,9 @@ test "a file that was edited to break a rule is refused, and left alone" {
     (`2027-03-02`, `2026-03-02`),
     (`"Card 1"`, `""`),
     (`"is_blocked"`, `"is_stuck"`),
+    (`"is_work": true`, `"is_work": false`),
+    (`"is_work": false`, `"is_work": true`),
+    (`"to": 1`, `"is_ready": true, "to": 1`),
     ("]", ""),
   )
   damaged = saved_text().replace(right, wrong)

@@ -6,8 +6,8 @@
 // changed.
 import time { Date }
 import ./board {
-  Board, Card, CardId, has_added, has_arranged, has_deleted, has_moved, has_replaced, may_add,
-  may_arrange, may_move, must_stay_urgent,
+  Board, Card, CardId, has_added, has_arranged, has_deleted, has_moved, has_replaced, has_set_ready,
+  may_add, may_arrange, may_move, must_stay_urgent,
 }
 import ./layout { ColumnId, LaneId, LayoutChange, Name }
 import ./refusal { Refusal }
@@ -21,6 +21,7 @@ pub type CardChange =
   | move(from: ColumnId, to: ColumnId)
   // A move that follows a suggestion, which no longer stands if the card has been blocked since.
   | pull(from: ColumnId, to: ColumnId)
+  | set_ready(column: ColumnId, Bool)
   | set_lane(from: LaneId, to: LaneId)
   | set_title(from: Name, to: Name)
   | set_urgent(Bool)
@@ -41,6 +42,7 @@ spec fn may_change_card(was: Board, card: Card, change: CardChange) -> Bool {
   match change {
     :move(from, to) => card.column() == from and may_move(was, card, to)
     :pull(from, to) => card.column() == from and may_move(was, card, to) and not card.is_blocked
+    :set_ready(column, _) => card.column() == column and was.layout.is_work(column)
     :set_lane(from, to) => card.lane == from and was.layout.lane_order.has(to)
     :set_title(from, _) => card.title == from
     :set_urgent(is_urgent) => is_urgent or not must_stay_urgent(was, card)
@@ -69,6 +71,7 @@ spec fn has_changed_card(
   card = was.cards.get(index) else return false
   match change {
     :move(_, to) | :pull(_, to) => has_moved(was, now, index, to, today)
+    :set_ready(_, is_ready) => has_set_ready(was, now, index, is_ready, today)
     :set_lane(_, lane) => has_replaced(was, now, index, Card { ..card, lane })
     :set_title(_, title) => has_replaced(was, now, index, Card { ..card, title })
     :set_urgent(is_urgent) => has_replaced(was, now, index, Card { ..card, is_urgent })
@@ -97,6 +100,10 @@ fn change_card(edit board: Board, id: CardId, change: CardChange, today: Date) {
     :move(from, to) | :pull(from, to) => {
       if board.cards[index].column() != from { fail Refusal.outdated }
       board.move_card(index, to, today)
+    }
+    :set_ready(column, is_ready) => {
+      if board.cards[index].column() != column { fail Refusal.outdated }
+      board.set_ready(index, is_ready, today)
     }
     :set_lane(from, to) => {
       if board.cards[index].lane != from { fail Refusal.outdated }

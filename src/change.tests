@@ -16,6 +16,7 @@ type Work =
   | move(card: Pick, to: Pick)
   | mark_urgent(card: Pick)
   | mark_blocked(card: Pick)
+  | mark_ready(card: Pick)
   | pull
   | night
 
@@ -26,6 +27,7 @@ type Step =
   | delete(card: Pick)
   | stale_move(card: Pick, from: Pick, to: Pick)
   | stale_pull(card: Pick, to: Pick)
+  | stale_mark(card: Pick, column: Pick, Bool)
   | stale(StaleEdit)
   | add_column(after: Pick)
   | rename_column(Pick)
@@ -89,6 +91,10 @@ fn Pair.work_change(self, work: Work) -> Change? {
     :move(pick, to) => :card(@card(pick), :move(@model_card(pick)?.column else done, @column(to)))
     :mark_urgent(pick) => :card(@card(pick), :set_urgent(@model_card(pick)?.is_urgent != true))
     :mark_blocked(pick) => :card(@card(pick), :set_blocked(@model_card(pick)?.is_blocked != true))
+    :mark_ready(pick) => {
+      card = @model_card(pick)
+      :card(@card(pick), :set_ready(card?.column else done, card?.is_ready != true))
+    }
     :pull => {
       (id, from, to) = try @model.suggestion()
       :card(id, :pull(from, to))
@@ -107,6 +113,7 @@ fn Pair.change_for(self, step: Step) -> Change? {
     :stale_move(card, from, to) => :card(@card(card), :move(@column(from), @column(to)))
     :stale_pull(card, to) =>
       :card(@card(card), :pull(@model_card(card)?.column else done, @column(to)))
+    :stale_mark(card, column, is_ready) => :card(@card(card), :set_ready(@column(column), is_ready))
     :stale(stale) => @stale_change(stale)
     :add_column(after) => :layout(:add_column(@new_name(), @column(after)))
     :rename_column(pick) => {
@@ -183,6 +190,7 @@ fn Pair.compare(self) {
     expect card.id == expected.id and card.title == expected.title
     expect card.column() == expected.column and card.lane == expected.lane
     expect card.is_urgent == expected.is_urgent and card.is_blocked == expected.is_blocked
+    expect card.history.is_ready() == expected.is_ready
     expect card.history.age(seen.today) == expected.age()
     expect card.history.days_by_column(seen.today).map((id, days) => (Int(id), days))
       == expected.nights.map((id, nights) => (id, nights))

@@ -4,6 +4,7 @@ import ./board { Card }
 import ./overview { Overview }
 
 pub table Flag | mark: Str | color: Color {
+  ready        | "✓"       | :green
   urgent       | "!"       | :red
   blocked      | "✗"       | :magenta
   old          | "*"       | :yellow
@@ -11,6 +12,7 @@ pub table Flag | mark: Str | color: Color {
 
 pub fn of(card: Card, seen: Overview) -> List<Flag> {
   Flag.all.filter(flag => match flag {
+    :ready => card.history.is_ready()
     :urgent => card.is_urgent
     :blocked => card.is_blocked
     :old => seen.is_old(card)

@@ -3,12 +3,18 @@ import json { Json }
 import time { Date }
 import ./layout { ColumnId, done }
 
-pub data Move { to: ColumnId, on: Date }
+// Putting the ready mark on or off is a move within the card's column. So marks and other moves
+// have one order, and a card is ready just when its latest move says so.
+pub data Move { to: ColumnId, on: Date, is_ready: Bool = false }
+
+pub Move is Json { omits_defaults = true }
 
 // The first move is the one that put the card on the board.
 pub type History { pub readonly moves: List<Move> }
   claim @moves.size >= 1
   claim every i in 1..@moves.size { @moves[i - 1].on.day_number() <= @moves[i].on.day_number() }
+  // No card enters a column ready.
+  claim every i, move in @moves { not move.is_ready or (i > 0 and @moves[i - 1].to == move.to) }
 
 pub History is Json
 
@@ -22,6 +28,8 @@ pub fn History.column(self) -> ColumnId { @latest().to }
 
 pub fn History.is_finished(self) -> Bool { @column() == done }
 
+pub fn History.is_ready(self) -> Bool { @latest().is_ready }
+
 // Time never runs backward for a card. A teammate in another time zone may have moved it on a day
 // that hasn't begun here, and then that day stands in for today.
 fn History.current_date(self, today: Date) -> Date {
@@ -31,20 +39,41 @@ fn History.current_date(self, today: Date) -> Date {
 
 // Whether `now` is `was` with one more move, to this column. Earlier moves are never rewritten,
 // even by a move backward.
-pub spec fn has_recorded(was: History, now: History, column: ColumnId, today: Date) -> Bool {
+pub spec fn has_recorded(
+  was: History,
+  now: History,
+  column: ColumnId,
+  is_ready: Bool,
+  today: Date,
+) -> Bool {
   count = was.moves.size
   now.moves.size == count + 1
     and now.moves[..count] == was.moves
     and now.moves[count].to == column
+    and now.moves[count].is_ready == is_ready
     and now.moves[count].on.day_number()
       == max(today.day_number(), was.moves[count - 1].on.day_number())
 }
 
 pub fn History.record(edit self, column: ColumnId, today: Date) {
-  claim has_recorded(old self, self, column, today)
+  claim has_recorded(old self, self, column, false, today)
   claim @column() == column
 
   @moves.push(Move { to: column, on: @current_date(today) })
+}
+
+// A mark that's already as it's wanted isn't recorded again.
+pub spec fn has_marked(was: History, now: History, is_ready: Bool, today: Date) -> Bool {
+  if was.is_ready() == is_ready { return now == was }
+  has_recorded(was, now, was.column(), is_ready, today)
+}
+
+pub fn History.mark(edit self, is_ready: Bool, today: Date) {
+  claim has_marked(old self, self, is_ready, today)
+  claim @column() == (old self).column() and @is_ready() == is_ready
+
+  if @is_ready() == is_ready { return }
+  @moves.push(Move { to: @column(), on: @current_date(today), is_ready })
 }
 
 // The number of the day that the card's age is counted to.

@@ -53,6 +53,8 @@ pub fn Layout.new() -> Layout {
   }
 }
 
+pub fn Layout.is_work(self, id: ColumnId) -> Bool { @columns.get(id)?.is_work == true }
+
 // A new column or lane goes after the one that's named, though never after the last column.
 // `from` is what the user saw, and a swap names two neighbors as they were seen.
 pub type LayoutChange =

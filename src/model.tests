@@ -13,6 +13,7 @@ pub data ModelCard {
   column: Int,
   is_urgent: Bool,
   is_blocked: Bool = false,
+  is_ready: Bool = false,
   // The nights that it has spent in each column that it has been in.
   nights: Map<Int, Int>,
   // The nights that it has lain finished, which count only if it's reopened.
@@ -66,6 +67,10 @@ fn Model.accepts(self, column: Place, is_urgent: Bool) -> Bool {
   there.size < limit or (is_urgent and not there.any(card => card.is_urgent))
 }
 
+fn Model.is_work(self, id: Int) -> Bool {
+  @columns.any(column => column.id == id and column.is_work)
+}
+
 // Whether every card is in a column, and each column is within its limit but for one urgent card.
 fn Model.is_sound(self) -> Bool {
   @cards.all(card => @columns.any(column => column.id == card.column)) and @columns.all(column => {
@@ -107,6 +112,10 @@ fn Model.change_card(edit self, index: Int, change: CardChange) {
       insist(not @cards[index].is_blocked)
       @move(index, from, to)
     }
+    :set_ready(column, is_ready) => {
+      insist(@cards[index].column == column and @is_work(column))
+      @cards[index].is_ready = is_ready
+    }
     :set_lane(from, to) => {
       insist(replace(edit @cards[index].lane, @lanes[position(@lanes, to)].id) == from)
     }
@@ -124,6 +133,7 @@ fn Model.move(edit self, index: Int, from: Int, to: Int) {
   card.nights.get_or_insert(from, 0) += replace(edit card.idle, 0)
   _ = card.nights.get_or_insert(to, 0)
   card.column = to
+  card.is_ready = false
 }
 
 fn Model.arrange(edit self, change: LayoutChange) {
@@ -140,7 +150,10 @@ fn Model.arrange(edit self, change: LayoutChange) {
       insist(column.limit == from)
       column.limit = to
     }
-    :set_work(id, is_work) => @columns[position(unfinished, id)].is_work = is_work
+    :set_work(id, is_work) => {
+      insist(is_work or not @cards.any(card => card.column == id and card.is_ready))
+      @columns[position(unfinished, id)].is_work = is_work
+    }
     :swap_columns(left, right) => {
       insist(right != finished)
       swap_neighbors(edit @columns, left, right)

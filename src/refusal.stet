@@ -7,6 +7,8 @@ pub type Refusal =
   | only_urgent_card(Name)
   | limit_too_low(Name)
   | not_empty(Name)
+  | not_work(Name)
+  | has_ready_card(Name)
   | done_is_fixed(Name)
   | done_is_not_work(Name)
   | last_column
@@ -22,6 +24,8 @@ pub fn Refusal.message(self) -> Text {
     :only_urgent_card(column) => "{column} is over its limit, which only an urgent card may be."
     :limit_too_low(column) => "{column} holds more cards than that. Move some out first."
     :not_empty(column) => "{column} still has cards. Move them out first."
+    :not_work(column) => "{column} isn't a work column, so a card can't be ready there."
+    :has_ready_card(column) => "{column} holds a ready card, so it stays a work column."
     :done_is_fixed(column) => "{column} is for finished cards, so it stays last and has no limit."
     :done_is_not_work(column) => "{column} is for finished cards, so it can't be a work column."
     :last_column => "A board needs a column to start in."

@@ -3,7 +3,7 @@ import time { Date }
 import extra/term_ui as ui
 import extra/tui { Style }
 import ./board { Board, Card }
-import ./history { days_spent, has_visited }
+import ./history { Move, days_spent, has_visited }
 import ./layout { ColumnId, Layout, done }
 import ./overview { Overview }
 
@@ -110,9 +110,14 @@ pub fn show_card(card: Card, shown: Layout, today: Date) {
   row("Age", ["{age}d"], heading, () => {})
   ui.separator()
   for index, move in card.history.moves {
-    verb = if index == 0 { "added to" } else { "moved to" }
-    ui.label("{move.on}  {verb} {column_label(shown, move.to)}")
+    ui.label("{move.on}  {verb(card.history.moves, index)} {column_label(shown, move.to)}")
   }
+}
+
+fn verb(moves: [Move], index: Size) -> Text {
+  if index == 0 { return "added to" }
+  if moves[index].to != moves[index - 1].to { return "moved to" }
+  if moves[index].is_ready { "marked ready in" } else { "no longer ready in" }
 }
 
 fn column_label(shown: Layout, id: ColumnId) -> Text {

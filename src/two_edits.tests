@@ -15,6 +15,7 @@ fn edits(digit: Int) -> List<(Text, Text)> {
     ("lj", "K"),
     ("lj", "b"),
     ("lj", "u"),
+    ("lj", "d"),
     ("ljm", "\r"),
     ("lje{digit}", "\r"),
     ("ljx", "y"),
@@ -50,6 +51,7 @@ fn facts(board: Board) -> Map<Text, Text> {
     known["lane of {card.id}"] = "{card.lane}"
     known["{card.id} is urgent"] = "{card.is_urgent}"
     known["{card.id} is blocked"] = "{card.is_blocked}"
+    known["{card.id} is ready in {card.column()}"] = "{card.history.is_ready()}"
   }
 
   shown = board.layout

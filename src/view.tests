@@ -330,6 +330,8 @@ const any_keys: List<Text> = [
   "m",
   "b",
   "u",
+  "d",
+  "w",
   "e",
   "x",
   "y",

@@ -12,9 +12,11 @@ spec fn days_apart(a: Date, b: Date) -> Int {
   max(a.day_number() - b.day_number(), b.day_number() - a.day_number())
 }
 
-// Whether the change adds or moves a card, on a board whose dates are all over 30 days from today.
+// Whether the change adds or moves a card, or sets a ready mark in a work column, on a board whose
+// dates are all over 30 days from today.
 pub spec fn must_confirm(board: Board, change: Change, today: Date) -> Bool {
-  (change is :add_card(_, _, _) | :card(_, :move(_, _)) | :card(_, :pull(_, _)))
+  (change is :add_card(_, _, _) | :card(_, :move(_, _)) | :card(_, :pull(_, _))
+      or (change is :card(_, :set_ready(column, _)) and board.layout.is_work(column)))
     and board.cards.size > 0
     and every card in board.cards {
       every move in card.history.moves { days_apart(move.on, today) > 30 }
@@ -28,15 +30,16 @@ pub fn far_date(board: Board, change: Change, today: Date) -> FarDate? {
     far.today == today and far.nearest == nearest_date(board, today)
   }
 
-  if not saves_a_date(change) { return none }
+  if not saves_a_date(board, change) { return none }
   nearest = try nearest_date(board, today)
   if distance(nearest, today) <= max_days_apart { return none }
   FarDate { today, nearest }
 }
 
-fn saves_a_date(change: Change) -> Bool {
+fn saves_a_date(board: Board, change: Change) -> Bool {
   match change {
     :add_card(_, _, _) | :card(_, :move(_, _) | :pull(_, _)) => true
+    :card(_, :set_ready(column, _)) => board.layout.is_work(column)
     :card(_, :set_lane(_, _) | :set_title(_, _) | :set_urgent(_) | :set_blocked(_) | :delete) =>
       false
     :layout(_) => false

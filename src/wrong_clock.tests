@@ -86,7 +86,7 @@ test "a key asks just when it would save a far date, and y then does as it would
   while not dates.has(day(today - gap)) and not dates.has(day(today + gap)) { gap += 1 }
   nearest = if dates.has(day(today - gap)) { day(today - gap) } else { day(today + gap) }
 
-  dating: List<Text> = ["nB\r", "NB\r", "p", "lL", "lH", "lm\r", "lllHy", "lllm\ry"]
+  dating: List<Text> = ["nB\r", "NB\r", "p", "lL", "lH", "ld", "lm\r", "lllHy", "lllm\ry"]
   others: List<Text> = ["lb", "lu", "lJ", "le!\r", "lxy", "saX\r", "sJ", "sjl5\r", "s\txy"]
   keys = sim.one_of(dating + others)
   screen = ann.press(keys)
@@ -140,4 +140,38 @@ test "a teammate's date counts before it has appeared" {
   set_clock("2027-03-01")
   _ = bo.press("nB\ry")
   expect not ann.press("p").contains(question)
+}
+
+test "d asks about a far date, unless it's refused there anyway" {
+  var ann = with_one_card()
+  _ = ann.press("LnB\r")
+  before = io.read("board.json")
+  set_clock("2027-02-06")
+  expect ann.press("d").contains("To do isn't a work column")
+  expect ann.press("ld").contains(question)
+  expect not ann.press("n").contains(question) and io.read("board.json") == before
+}
+
+test "a mark's date counts as one of the board's, whether it was put on or taken off" {
+  var ann = with_one_card()
+  _ = ann.press(each("L", "Ld"))
+  set_clock("2027-02-05")
+  _ = ann.press("d")
+  set_clock("2027-03-08")
+  expect ann.press("d").contains("on the board is 2027-02-05")
+  set_clock("2027-03-07")
+  _ = ann.press("nL")
+  expect saved().cards[0].column() == review
+}
+
+test "no mark or move is dated before the card's last one of either kind" {
+  var ann = with_one_card()
+  _ = ann.press("L")
+  set_clock("2027-01-10")
+  _ = ann.press("d")
+  set_clock("2027-01-08")
+  _ = ann.press("p")
+  expect saved().cards[0].column() == review
+  _ = ann.press("d")
+  expect saved_dates()[2..].map(date => "{date}") == ["2027-01-10", "2027-01-10", "2027-01-10"]
 }
