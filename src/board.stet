@@ -133,6 +133,11 @@ pub fn Board.count_in(self, column: ColumnId) -> Size {
   @cards.count(card => card.column() == column)
 }
 
+// Whether the card is still being worked on, and so can't be pulled.
+pub fn Board.needs_mark(self, card: Card) -> Bool {
+  @layout.is_work(card.column()) and not card.history.is_ready()
+}
+
 // The spec's rule: a full column accepts only an urgent card, and just one of those at a time.
 pub spec fn accepts(board: Board, column: ColumnId, is_urgent: Bool) -> Bool {
   limit = board.layout.columns.get(column)?.limit else return true
@@ -225,6 +230,16 @@ pub fn Board.move_card(edit self, index: Size, to: ColumnId, today: Date) {
 
   if @entry_refusal(to, @cards[index].is_urgent) is some(refusal) { fail refusal }
   @cards[index].history.record(to, today)
+}
+
+// Whether the card is outside the work columns, or the last thing that happened to it was a ready
+// mark in the column that it was already in.
+pub spec fn is_released(board: Board, card: Card) -> Bool {
+  moves = card.history.moves
+  board.layout.columns.get(card.column())?.is_work != true
+    or (moves.size >= 2
+      and moves[moves.size - 1].is_ready
+      and moves[moves.size - 2].to == card.column())
 }
 
 // Whether the two boards differ only in the ready mark of the card at this index.

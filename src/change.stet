@@ -7,7 +7,7 @@
 import time { Date }
 import ./board {
   Board, Card, CardId, has_added, has_arranged, has_deleted, has_moved, has_replaced, has_set_ready,
-  may_add, may_arrange, may_move, must_stay_urgent,
+  is_released, may_add, may_arrange, may_move, must_stay_urgent,
 }
 import ./layout { ColumnId, LaneId, LayoutChange, Name }
 import ./refusal { Refusal }
@@ -19,7 +19,8 @@ pub type Change =
 
 pub type CardChange =
   | move(from: ColumnId, to: ColumnId)
-  // A move that follows a suggestion, which no longer stands if the card has been blocked since.
+  // A move that follows a suggestion, which no longer stands if the card has since been blocked, or
+  // is in a work column and isn't ready.
   | pull(from: ColumnId, to: ColumnId)
   | set_ready(column: ColumnId, Bool)
   | set_lane(from: LaneId, to: LaneId)
@@ -41,7 +42,10 @@ pub spec fn is_allowed(was: Board, change: Change) -> Bool {
 spec fn may_change_card(was: Board, card: Card, change: CardChange) -> Bool {
   match change {
     :move(from, to) => card.column() == from and may_move(was, card, to)
-    :pull(from, to) => card.column() == from and may_move(was, card, to) and not card.is_blocked
+    :pull(from, to) => card.column() == from
+      and may_move(was, card, to)
+      and not card.is_blocked
+      and is_released(was, card)
     :set_ready(column, _) => card.column() == column and was.layout.is_work(column)
     :set_lane(from, to) => card.lane == from and was.layout.lane_order.has(to)
     :set_title(from, _) => card.title == from
@@ -97,6 +101,7 @@ fn change_card(edit board: Board, id: CardId, change: CardChange, today: Date) {
   index = board.find(id) else fail Refusal.outdated
   match change {
     :pull(_, _) if board.cards[index].is_blocked => fail Refusal.outdated
+    :pull(_, _) if board.needs_mark(board.cards[index]) => fail Refusal.outdated
     :move(from, to) | :pull(from, to) => {
       if board.cards[index].column() != from { fail Refusal.outdated }
       board.move_card(index, to, today)

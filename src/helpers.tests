@@ -28,9 +28,16 @@ pub fn put(
   index
 }
 
-// A team's board as it stands on day 20.
-pub fn sample_board() -> Board {
+// A new board's columns, as an earlier version's file has them.
+pub fn without_work_columns() -> Board {
   var board = Board.new()
+  for column in [doing, review] { board.arrange(:set_work(column, false)) }
+  board
+}
+
+// A team's board as it stands on day 20. It has no work column.
+pub fn sample_board() -> Board {
+  var board = without_work_columns()
   rows: List<(Text, LaneId, Int, List<(ColumnId, Int)>)> = [
     ("Sign-up form", 0, 1, [(doing, 2), (review, 5), (done, 7)]),
     ("Typo in footer", 1, 2, [(doing, 3), (done, 4)]),
@@ -46,6 +53,13 @@ pub fn sample_board() -> Board {
   }
 
   board.set_blocked(4, true)
+  board
+}
+
+// The same cards, with Doing and Review as work columns.
+pub fn working_board() -> Board {
+  var board = sample_board()
+  for column in [doing, review] { board.arrange(:set_work(column, true)) }
   board
 }
 

@@ -109,7 +109,7 @@ fn Model.change_card(edit self, index: Int, change: CardChange) {
   match change {
     :move(from, to) => @move(index, from, to)
     :pull(from, to) => {
-      insist(not @cards[index].is_blocked)
+      insist(not @cards[index].is_blocked and (@cards[index].is_ready or not @is_work(from)))
       @move(index, from, to)
     }
     :set_ready(column, is_ready) => {
@@ -188,11 +188,14 @@ pub fn Model.pass_night(edit self) {
 pub fn Model.suggestion(self) -> (Int, Int, Int)? {
   for at in reverse 1..@columns.size {
     (from, to) = (@columns[at - 1], @columns[at])
-    ready = @cards.filter(card => {
-      card.column == from.id and not card.is_blocked and @accepts(to, card.is_urgent)
+    free = @cards.filter(card => {
+      card.column == from.id
+        and not card.is_blocked
+        and (card.is_ready or not from.is_work)
+        and @accepts(to, card.is_urgent)
     })
 
-    if ready.max_by(card => (card.is_urgent, card.age(), -card.id)) is some(best) {
+    if free.max_by(card => (card.is_urgent, card.age(), -card.id)) is some(best) {
       return (best.id, from.id, to.id)
     }
   }

@@ -10,12 +10,14 @@ pub data Overview {
   // For each column from the left, and each lane from the top, the indexes of the cards there.
   cells: List<List<List<Size>>>,
   suggestion: Pull?,
+  waits_for_mark: Bool,
   usual_age: Int?,
 }
 
 pub fn Overview.new(board: Board, today: Date) -> Overview {
   // The screen is given the proved answers, for the whole board and for this day.
   claim result.today == today and result.suggestion == pull.suggest(board, today)
+  claim result.waits_for_mark == pull.waits_for_mark(board)
   claim every card in board.cards {
     result.is_old(card) == aging.is_old(card, aging.usual_age(board.cards, today), today)
   }
@@ -35,6 +37,7 @@ pub fn Overview.new(board: Board, today: Date) -> Overview {
     today,
     cells,
     suggestion: pull.suggest(board, today),
+    waits_for_mark: pull.waits_for_mark(board),
     usual_age: aging.usual_age(board.cards, today),
   }
 }

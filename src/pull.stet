@@ -1,12 +1,16 @@
 // Chooses the card to pull next. Working from the right finishes work before it starts any.
 import time { Date }
-import ./board { Board, Card, accepts }
+import ./board { Board, Card, accepts, is_released }
 
 // The card at `index` in the board's cards should go to the column at `position` from the left.
 pub data Pull { index: Size, position: Size }
 
 // Whether this card could be pulled into the column at this position, from the one to its left.
 spec fn can_pull(board: Board, card: Card, position: Int) -> Bool {
+  can_pull_if_ready(board, card, position) and is_released(board, card)
+}
+
+spec fn can_pull_if_ready(board: Board, card: Card, position: Int) -> Bool {
   order = board.layout.column_order
   1 <= position < order.size
     and card.column() == order[position - 1]
@@ -23,6 +27,9 @@ pub fn suggest(board: Board, today: Date) -> Pull? {
   claim if result is some(pull) {
     not board.cards[pull.index].is_blocked and not board.cards[pull.index].history.is_finished()
   }
+
+  // Nor is one that's still being worked on.
+  claim if result is some(pull) { is_released(board, board.cards[pull.index]) }
 
   // Nothing can be pulled further to the right, or anywhere at all if there's no suggestion.
   claim every position in (result?.position else 0) + 1..board.layout.column_order.size {
@@ -78,13 +85,38 @@ fn best_for(board: Board, position: Size, today: Date) -> Size? {
   takes_urgent = board.entry_refusal(to, true) is none
   var best: Size? = none
   for index, card in board.cards {
-    if card.column() != from or card.is_blocked { continue }
+    if card.column() != from or card.is_blocked or board.needs_mark(card) { continue }
     if not (if card.is_urgent { takes_urgent } else { takes_ordinary }) { continue }
     if best is some(earlier) and not goes_before(card, board.cards[earlier], today) { continue }
     best = index
   }
 
   best
+}
+
+// Whether some card lacks nothing but its ready mark to be pulled.
+pub fn waits_for_mark(board: Board) -> Bool {
+  claim result == any position in 1..board.layout.column_order.size {
+    any card in board.cards {
+      can_pull_if_ready(board, card, position) and not is_released(board, card)
+    }
+  }
+
+  order = board.layout.column_order
+  for position in 1..order.size {
+    takes_ordinary = board.entry_refusal(order[position], false) is none
+    takes_urgent = board.entry_refusal(order[position], true) is none
+    is_waiting = board.cards.any(card => {
+      card.column() == order[position - 1]
+        and not card.is_blocked
+        and board.needs_mark(card)
+        and (if card.is_urgent { takes_urgent } else { takes_ordinary })
+    })
+
+    if is_waiting { return true }
+  }
+
+  false
 }
 
 // Within a column, urgent cards come first, and then the oldest.

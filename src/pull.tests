@@ -1,4 +1,4 @@
-import ./helpers { day, doing, put, review, to_do }
+import ./helpers { day, doing, put, review, to_do, without_work_columns }
 import ./layout { ColumnId, done }
 
 // The suggested card's index, and the column that it should go to.
@@ -8,7 +8,7 @@ fn suggested(board: Board) -> (Size, ColumnId)? {
 }
 
 test "finishing comes before starting, even an urgent card" {
-  var board = Board.new()
+  var board = without_work_columns()
   expect suggested(board) is none
   for column in [to_do, doing, review] { _ = put(edit board, column, is_urgent: column == to_do) }
   var pulls = List<(Size, ColumnId)>()
@@ -21,7 +21,7 @@ test "finishing comes before starting, even an urgent card" {
 }
 
 test "urgent goes first, then the oldest, then the lowest number" {
-  var board = Board.new()
+  var board = without_work_columns()
   for added in [5, 2, 2] { _ = put(edit board, to_do, added: added) }
   expect suggested(board) == (1, doing)
   urgent = put(edit board, to_do, is_urgent: true, added: 9)
@@ -31,7 +31,7 @@ test "urgent goes first, then the oldest, then the lowest number" {
 }
 
 test "behind a full column of blocked cards, only an urgent card is suggested" {
-  var board = Board.new()
+  var board = without_work_columns()
   for _ in 0..2 { board.set_blocked(put(edit board, review), true) }
   for _ in 0..3 { _ = put(edit board, doing) }
   _ = put(edit board, to_do)

@@ -1,12 +1,13 @@
 // The ready mark, as people use it.
 import io
 import system { FakeDisk, FakeLog }
-import ./helpers { doing, review }
+import ./helpers { doing, review, to_do }
 import ./user { User, dialog_lines, escape, saved }
 
 with Fs, Disk, FileInfo, FileControl = FakeDisk.new(), Log = FakeLog.new()
 
 const outdated = "Someone else has just changed that."
+const hint = "Nothing to pull until a card is ready. Press d"
 
 // Each saved card's column, and whether it's ready there.
 fn places() -> List<(Size, Bool)> {
@@ -53,11 +54,15 @@ test "a column stays a work column while it holds a ready card, even one that ha
   expect not saved().layout.is_work(doing)
 }
 
-test "d is refused if a teammate has just moved the card" {
+test "p is refused if a teammate has just taken the mark off, and d if they've moved the card" {
   var x = User.new()
-  _ = x.press("nA\rL")
+  _ = x.press("nA\rLd")
   var y = User.new()
-  _ = y.press("lL")
+  expect not y.press("ld").contains("0d ready")
+  screen = x.press("p")
+  expect screen.contains(outdated) and not screen.contains("0d ready")
+  expect places() == [(doing, false)]
+  _ = y.press("L")
   expect x.press("d").contains(outdated) and places() == [(review, false)]
 }
 
@@ -67,4 +72,43 @@ test "two people who both mark a card leave it with one mark" {
   var y = User.new()
   _ = y.press("ld")
   expect x.press("d").contains("#1 0d ready") and saved().cards[0].history.moves.size == 3
+}
+
+test "a card is pulled from a work column only once it's ready, and counts there until then" {
+  var ann = User.new()
+  _ = ann.press("nA\rnB\rnC\rnD\rppp")
+  expect places() == [(doing, false), (doing, false), (doing, false), (to_do, false)]
+  before = saved()
+  expect ann.press("p").contains(hint) and saved() == before
+  expect ann.press("kd").contains("Doing 3/3")
+  expect ann.press("hL").contains("Doing is full")
+  expect ann.press("z").contains("Pull next, into Review: #2 B")
+  expect ann.press("p").contains("Pull next, into Doing: #4 D")
+  expect places()[1] == (review, false)
+}
+
+test "a ready card is suggested before an urgent one that isn't, unless it's blocked" {
+  var ann = User.new()
+  suggestion = "Pull next, into Review: #2 V"
+  expect ann.press("NU\rLnV\rLd").contains(suggestion)
+  expect ann.press("b").contains(hint) and places()[1] == (doing, true)
+  expect ann.press("bJ").contains(suggestion)
+  expect ann.press("HL").contains(hint)
+  _ = ann.press("kL")
+  expect places() == [(review, false), (doing, false)]
+}
+
+test "d is named only if a mark would let something be pulled" {
+  var ann = User.new()
+  stuck = "Nothing to pull: every card is blocked, or waits for a full column."
+  expect ann.press("nA\rLLbnB\rLLbnC\rL").contains(stuck)
+  expect ann.press("u").contains(hint)
+  expect ann.press("b").contains(stuck)
+}
+
+test "p is refused if a teammate has just made the card's column a work column" {
+  var x = User.new(), y = User.new()
+  _ = x.press("nA\r")
+  _ = y.press("sw")
+  expect x.press("p").contains(outdated) and places() == [(to_do, false)]
 }

@@ -1,7 +1,7 @@
 // Two people work on the same card, column or lane at once, in every way that the keys allow.
 import system { FakeDisk, FakeLog }
 import ./board { Board }
-import ./helpers { review, sample_board }
+import ./helpers { day, review, working_board }
 import ./user { User, escape, saved, with_board }
 
 with Fs, Disk, FileInfo, FileControl = FakeDisk.new(), Log = FakeLog.new()
@@ -74,7 +74,8 @@ fn facts(board: Board) -> Map<Text, Text> {
 
 // Its columns are To do, Doing, Review, Test and Done, and its lanes Features, Fixes and Chores.
 fn roomy_board() -> Board {
-  var board = sample_board()
+  var board = working_board()
+  board.set_ready(2, true, day(20))
   board.arrange(:add_lane("Chores", 1))
   board.arrange(:add_column("Test", review))
   board

@@ -99,6 +99,10 @@ fn advice(board: Board, seen: Overview) -> Text {
     return "Pull next, into {to.name}: #{card.id} {card.title}"
   }
 
+  if seen.waits_for_mark {
+    return "Nothing to pull until a card is ready. Press d on one whose work is done."
+  }
+
   if board.cards.all(card => card.history.is_finished()) {
     return "Nothing to pull. Press n to add a card."
   }

@@ -3,7 +3,7 @@ import io
 import json
 import system { FakeDisk, FakeLog }
 import tasks
-import ./helpers { day, doing, rearranged_board, review, to_do }
+import ./helpers { day, doing, rearranged_board, review, to_do, working_board }
 import ./layout { done }
 import ./user { User, escape, saved, with_board, with_sample }
 
@@ -353,8 +353,11 @@ const any_keys: List<Text> = [
 type Extent = Int where 0 <= it <= 120
 type Action = ann_presses(u8) | bo_presses(u8) | resize(Extent, Extent) | wait
 
-test "whatever two people press, each ends up seeing the saved board" (actions: List<Action>) {
-  var ann = with_sample(), bo = User.new()
+test "whatever two people press, each ends up seeing the saved board" (
+  actions: List<Action>,
+  has_work: Bool,
+) {
+  var ann = if has_work { with_board(working_board()) } else { with_sample() }, bo = User.new()
   for action in actions {
     match action {
       :ann_presses(key) => _ = ann.press(any_keys[key % any_keys.size])

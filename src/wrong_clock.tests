@@ -70,12 +70,13 @@ test "the first card on an empty board never asks" {
 type Step = Int where -25 <= it <= 25
 
 test "a key asks just when it would save a far date, and y then does as it would have done" (
-  steps: [Step; 4],
+  steps: [Step; 5],
   now: Step,
 ) {
   var board = Board.new()
   _ = put(edit board, doing, added: steps[0] * 5, moved: steps[1] * 5)
   _ = put(edit board, done, added: steps[2] * 5, moved: steps[3] * 5)
+  board.set_ready(0, true, day(steps[4] * 5))
   var ann = with_board(board)
   today = now * 5
   set_clock("{day(today)}")

@@ -30,7 +30,7 @@ fn main() {
   terminal = Exec.stream(child, :input) else panic("it has no terminal")
   var screen = tui.Pane.new(80, 24, 0)
   wait_for(terminal, edit screen, "Doing 0/3")
-  terminal.add("nFirst card\rL".bytes)
+  terminal.add("nFirst card\rLd".bytes)
   wait_for(terminal, edit screen, "Pull next, into Review: #1 First card")
   terminal.add("q".bytes)
 
