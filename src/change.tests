@@ -192,17 +192,23 @@ fn Pair.compare(self) {
     expect card.is_urgent == expected.is_urgent and card.is_blocked == expected.is_blocked
     expect card.history.is_ready() == expected.is_ready
     expect card.history.age(seen.today) == expected.age()
+    expect card.history.days_in_progress(shown, seen.today) == @model.days_in_progress(expected)
+    expect card.history.days_on_tile(shown, seen.today) == @model.days_on_tile(expected)
     expect card.history.days_by_column(seen.today).map((id, days) => (Int(id), days))
       == expected.nights.map((id, nights) => (id, nights))
     expect seen.is_old(card) == @model.is_old(expected)
   }
 
-  // Each card is drawn once, where its column and lane cross.
+  // Each card is drawn once, where its column and lane cross, and unfinished ones are in order.
   for across, column in @model.columns {
     for down, lane in @model.lanes {
       there = @model.cards.filter(card => card.column == column.id and card.lane == lane.id)
-      expect seen.cells[across][down].map(index => Int(@board.cards[index].id)).sorted()
-        == there.map(card => card.id)
+      listed = seen.cells[across][down].map(index => Int(@board.cards[index].id))
+      expect listed.sorted() == there.map(card => card.id)
+      if column.id != model.finished {
+        expect listed.reversed()
+          == there.sorted_by(card => @model.priority(card)).map(card => card.id)
+      }
     }
   }
 }

@@ -166,8 +166,8 @@ fn draw_card(edit tile: Frame, card: Card, seen: Overview, is_suggested: Bool, i
   }
 
   raised = flags.of(card, seen)
-  age = Run {
-    text: "{card.history.age(seen.today)}d",
+  days = Run {
+    text: "{card.history.days_on_tile(seen.layout, seen.today)}d",
     style: Style { ..plain, dim: not is_selected },
   }
 
@@ -178,22 +178,22 @@ fn draw_card(edit tile: Frame, card: Card, seen: Overview, is_suggested: Bool, i
 
   var title_width = tile.columns - 1
   if tile.rows == 1 {
-    details = marks + [age]
+    details = marks + [days]
     title_width -= tui.row_width(details) + 1
     tile.put_row(tile.columns - tui.row_width(details), 0, details)
   } else {
-    number = Run { text: "#{card.id} ", style: age.style }
+    number = Run { text: "#{card.id} ", style: days.style }
     words = raised.map(flag => Run {
       text: " {flag.name}",
       style: Style { ..plain, color: flag.color, bold: true },
     })
 
-    in_words = [number, age] + words
+    in_words = [number, days] + words
     fits = 2 + tui.row_width(in_words) <= tile.columns
     tile.put_row(
       2,
       1,
-      if fits { in_words } else { [number, age, Run { text: " ", style: plain }] + marks },
+      if fits { in_words } else { [number, days, Run { text: " ", style: plain }] + marks },
     )
   }
 

@@ -1,7 +1,7 @@
 // The dated moves of one card, and the days that follow from them.
 import json { Json }
 import time { Date }
-import ./layout { ColumnId, done }
+import ./layout { ColumnId, Layout, done }
 
 // Putting the ready mark on or off is a move within the card's column. So marks and other moves
 // have one order, and a card is ready just when its latest move says so.
@@ -92,6 +92,34 @@ pub fn History.age(self, today: Date) -> Int {
   }
 
   @last_day(today) - @moves[0].on.day_number()
+}
+
+// The days since the card first entered what's now a work column, or none if it never has. They
+// stop and resume as its age does.
+pub fn History.days_in_progress(self, shown: Layout, today: Date) -> Int? {
+  claim (result is none) == every move in @moves { not shown.is_work(move.to) }
+  claim every index, move in @moves {
+    if shown.is_work(move.to)
+        and every earlier in @moves[..index] { not shown.is_work(earlier.to) } {
+      waited = move.on.day_number() - @moves[0].on.day_number()
+      result is some(days) and days == @age(today) - waited
+    }
+  }
+
+  claim if result is some(days) { 0 <= days <= @age(today) }
+
+  start = try @moves.first_where(move => shown.is_work(move.to))
+  @last_day(today) - start.on.day_number()
+}
+
+// The days that cards are compared by. A board with no work column can't tell work from waiting,
+// so there every card counts from the day that it was added.
+pub fn History.counted_days(self, shown: Layout, today: Date) -> Int? {
+  if shown.has_work_column() { @days_in_progress(shown, today) } else { @age(today) }
+}
+
+pub fn History.days_on_tile(self, shown: Layout, today: Date) -> Int {
+  @counted_days(shown, today) else @age(today)
 }
 
 // The number of the day on which the move at this index was made. Past the last move, it's the day

@@ -55,6 +55,13 @@ pub fn Layout.new() -> Layout {
 
 pub fn Layout.is_work(self, id: ColumnId) -> Bool { @columns.get(id)?.is_work == true }
 
+// One that has been removed doesn't count.
+pub fn Layout.has_work_column(self) -> Bool {
+  claim result == any id in @column_order { @columns[id].is_work }
+
+  @column_order.any(id => @is_work(id))
+}
+
 // A new column or lane goes after the one that's named, though never after the last column.
 // `from` is what the user saw, and a swap names two neighbors as they were seen.
 pub type LayoutChange =

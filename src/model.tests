@@ -18,6 +18,8 @@ pub data ModelCard {
   nights: Map<Int, Int>,
   // The nights that it has lain finished, which count only if it's reopened.
   idle: Int = 0,
+  // Its age when it first came to each column that it has been in.
+  arrivals: Map<Int, Int>,
 }
 
 pub fn ModelCard.age(self) -> Int { @nights.values().sum() }
@@ -33,6 +35,7 @@ pub data Model {
     Place { id: finished, name: "Done" },
   ],
   lanes: List<Place> = [Place { id: 0, name: "Features" }, Place { id: 1, name: "Fixes" }],
+  removed_columns: List<Place> = [],
   cards: List<ModelCard> = [],
   columns_made: Int = 4,
   lanes_made: Int = 2,
@@ -96,7 +99,15 @@ fn Model.make(edit self, change: Change) {
       @cards_made += 1
       column = @columns[0].id
       nights = Map.of_pairs([(column, 0)])
-      @cards.push(ModelCard { id: @cards_made, title, lane, column, is_urgent, nights })
+      @cards.push(ModelCard {
+        id: @cards_made,
+        title,
+        lane,
+        column,
+        is_urgent,
+        nights,
+        arrivals: nights,
+      })
     }
     :card(id, wanted) => {
       @change_card(@cards.find_where(card => card.id == id) else fail Refused {}, wanted)
@@ -132,6 +143,8 @@ fn Model.move(edit self, index: Int, from: Int, to: Int) {
   edit card = @cards[index]
   card.nights.get_or_insert(from, 0) += replace(edit card.idle, 0)
   _ = card.nights.get_or_insert(to, 0)
+  age = card.age()
+  _ = card.arrivals.get_or_insert(to, age)
   card.column = to
   card.is_ready = false
 }
@@ -160,7 +173,7 @@ fn Model.arrange(edit self, change: LayoutChange) {
     }
     :remove_column(id) => {
       insist(unfinished.size > 1)
-      _ = @columns.remove(position(unfinished, id))
+      @removed_columns.push(@columns.remove(position(unfinished, id)))
     }
     :add_lane(name, after) => {
       @lanes.insert(position(@lanes, after) + 1, Place { id: @lanes_made, name })
@@ -184,6 +197,24 @@ pub fn Model.pass_night(edit self) {
   }
 }
 
+pub fn Model.days_in_progress(self, card: ModelCard) -> Int? {
+  for_work = (@columns + @removed_columns).filter(column => column.is_work)
+  waited = try for_work.filter_map(column => card.arrivals.get(column.id)).min()
+  card.age() - waited
+}
+
+fn Model.goes_by_age(self) -> Bool { @columns.all(column => not column.is_work) }
+
+pub fn Model.days_on_tile(self, card: ModelCard) -> Int {
+  if @goes_by_age() { card.age() } else { @days_in_progress(card) else card.age() }
+}
+
+// The highest goes first.
+pub fn Model.priority(self, card: ModelCard) -> (Bool, Bool, Int, Int) {
+  is_started = not @goes_by_age() and @days_in_progress(card) is not none
+  (card.is_urgent, is_started, @days_on_tile(card), -card.id)
+}
+
 // The number of the card to pull, the column that it's in, and the one that it should go to.
 pub fn Model.suggestion(self) -> (Int, Int, Int)? {
   for at in reverse 1..@columns.size {
@@ -195,9 +226,7 @@ pub fn Model.suggestion(self) -> (Int, Int, Int)? {
         and @accepts(to, card.is_urgent)
     })
 
-    if free.max_by(card => (card.is_urgent, card.age(), -card.id)) is some(best) {
-      return (best.id, from.id, to.id)
-    }
+    if free.max_by(card => @priority(card)) is some(best) { return (best.id, from.id, to.id) }
   }
 
   none

@@ -3,10 +3,12 @@
 import time { Date }
 import ./aging
 import ./board { Board, Card }
+import ./layout { Layout }
 import ./pull { Pull }
 
 pub data Overview {
   today: Date,
+  layout: Layout,
   // For each column from the left, and each lane from the top, the indexes of the cards there.
   cells: List<List<List<Size>>>,
   suggestion: Pull?,
@@ -17,6 +19,7 @@ pub data Overview {
 pub fn Overview.new(board: Board, today: Date) -> Overview {
   // The screen is given the proved answers, for the whole board and for this day.
   claim result.today == today and result.suggestion == pull.suggest(board, today)
+  claim result.layout == board.layout
   claim result.waits_for_mark == pull.waits_for_mark(board)
   claim every card in board.cards {
     result.is_old(card) == aging.is_old(card, aging.usual_age(board.cards, today), today)
@@ -30,11 +33,14 @@ pub fn Overview.new(board: Board, today: Date) -> Overview {
   }
 
   for edit column in cells {
-    for edit cell in column { cell.sort_by(index => rank(board.cards[index], today)) }
+    for edit cell in column {
+      cell.sort_by(index => rank(board.layout, board.cards[index], today))
+    }
   }
 
   Overview {
     today,
+    layout: board.layout,
     cells,
     suggestion: pull.suggest(board, today),
     waits_for_mark: pull.waits_for_mark(board),
@@ -50,9 +56,9 @@ pub fn cell_of(board: Board, card: Card) -> (Size, Size) {
 }
 
 // Work is listed in the order that it would be pulled in, and finished cards with the latest first.
-fn rank(card: Card, today: Date) -> (Int, Int) {
-  if card.history.is_finished() { return (-card.history.latest().on.day_number(), -card.id) }
-  (if card.is_urgent { 0 } else { 1 }, -card.history.age(today))
+fn rank(shown: Layout, card: Card, today: Date) -> (Int, Int, Int) {
+  if card.history.is_finished() { return (-card.history.latest().on.day_number(), -card.id, 0) }
+  pull.rank(shown, card, today)
 }
 
 pub fn Overview.count_at(self, column: Size) -> Int { @cells[column].sum(cell => cell.size) }

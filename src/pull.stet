@@ -1,6 +1,7 @@
 // Chooses the card to pull next. Working from the right finishes work before it starts any.
 import time { Date }
 import ./board { Board, Card, accepts, is_released }
+import ./layout { Layout }
 
 // The card at `index` in the board's cards should go to the column at `position` from the left.
 pub data Pull { index: Size, position: Size }
@@ -40,7 +41,7 @@ pub fn suggest(board: Board, today: Date) -> Pull? {
   claim if result is some(pull) {
     every card in board.cards {
       if can_pull(board, card, pull.position) {
-        not goes_before(card, board.cards[pull.index], today)
+        not goes_before(board.layout, card, board.cards[pull.index], today)
       }
     }
   }
@@ -48,7 +49,9 @@ pub fn suggest(board: Board, today: Date) -> Pull? {
   // A tie goes to the lowest number.
   claim if result is some(pull) {
     every card in board.cards[..pull.index] {
-      if can_pull(board, card, pull.position) { goes_before(board.cards[pull.index], card, today) }
+      if can_pull(board, card, pull.position) {
+        goes_before(board.layout, board.cards[pull.index], card, today)
+      }
     }
   }
 
@@ -69,13 +72,17 @@ fn best_for(board: Board, position: Size, today: Date) -> Size? {
 
   claim if result is some(index) {
     every card in board.cards {
-      if can_pull(board, card, position) { not goes_before(card, board.cards[index], today) }
+      if can_pull(board, card, position) {
+        not goes_before(board.layout, card, board.cards[index], today)
+      }
     }
   }
 
   claim if result is some(index) {
     every card in board.cards[..index] {
-      if can_pull(board, card, position) { goes_before(board.cards[index], card, today) }
+      if can_pull(board, card, position) {
+        goes_before(board.layout, board.cards[index], card, today)
+      }
     }
   }
 
@@ -87,7 +94,10 @@ fn best_for(board: Board, position: Size, today: Date) -> Size? {
   for index, card in board.cards {
     if card.column() != from or card.is_blocked or board.needs_mark(card) { continue }
     if not (if card.is_urgent { takes_urgent } else { takes_ordinary }) { continue }
-    if best is some(earlier) and not goes_before(card, board.cards[earlier], today) { continue }
+    if best is some(earlier) and not goes_before(board.layout, card, board.cards[earlier], today) {
+      continue
+    }
+
     best = index
   }
 
@@ -119,11 +129,26 @@ pub fn waits_for_mark(board: Board) -> Bool {
   false
 }
 
-// Within a column, urgent cards come first, and then the oldest.
-fn goes_before(card: Card, other: Card, today: Date) -> Bool {
-  claim result
-    == ((card.is_urgent, card.history.age(today)) > (other.is_urgent, other.history.age(today)))
+// Within a column, urgent cards come first, then started ones, and then those with the most days.
+spec fn standing(shown: Layout, card: Card, today: Date) -> (Bool, Bool, Int) {
+  if shown.has_work_column() and card.history.days_in_progress(shown, today) is some(days) {
+    return (card.is_urgent, true, days)
+  }
 
-  if card.is_urgent != other.is_urgent { return card.is_urgent }
-  card.history.age(today) > other.history.age(today)
+  (card.is_urgent, false, card.history.age(today))
+}
+
+fn goes_before(shown: Layout, card: Card, other: Card, today: Date) -> Bool {
+  claim result == (standing(shown, card, today) > standing(shown, other, today))
+
+  rank(shown, card, today) < rank(shown, other, today)
+}
+
+// The card with the lowest goes first.
+pub fn rank(shown: Layout, card: Card, today: Date) -> (Int, Int, Int) {
+  urgency = if card.is_urgent { 0 } else { 1 }
+  match card.history.counted_days(shown, today) {
+    some(days) => (urgency, 0, -days)
+    none => (urgency, 1, -card.history.age(today))
+  }
 }

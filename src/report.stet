@@ -108,6 +108,10 @@ pub fn show_card(card: Card, shown: Layout, today: Date) {
   }
 
   row("Age", ["{age}d"], heading, () => {})
+  if card.history.days_in_progress(shown, today) is some(days) {
+    row("In progress", ["{days}d"], heading, () => {})
+  }
+
   ui.separator()
   for index, move in card.history.moves {
     ui.label("{move.on}  {verb(card.history.moves, index)} {column_label(shown, move.to)}")

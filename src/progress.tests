@@ -1,0 +1,66 @@
+// Days in progress, as the screen shows them.
+import system { FakeDisk, FakeLog }
+import ./board { Board }
+import ./helpers { day, doing, put, review, to_do }
+import ./layout { ColumnId, Name, done }
+import ./user { User, dialog_lines, escape, with_board }
+
+with Fs, Disk, FileInfo, FileControl = FakeDisk.new(), Log = FakeLog.new()
+
+// Each card's title and moves, with how many days before day 20 each was made.
+const backlog: List<(Name, List<(ColumnId, Int)>)> = [
+  ("A", [(to_do, 40), (doing, 10), (done, 8)]),
+  ("B", [(to_do, 40), (doing, 10), (done, 6)]),
+  ("C", [(to_do, 40), (doing, 10), (done, 1)]),
+  ("D", [(to_do, 3), (done, 3)]),
+  ("E", [(to_do, 3), (done, 3)]),
+  ("P", [(to_do, 60), (doing, 4)]),
+  ("Q", [(to_do, 5), (doing, 5)]),
+  ("R", [(to_do, 100)]),
+  ("S", [(to_do, 10), (doing, 6), (to_do, 5)]),
+]
+
+fn with_backlog() -> User {
+  var board = Board.new()
+  for index, (title, moves) in backlog {
+    board.add_card(title, 0, false, day(20 - moves[0].1))
+    for (column, ago) in moves[1..] { board.move_card(index, column, day(20 - ago)) }
+  }
+
+  with_board(board)
+}
+
+fn is_above(screen: Str, upper: Str, lower: Str) -> Bool {
+  screen.cut_text(upper).1 is some(rest) and rest.contains(lower)
+}
+
+test "a started card shows its days in progress, and goes before one that has only waited" {
+  var ann = with_backlog()
+  screen = ann.screen()
+  expect is_above(screen, "#7 5d", "#6 4d") and is_above(screen, "#9 6d", "#8 100d")
+  expect screen.contains("#3 9d") and screen.contains("Pull next, into Doing: #9 S")
+  expect dialog_lines(ann.press("\r"))[3..5] == ["Age 10d", "In progress 6d"]
+  expect not ann.press(escape + "j\r").contains("In progress")
+}
+
+test "w applies to the past, and a card that's added to a work column has started" {
+  var ann = with_backlog()
+  screen = ann.press("sw" + escape)
+  expect is_above(screen, "#6 60d", "#7 5d") and is_above(screen, "#8 100d", "#9 10d")
+}
+
+test "days in progress stop when a card is finished, and resume when it's reopened" {
+  var board = Board.new()
+  board.move_card(put(edit board, doing, moved: 5), done, day(8))
+  var ann = with_board(board)
+  expect ann.screen().contains("#1 3d") and ann.press("lllHy").contains("#1 15d")
+}
+
+test "a removed work column still starts a card, but tiles go by age once there's no other" {
+  var board = Board.new()
+  board.move_card(put(edit board, review, moved: 5), to_do, day(8))
+  var ann = with_board(board)
+  expect ann.press("sjjxy" + escape).contains("#1 15d")
+  expect ann.press("skw" + escape).contains("#1 19d")
+  expect dialog_lines(ann.press("\r")).has("In progress 15d")
+}
