@@ -1,6 +1,8 @@
-// Flags the cards that are older than most finished ones were.
+// Flags the cards that have been in progress for longer than most finished ones were. On a board
+// with no work column, it goes by their ages.
 import time { Date }
 import ./board { Card }
+import ./layout { Layout }
 
 // Whether a card of this age is older than most finished cards were, which means more than half.
 spec fn is_older_than_most(age: Int, cards: [Card], today: Date) -> Bool {
@@ -19,14 +21,57 @@ pub fn usual_age(cards: [Card], today: Date) -> Int? {
   upper_median(ages)
 }
 
-pub fn is_old(card: Card, usual: Int?, today: Date) -> Bool {
-  not card.history.is_finished() and usual is some(days) and card.history.age(today) > days
+// Whether that's more days in progress than over half of the finished cards that were started.
+spec fn is_slower_than_most(days: Int, cards: [Card], shown: Layout, today: Date) -> Bool {
+  finished = cards.filter(card => card.history.is_finished())
+  taken = finished.filter_map(card => card.history.days_in_progress(shown, today))
+  2 * taken.count(other => other < days) > taken.size
 }
 
-pub proof fn old_means_older_than_most(cards: [Card], card: Card, today: Date) {
-  claim is_old(card, usual_age(cards, today), today)
+// The days in progress of each finished card that was started.
+pub fn days_taken(cards: [Card], shown: Layout, today: Date) -> List<Int> {
+  finished = cards.filter(card => card.history.is_finished())
+  finished.filter_map(card => card.history.days_in_progress(shown, today))
+}
+
+// Returns the days in progress that most of those didn't pass, or none if there are none.
+pub fn usual_progress(cards: [Card], shown: Layout, today: Date) -> Int? {
+  claim every days: Int {
+    (result is some(usual) and days > usual) == is_slower_than_most(days, cards, shown, today)
+  }
+
+  upper_median(days_taken(cards, shown, today))
+}
+
+// A card is old once it has more counted days than this.
+pub fn usual_days(cards: [Card], shown: Layout, today: Date) -> Int? {
+  if shown.has_work_column() {
+    usual_progress(cards, shown, today)
+  } else {
+    usual_age(cards, today)
+  }
+}
+
+pub fn is_old(card: Card, usual: Int?, shown: Layout, today: Date) -> Bool {
+  not card.history.is_finished()
+    and usual is some(most)
+    and card.history.counted_days(shown, today) is some(days)
+    and days > most
+}
+
+pub proof fn old_means_older_than_most(cards: [Card], card: Card, shown: Layout, today: Date) {
+  require not shown.has_work_column()
+  claim is_old(card, usual_days(cards, shown, today), shown, today)
     == (not card.history.is_finished()
       and is_older_than_most(card.history.age(today), cards, today))
+}
+
+pub proof fn old_means_slower_than_most(cards: [Card], card: Card, shown: Layout, today: Date) {
+  require shown.has_work_column()
+  claim is_old(card, usual_days(cards, shown, today), shown, today)
+    == (not card.history.is_finished()
+      and card.history.days_in_progress(shown, today) is some(days)
+      and is_slower_than_most(days, cards, shown, today))
 }
 
 fn upper_median(ages: [Int]) -> Int? {

@@ -20,6 +20,6 @@ pub fn of(card: Card, seen: Overview) -> List<Flag> {
 }
 
 pub fn explain(flag: Flag, seen: Overview) -> Text {
-  if flag is :old and seen.usual_age is some(days) { return "old: most took {days}d or less" }
+  if flag is :old and seen.usual_days is some(days) { return "old: most took {days}d or less" }
   flag.name
 }

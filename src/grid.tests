@@ -35,11 +35,12 @@ test "columns and lanes are drawn in the team's order, each with its own cards" 
 
 test "a card shows all of its flags, and has no arrow while it's blocked" {
   var board = Board.new()
-  _ = put(edit board, layout.done)
+  board.move_card(put(edit board, review), layout.done, day(1))
   index = put(edit board, review, is_urgent: true)
   board.set_blocked(index, true)
-  expect drawn(board, (160, 7)).contains("#2 19d urgent blocked old")
-  expect drawn(board, (80, 5)).contains("!✗*19d")
+  board.set_ready(index, true, day(1))
+  expect drawn(board, (160, 7)).contains("#2 19d ready urgent blocked old")
+  expect drawn(board, (80, 5)).contains("✓!✗*19d")
   expect not drawn(board, (80, 7)).contains("→")
 }
 

@@ -233,7 +233,11 @@ pub fn Model.suggestion(self) -> (Int, Int, Int)? {
 }
 
 pub fn Model.is_old(self, card: ModelCard) -> Bool {
-  younger = @cards.count(other => other.column == finished and other.age() < card.age())
-  others = @cards.count(other => other.column == finished and other.age() >= card.age())
-  card.column != finished and younger > others
+  if not @goes_by_age() and @days_in_progress(card) is none { return false }
+  compared = @cards.filter(other => {
+    other.column == finished and (@goes_by_age() or @days_in_progress(other) is not none)
+  })
+
+  quicker = compared.count(other => @days_on_tile(other) < @days_on_tile(card))
+  card.column != finished and quicker > compared.size - quicker
 }

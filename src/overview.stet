@@ -13,7 +13,7 @@ pub data Overview {
   cells: List<List<List<Size>>>,
   suggestion: Pull?,
   waits_for_mark: Bool,
-  usual_age: Int?,
+  usual_days: Int?,
 }
 
 pub fn Overview.new(board: Board, today: Date) -> Overview {
@@ -22,7 +22,8 @@ pub fn Overview.new(board: Board, today: Date) -> Overview {
   claim result.layout == board.layout
   claim result.waits_for_mark == pull.waits_for_mark(board)
   claim every card in board.cards {
-    result.is_old(card) == aging.is_old(card, aging.usual_age(board.cards, today), today)
+    result.is_old(card)
+      == aging.is_old(card, aging.usual_days(board.cards, board.layout, today), board.layout, today)
   }
 
   lanes = board.layout.lane_order
@@ -44,7 +45,7 @@ pub fn Overview.new(board: Board, today: Date) -> Overview {
     cells,
     suggestion: pull.suggest(board, today),
     waits_for_mark: pull.waits_for_mark(board),
-    usual_age: aging.usual_age(board.cards, today),
+    usual_days: aging.usual_days(board.cards, board.layout, today),
   }
 }
 
@@ -63,4 +64,6 @@ fn rank(shown: Layout, card: Card, today: Date) -> (Int, Int, Int) {
 
 pub fn Overview.count_at(self, column: Size) -> Int { @cells[column].sum(cell => cell.size) }
 
-pub fn Overview.is_old(self, card: Card) -> Bool { aging.is_old(card, @usual_age, @today) }
+pub fn Overview.is_old(self, card: Card) -> Bool {
+  aging.is_old(card, @usual_days, @layout, @today)
+}

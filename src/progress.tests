@@ -1,9 +1,10 @@
 // Days in progress, as the screen shows them.
+import io
 import system { FakeDisk, FakeLog }
 import ./board { Board }
 import ./helpers { day, doing, put, review, to_do }
 import ./layout { ColumnId, Name, done }
-import ./user { User, dialog_lines, escape, with_board }
+import ./user { User, dialog_lines, escape, saved, with_board }
 
 with Fs, Disk, FileInfo, FileControl = FakeDisk.new(), Log = FakeLog.new()
 
@@ -63,4 +64,60 @@ test "a removed work column still starts a card, but tiles go by age once there'
   expect ann.press("sjjxy" + escape).contains("#1 15d")
   expect ann.press("skw" + escape).contains("#1 19d")
   expect dialog_lines(ann.press("\r")).has("In progress 15d")
+}
+
+// The titles of the cards whose tiles say that they're old.
+fn flagged(screen: Str) -> Text {
+  tiles =
+    screen.lines().flat_map(line => line.split_text("│").filter(tile => tile.contains("d old")))
+  cards = saved().cards.filter(card => tiles.any(tile => tile.contains("#{card.id} ")))
+  cards.map(card => card.title).join(" ")
+}
+
+test "only a started card is old, by the finished ones that were started" {
+  var ann = with_backlog()
+  expect flagged(ann.screen()) == "Q S" and ann.screen().contains("old: most took 4d or less")
+  expect dialog_lines(ann.press("r"))[5..8] == [
+    "Finished: 5, most of them in 32 days or less.",
+    "Started and finished: 3, most with 4 days or less in progress.",
+    "Unfinished and in progress for longer, so old: 2.",
+  ]
+}
+
+test "nothing is old while every finished card skipped the work columns" {
+  var board = Board.new()
+  for column in [done, doing] { _ = put(edit board, column) }
+  var ann = with_board(board)
+  expect flagged(ann.screen()) == ""
+  expect ann.press("r").contains("No started card is finished yet, so none counts as old.")
+}
+
+// The backlog, as the program saved it before there were work columns.
+fn earlier_file() -> Text {
+  cards = List.filled_by(backlog.size, index => {
+    (title, path) = backlog[index]
+    moves = path.map(((to, ago)) => `{"to": ` + "{to}" + `, "on": "` + "{day(20 - ago)}" + `"}`)
+    """
+      \{"id": {index + 1}, "title": "{title}", "lane": 0, "is_urgent": false, "is_blocked": false,
+       "history": \{"moves": [{moves.join(", ")}]}}
+      """
+  })
+
+  """
+    \{"layout": \{"columns": [\{"name": "Done"}, \{"name": "To do"},
+      \{"name": "Doing", "limit": 3}, \{"name": "Review", "limit": 2}],
+      "column_order": [1, 2, 3, 0], "lanes": ["Features", "Fixes"], "lane_order": [0, 1]},
+     "cards": [{cards.join(", ")}], "next_card_id": 10, "stamps": [7]}
+    """
+}
+
+test "an earlier version's board goes by age until it's given work columns" {
+  var ann = with_backlog()
+  (screen, report) = (ann.screen(), ann.press("r"))
+  io.save("board.json", earlier_file())
+  var bo = User.new()
+  expect flagged(bo.screen()) == "P R" and bo.screen().contains("Pull next, into Review: #6 P")
+  expect bo.press("sjwjw" + escape + "k") == screen and bo.press("r") == report
+  expect bo.press(escape + "sjw").contains("can't be a work column")
+  expect bo.press(escape + "ljdskkw").contains("Doing holds a ready card")
 }

@@ -2,6 +2,7 @@
 import time { Date }
 import extra/term_ui as ui
 import extra/tui { Style }
+import ./aging
 import ./board { Board, Card }
 import ./history { Move, days_spent, has_visited }
 import ./layout { ColumnId, Layout, done }
@@ -90,12 +91,30 @@ pub fn show_board(board: Board, seen: Overview) {
 
   row("All", ["{board.cards.size}", "{all_days}"], heading, () => {})
   ui.separator()
-  usual = seen.usual_age else return ui.text("No card is finished yet, so none counts as old.")
-  finished = board.count_in(done)
-  older = board.cards.count(card => seen.is_old(card))
-  ui.text("Finished: {finished}, most of them in {usual.with_noun("day", "days")} or less.")
-  ui.text("Unfinished and older than that: {older}.")
+  show_finished(board, seen)
 }
+
+// The count of old cards follows the line that they're judged by.
+fn show_finished(board: Board, seen: Overview) {
+  age = aging.usual_age(board.cards, seen.today)
+    else return ui.text("No card is finished yet, so none counts as old.")
+  older = board.cards.count(card => seen.is_old(card))
+  goes_by_age = not board.layout.has_work_column()
+  ui.text("Finished: {board.count_in(done)}, most of them in {or_less(age)}.")
+  if goes_by_age { ui.text("Unfinished and older than that: {older}.") }
+
+  if aging.usual_progress(board.cards, board.layout, seen.today) is some(days) {
+    started = aging.days_taken(board.cards, board.layout, seen.today).size
+    ui.text("Started and finished: {started}, most with {or_less(days)} in progress.")
+    if not goes_by_age {
+      ui.text("Unfinished and in progress for longer, so old: {older}.")
+    }
+  } else if not goes_by_age {
+    ui.text("No started card is finished yet, so none counts as old.")
+  }
+}
+
+fn or_less(days: Int) -> Text { "{days.with_noun("day", "days")} or less" }
 
 // The moves come last, since a long list of them runs off the screen.
 pub fn show_card(card: Card, shown: Layout, today: Date) {
