@@ -196,6 +196,10 @@ fn Pair.compare(self) {
     expect card.history.days_on_tile(shown, seen.today) == @model.days_on_tile(expected)
     expect card.history.days_by_column(seen.today).map((id, days) => (Int(id), days))
       == expected.nights.map((id, nights) => (id, nights))
+    for id in 0..shown.columns.size {
+      expect card.history.ready_days(id, seen.today) == (expected.ready_nights.get(id) else 0)
+    }
+
     expect seen.is_old(card) == @model.is_old(expected)
   }
 

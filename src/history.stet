@@ -213,3 +213,28 @@ proof fn one_stay(history: History, index: Int, column: Int, end: Int) {
   prove days_between(history, column, arrived, end)
     == if column == history.moves[index].to { end - arrived } else { 0 }
 }
+
+// Whether the card was ready in this column when the day with this number ended.
+spec fn was_ready_on(history: History, column: Int, day: Int) -> Bool {
+  history.moves.last_where(move => move.on.day_number() <= day) is some(latest)
+    and latest.to == column
+    and latest.is_ready
+}
+
+spec fn ready_between(history: History, column: Int, first: Int, end: Int) -> Int {
+  range_list(first, end).count(day => was_ready_on(history, column, day))
+}
+
+// How many of the card's days in this column ended with it ready.
+pub fn History.ready_days(self, column: ColumnId, today: Date) -> Int {
+  spec added = @moves[0].on.day_number()
+  claim result == ready_between(self, column, added, added + @age(today))
+  claim 0 <= result <= days_spent(self, column, today)
+
+  var days = 0
+  for index, move in @moves {
+    if move.is_ready and move.to == column { days += @days_after(index, today) }
+  }
+
+  days
+}

@@ -16,6 +16,8 @@ pub data ModelCard {
   is_ready: Bool = false,
   // The nights that it has spent in each column that it has been in.
   nights: Map<Int, Int>,
+  // Those of them on which it was ready.
+  ready_nights: Map<Int, Int> = Map(),
   // The nights that it has lain finished, which count only if it's reopened.
   idle: Int = 0,
   // Its age when it first came to each column that it has been in.
@@ -194,6 +196,7 @@ fn Model.arrange(edit self, change: LayoutChange) {
 pub fn Model.pass_night(edit self) {
   for edit card in @cards {
     if card.column == finished { card.idle += 1 } else { card.nights.increment(card.column) }
+    if card.is_ready { card.ready_nights.increment(card.column) }
   }
 }
 

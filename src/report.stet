@@ -67,12 +67,24 @@ fn add_card(edit totals: List<ColumnTime>, days_in: Map<ColumnId, Int>) {
   }
 }
 
+fn ready_days(board: Board, column: ColumnId, today: Date) -> Int {
+  claim 0 <= result <= board.cards.sum(card => days_spent(card.history, column, today))
+
+  board.cards.sum(card => card.history.ready_days(column, today))
+}
+
 const heading = Style { bold: true }
 
 pub fn show_board(board: Board, seen: Overview) {
   totals = time_by_column(board, seen.today)
   all_days = totals.sum(total => total.days)
-  row("Column", ["Cards", "Days", "Average"], heading, () => ui.label("Share", style: heading))
+  ready = List.filled_by(totals.size, id => ready_days(board, id, seen.today))
+  row(
+    "Column",
+    ["Cards", "Days", "Ready", "Average"],
+    heading,
+    () => ui.label("Share", style: heading),
+  )
 
   // Done and removed columns have a row only if cards have waited there, as a reopened one has.
   order = board.layout.column_order
@@ -83,13 +95,13 @@ pub fn show_board(board: Board, seen: Overview) {
     average = if total.cards == 0 { "-" } else { (F64(total.days) / F64(total.cards)).to_fixed(1) }
     row(
       column_label(board.layout, id),
-      ["{total.cards}", "{total.days}", average],
+      ["{total.cards}", "{total.days}", "{ready[id]}", average],
       Style {},
       () => share(total.days, all_days),
     )
   }
 
-  row("All", ["{board.cards.size}", "{all_days}"], heading, () => {})
+  row("All", ["{board.cards.size}", "{all_days}", "{ready.sum()}"], heading, () => {})
   ui.separator()
   show_finished(board, seen)
 }
@@ -123,7 +135,8 @@ pub fn show_card(card: Card, shown: Layout, today: Date) {
   age = card.history.age(today)
   for id, days in card.history.days_by_column(today) {
     if id == done and days == 0 { continue }
-    row(column_label(shown, id), ["{days}d"], Style {}, () => share(days, age))
+    ready = "{card.history.ready_days(id, today)}d ready".pad_start(12)
+    row(column_label(shown, id), ["{days}d", ready], Style {}, () => share(days, age))
   }
 
   row("Age", ["{age}d"], heading, () => {})

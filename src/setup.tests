@@ -48,10 +48,10 @@ test "a removed column keeps its days in the report" {
   expect ann.press("sjjxy").contains("Review still has cards")
   _ = ann.press(escape + escape + "psxy" + escape)
   expect saved_columns().size == 3
-  expect dialog_lines(ann.press("r"))[3..5] == ["Review (removed) 2 7 3.5", "All 7 37"]
+  expect dialog_lines(ann.press("r"))[3..5] == ["Review (removed) 2 7 0 3.5", "All 7 37 0"]
   _ = ann.press(escape)
   expect dialog_lines(ann.press("\r"))[1..5]
-    == ["To do 2d", "Doing 10d", "Review (removed) 5d", "Age 17d"]
+    == ["To do 2d 0d ready", "Doing 10d 0d ready", "Review (removed) 5d 0d ready", "Age 17d"]
 }
 
 test "a teammate removes the selected lane" {

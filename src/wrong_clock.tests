@@ -7,7 +7,7 @@ import time { Date }
 import ./board { Board }
 import ./helpers { day, doing, put, review, to_do }
 import ./layout { done }
-import ./user { User, escape, saved, with_board, with_sample }
+import ./user { User, dialog_lines, escape, saved, with_board, with_sample }
 
 with Fs, Disk, FileInfo, FileControl = FakeDisk.new(), Log = FakeLog.new(), Clock = FakeClock.new()
 
@@ -173,6 +173,7 @@ test "no mark or move is dated before the card's last one of either kind" {
   set_clock("2027-01-08")
   _ = ann.press("p")
   expect saved().cards[0].column() == review
-  _ = ann.press("d")
+  expect dialog_lines(ann.press("\r")).has("Doing 4d 0d ready")
+  _ = ann.press(escape + "d")
   expect saved_dates()[2..].map(date => "{date}") == ["2027-01-10", "2027-01-10", "2027-01-10"]
 }
