@@ -233,8 +233,32 @@ pub fn History.ready_days(self, column: ColumnId, today: Date) -> Int {
 
   var days = 0
   for index, move in @moves {
+    invariant days == ready_between(self, column, added, @day_of(index, today))
+
+    proof one_ready_stay(self, index, column, @day_of(index + 1, today))
     if move.is_ready and move.to == column { days += @days_after(index, today) }
   }
 
   days
+}
+
+// Until the next move, every day is a ready day or none is, as the move at this index says.
+proof fn one_ready_stay(history: History, index: Int, column: Int, end: Int) {
+  require 0 <= index < history.moves.size
+
+  spec added = history.moves[0].on.day_number()
+  spec move = history.moves[index]
+  spec arrived = move.on.day_number()
+  spec counts = move.is_ready and move.to == column
+
+  require arrived <= end
+  require if history.moves.get(index + 1) is some(next) { end <= next.on.day_number() }
+
+  claim ready_between(history, column, added, end)
+    == ready_between(history, column, added, arrived) + if counts { end - arrived } else { 0 }
+
+  prove added <= arrived
+  prove every later in index + 1..history.moves.size { end <= history.moves[later].on.day_number() }
+  prove every day in arrived..end { was_ready_on(history, column, day) == counts }
+  prove ready_between(history, column, arrived, end) == if counts { end - arrived } else { 0 }
 }
