@@ -127,18 +127,22 @@ const key_list: List<(Text, Text)> = [
   ("Shift-arrows, H J K L", "carry the card along"),
   ("m", "move the card to any column"),
   ("p", "pull the suggested card, marked →"),
+  ("d", "mark it ready to pull, or take the mark off"),
   ("n, N", "add a card, or an urgent one"),
   ("b, u", "mark it blocked or urgent, or not"),
   ("e", "edit its title"),
   ("x", "delete it"),
-  ("Enter", "see its moves, and its days in each column"),
-  ("r", "report the time spent in each column"),
+  ("Enter", "see its moves, marks, days and ready days"),
+  ("r", "report each column's days and ready days"),
   ("s", "set up columns, limits and lanes"),
+  ("w, in setup", "make a column a work column, or not"),
   ("q", "quit; every change is already saved"),
 ]
 
 fn help() {
   for (keys, meaning) in key_list { ui.label("{keys.pad_end(23)}{meaning}") }
   ui.separator()
+  ui.label("From a work column, only a ready card is suggested. Once a card has")
+  ui.label("been in one, it shows its days in progress, and can become old.")
   ui.label("Short marks: " + Flag.all.map(flag => "{flag.mark} {flag.name}").join("   "))
 }

@@ -310,9 +310,14 @@ test "a question that's answered no, or escaped, changes nothing" {
   expect saved() == before
 }
 
-test "? lists the keys" {
+test "? lists the keys, with nothing cut off" {
   var ann = User.new()
-  expect ann.press("?").contains("carry the card along")
+  screen = ann.press("?")
+  for text in ["carry the card along", "mark it ready", "w, in setup", "✓ ready", "Esc closes"] {
+    expect screen.contains(text)
+  }
+
+  expect not screen.contains("…")
 }
 
 const any_keys: List<Text> = [
