@@ -16,22 +16,44 @@ pub fn usual_age(cards: [Card], today: Date) -> Int? {
     (result is some(usual) and age > usual) == is_older_than_most(age, cards, today)
   }
 
-  finished = cards.filter(card => card.history.is_finished())
-  ages = finished.map(card => card.history.age(today))
+  ages = cards.filter_map(card => if card.history.is_finished() {
+    card.history.age(today)
+  } else {
+    none
+  })
+
   upper_median(ages)
+}
+
+spec fn count_started_and_finished(cards: [Card], shown: Layout, today: Date) -> Int {
+  cards.count(card => {
+    card.history.is_finished() and card.history.days_in_progress(shown, today) is not none
+  })
+}
+
+spec fn count_quicker(days: Int, cards: [Card], shown: Layout, today: Date) -> Int {
+  cards.count(card => {
+    card.history.is_finished()
+      and card.history.days_in_progress(shown, today) is some(taken)
+      and taken < days
+  })
 }
 
 // Whether that's more days in progress than over half of the finished cards that were started.
 spec fn is_slower_than_most(days: Int, cards: [Card], shown: Layout, today: Date) -> Bool {
-  finished = cards.filter(card => card.history.is_finished())
-  taken = finished.filter_map(card => card.history.days_in_progress(shown, today))
-  2 * taken.count(other => other < days) > taken.size
+  2 * count_quicker(days, cards, shown, today) > count_started_and_finished(cards, shown, today)
 }
 
 // The days in progress of each finished card that was started.
 pub fn days_taken(cards: [Card], shown: Layout, today: Date) -> List<Int> {
-  finished = cards.filter(card => card.history.is_finished())
-  finished.filter_map(card => card.history.days_in_progress(shown, today))
+  claim result.size == count_started_and_finished(cards, shown, today)
+  claim every days: Int {
+    result.count(taken => taken < days) == count_quicker(days, cards, shown, today)
+  }
+
+  cards.filter_map(card => {
+    if card.history.is_finished() { card.history.days_in_progress(shown, today) } else { none }
+  })
 }
 
 // Returns the days in progress that most of those didn't pass, or none if there are none.

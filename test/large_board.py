@@ -1,10 +1,11 @@
 #!/usr/bin/env python3
 """Opens a board of many years' work in the built program, pulls a card, reads the report,
-and keeps the board when a backup is put back."""
+sets up work columns, marks the card, and keeps the board when a backup is put back."""
 import datetime, fcntl, json, os, pty, select, shutil, struct, subprocess, sys, termios, time
 
 count = int(sys.argv[1]) if len(sys.argv) > 1 else 20_000
 done, to_do, doing, review = range(4)
+redraw = "\x0c"  # Otherwise only the cells that have changed are sent.
 
 
 def card(number, path):
@@ -50,6 +51,10 @@ try:
     press("y", "1/3")
     press("r", f"Finished: {count - 1}, most of them in 5 days or less.")
     press("\x1b", "Pull next")
+    press("sjwjw" + redraw, "until a card is ready")
+    press("qd" + redraw, "Pull next, into Review")
+    press("r", f"Started and finished: {count - 1}, most with 4 days or less in progress.")
+    press("\x1b", "quit")
     os.replace("backup.json", "large.json")
     press("", "keep?")
     press("1", "large.json.aside-1")
@@ -61,4 +66,5 @@ finally:
 with open("large.json") as file:
     saved = json.load(file)["cards"]
 assert [each["history"] for each in saved[:-1]] == [each["history"] for each in cards[:-1]]
-assert [move["to"] for move in saved[-1]["history"]["moves"]] == [to_do, doing]
+moves = [(move["to"], "is_ready" in move) for move in saved[-1]["history"]["moves"]]
+assert moves == [(to_do, False), (doing, False), (doing, True)]
