@@ -15,7 +15,7 @@ None.
 6. A change that the board has shown is never lost, even if a teammate has the same board open.
 7. A change does what was asked and nothing else, and one that's refused does nothing.
 8. An open board never drops a change that it has shown because its file was replaced, unless its
-   user chooses that. A file from an earlier version has this from its first new save.
+   user chooses that. A file from before there were stamps has this from its first new save.
 9. Whichever board the user keeps, both can still be opened afterward.
 10. Teammates who only use the program on one file are never asked which board to keep.
 11. No card is suggested or pulled from a work column unless it's ready, by a mark made since it last

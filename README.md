@@ -1,18 +1,18 @@
 # Task board with limits
 
 A full-screen terminal board of columns and swimlanes, for a small team that starts more than it
-finishes. It enforces limits on work in progress, dates every move, flags cards that are older than
-most finished ones were, suggests the next card to pull, and reports the time spent in each column.
+finishes. It enforces limits on work in progress, dates every move, flags cards that are taking longer
+than most finished ones did, suggests the next card to pull, and reports the time spent in each column.
 
      To do 1           │ Doing 3/3 full    │ Review 1/2        │ Done 2
      Features ─────────┼───────────────────┼───────────────────┼────────────────────
      Invite a teammate…│ Dark mode         │→Export to CSV     │ Sign-up form
-      #7 2d            │  #4 5d            │  #3 17d old       │  #1 6d
+      #7 2d            │  #4 3d            │  #3 15d ready old │  #1 5d
      Fixes ────────────┼───────────────────┼───────────────────┼────────────────────
                        │ Crash at login    │                   │ Typo in footer
-                       │  #6 1d urgent     │                   │  #2 2d
+                       │  #6 1d urgent     │                   │  #2 1d
                        │ Slow search       │                   │
-                       │  #5 4d blocked    │                   │
+                       │  #5 2d blocked    │                   │
 
 ## Running it
 
@@ -29,15 +29,38 @@ each other's changes within a second or so. Each needs to be able to write the f
 | Shift-arrows, or `H` `J` `K` `L` | Carry the card to the next column or lane |
 | `m` | Move the card to any column |
 | `p` | Pull the suggested card, which is marked `→` |
+| `d` | Mark a card in a work column as ready to be pulled, or take the mark off |
 | `n`, `N` | Add a card, or an urgent one |
 | `b`, `u` | Mark the card blocked or urgent, or take the mark off |
 | `e`, `x` | Edit its title, or delete it |
-| Enter | Show its moves, and its days in each column |
-| `r` | Report the time spent in each column |
+| Enter | Show its moves and marks, and its days and ready days in each column. Page Down scrolls |
+| `r` | Report each column's days and ready days |
 | `s` | Set up columns, limits and lanes |
+| `w`, in setup | Make a column a work column, or take that off |
 | `?`, `q` | List the keys, or quit |
 
-Where there's no room for words, `!` means urgent, `✗` blocked and `*` old.
+Where there's no room for words, `✓` means ready, `!` urgent, `✗` blocked and `*` old.
+
+## Work and waiting
+**Work columns** are where cards are worked on. On a new board they're Doing and Review. An added column
+isn't one until you press `w`, the last can't be one, and a column stays one while it holds a ready card.
+
+**Ready.** From a work column, only a card that's marked ready is suggested, however urgent the others.
+It still counts toward the column's limit, and any move to another column takes the mark off. Any card
+can be moved by hand. A day is a *ready day* if the card was ready when it ended.
+
+**Days in progress** run from the day that a card first entered what's now a work column, so `w` applies
+to the past too. A removed column counts as it last was. They stop and resume as the card's age does,
+and moving backward doesn't restart them. A started card's tile shows them, and any other's shows its
+age. Within a column, urgent cards come first, then started ones, then those with the most days, and
+then the lowest number.
+
+**Old.** A card is old if it's started, unfinished, and has more days in progress than over half of the
+finished cards that were started.
+
+**With no work column,** tiles, order and the old flag go by age, and no card needs a mark. A file from
+an earlier version opens that way. Once this version has saved it, earlier ones can't read it, so
+upgrade everyone together.
 
 ## A replaced file
 An open board follows teammates' changes, however many it has missed. If the file comes to hold a board
@@ -59,14 +82,14 @@ any other. If it can't be, the question stays. Ctrl-C tries too, but quits eithe
 **What can't be noticed:**
 - A file that's replaced while nobody has it open, or the loss of a change that no open board has shown.
 - An edit by hand. Boards are told apart by the file's `stamps`, a random number for each saved change.
-- A replacement of a file from an earlier version, until the open board has shown a change that this
-  version saved. From then on, the earlier version can't read the file.
+- A replacement of a file from before there were stamps, until the open board has shown a change that
+  this version saved.
 - A file that's put in place in the very instant of a save, which may overwrite it.
 
 ## A wrong clock
-If no date on the board is within 30 days of today, either way, then adding a card or moving one to
-another column asks first. It shows today and the board's nearest date, the earlier on a tie. `y` goes
-ahead, and `n` or Esc changes nothing.
+If no date on the board is within 30 days of today, either way, then adding a card, moving one to
+another column or changing its ready mark asks first. It shows today and the board's nearest date, the
+earlier on a tie. The dates of marks count too. `y` goes ahead, and `n` or Esc changes nothing.
 
 A saved date can't be corrected. Smaller errors pass without a question, as does any date for the first
 card on an empty board, or one that's near a wrong date that was already accepted.
@@ -78,27 +101,38 @@ card on an empty board, or one that's near a wrong date that was already accepte
 - **Which changes are accepted.** Saving aside, a new card or a move is refused only for a limit,
   because it names a card, column or lane that has gone, because the card isn't where it was seen or
   is already there, or because card numbers have run out. A pull is also refused if the card is
-  blocked. An edit of a title, name or limit is refused if that's no longer what the user saw. Any
-  other refusal of an edit to a card, column, limit or lane is exactly as NOTES.md says.
+  blocked, or is in a work column and isn't ready. A ready mark is refused unless the card is where it
+  was seen, and that's a work column. An edit of a title, name or limit is refused if that's no longer
+  what the user saw. Any other refusal of an edit to a card, column, limit or lane is exactly as
+  NOTES.md says.
 - **What a change does.** One that's accepted does what was asked and nothing else: the other cards,
   the rest of this card, its earlier moves, and the other columns and lanes stay as they were. Only
   a removed lane's cards change lane with it. One that's refused leaves the board as it was. A
   card's number is never used again.
 - **The suggestion.** A blocked or finished card is never suggested. The suggested card can be
   pulled, none can be pulled further to the right, and there's a suggestion whenever there can be.
-  Within a column, urgent cards come first, then the oldest, and then the lowest number.
+  Within a column, it's the first of those that can be pulled, in the order above.
+- **Ready.** No card is suggested or pulled from a work column unless it's ready, by a mark made since
+  it last entered that column. A ready card is always in a work column, and the last column isn't one.
+  No mark or move is dated before the card's last.
 - **Days.** Each day of a card's age goes to the column where the card was when that day ended. So
   its days are never negative and add up to its age, whatever its moves. For each column, the report
   adds up those days over all the cards, and counts the cards that have been there.
-- **Old cards.** A card counts as old exactly when it's unfinished, and older than over half of the
-  finished cards were.
-- **Far dates.** No card is added or moved on a day that's over 30 days from all of the board's dates,
-  unless that day is given as confirmed. No other change needs confirming. The nearest date is one of
-  the board's, and the earlier on a tie.
+- **Ready days.** A card's ready days in a column are just those that ended with it ready there. They're
+  never negative or more than its days there, and nor are the report's totals.
+- **Days in progress** are a card's age, less the days before it first entered what's now a work column.
+- **Old cards.** A card counts as old exactly as said above. With no work column, that's when it's
+  unfinished, and older than over half of the finished cards were.
+- **Far dates.** No card is added or moved, and no ready mark is changed, on a day that's over 30 days
+  from all of the board's dates, unless that day is given as confirmed. No other change needs
+  confirming. The nearest date is one of the board's, and the earlier on a tie.
 - **The file.** A change is taken as made only after its save has succeeded, and what's read from
   the file is taken up only after a sync. Only a change or the answer `1` replaces a file, and the
   only other write is of a new file, to set a board aside.
-- **A replaced file.** Each saved change adds a stamp. Looking at the file or making a change never
+- **Where it saves.** The board is opened at the path from the command line, and none of its methods
+  changes that path. A change and the answer `1` replace only the file there. A board is set aside only
+  under a name that's made from that file's and a number. The compiler checks that nothing else writes.
+ saved change adds a stamp. Looking at the file or making a change never
   leaves the open board without a stamp that it had. `1` saves the board that was asked about in a new
   file before it replaces anything, and `2` gives up the open board only after saving it in one.
 
@@ -107,7 +141,9 @@ given. They don't rule out a panic.
 
 ## What's only tested or checked
 - The keys and the screen are tested: that each key asks for the right change, that the screen shows
-  the answers above, with each card in its cell, and the report's averages.
+  the answers above, with each card in its cell, in order and with the right days on its tile, and the
+  report's averages.
+- That a file from an earlier version opens, with no work column, is tested.
 - That only `y` confirms a date, and only the one that was shown, is tested.
 - That one person's edit doesn't undo another's is tested for pairs of editing keys. So is that a
   selection stays put when a teammate rearranges the board.
@@ -121,6 +157,11 @@ given. They don't rule out a panic.
   the same stamp, by a chance of 1 in 2^53.
 - That a board that was set aside opens again, and that an answer is only taken for the file that was
   asked about, are tested. So are answers on a failing disk or at the same time, and each way to quit.
+- That such a name is FILE.aside-N, in the file's folder, is tested. So is that the built program
+  changes nothing else in the working folder, the home folder or the board's, with the default file,
+  one elsewhere or a link. While it saves, there's a hidden temporary file beside the board's.
+- Nothing checks where it saves *as it runs*. The limits in package.stet can't name a file beside one
+  that's given on the command line, so they have to say `may edit anything`.
 - That blank names are refused is tested, and so are pipes, sockets, devices and folders as the file.
 - Random runs of every kind of change are compared with a plain model of the board.
 - A file is checked each time it's read. One that's damaged, or was edited to break a limit, is
