@@ -1,7 +1,8 @@
 # Notes
 
 ## Open questions about the spec
-None.
+- Does a board whose only work columns have been removed have "no work column"? It's taken to, though a
+  removed column otherwise "counts as it last was". If not, it could never go back to plain ages.
 
 ## Rules that must always hold
 1. A full column accepts only an urgent card, and just one of those at a time. So no column is ever
