@@ -1,8 +1,9 @@
 # Notes
 
 ## Open questions about the spec
-- Does a board whose only work columns have been removed have "no work column"? It's taken to, though a
-  removed column otherwise "counts as it last was". If not, it could never go back to plain ages.
+- Should `z` put a card back in a column that's now full, has been removed, or is no longer a work
+  column though the card was ready there? It's refused, since rules 1, 13 and 15 come first. A removed
+  column can't be brought back, so a move out of one stays for good, as do the lines before it.
 
 ## Rules that must always hold
 1. A full column accepts only an urgent card, and just one of those at a time. So no column is ever
@@ -24,6 +25,10 @@
 12. A card's ready days in a column are never negative, or more than its days there.
 13. A ready card is always in a work column, and the last column is never one.
 14. The program saves only the board's file, and the boards set aside beside it.
+15. Once a line is taken back, the card's column, ready mark and days are as if that line had never
+    been made.
+16. Taking back removes only the line that was shown. No other change removes or alters a line of a card
+    that stays on the board.
 
 ## Other rules
 - A limit is a whole number from 1 up, and counts the column's cards in every lane, blocked or not.
@@ -56,6 +61,10 @@
   it with.
 - The report covers finished and unfinished cards. A column's average is over the cards that have
   been in it.
+- `z` asks before any limit or column is checked, and the limit goes by whether the card is urgent now.
+  Taking back a mark enters no column, so no limit applies to it.
+- `y` closes `z`'s question even if it's refused. It's refused if a teammate has changed the card's
+  history and then changed it back, but not for their other edits.
 - Deleting a card asks first, and takes its history out of the report and of what counts as old. Its
   number isn't used again.
 - Only an empty column can be removed, and its days are still reported. A removed lane's cards go to
