@@ -1,7 +1,7 @@
 // The cards on a board, and the limits that every change to them has to keep.
 import json { Json }
 import time { Date }
-import ./history { History, Move, has_marked, has_recorded }
+import ./history { History, Move, has_dropped_latest, has_marked, has_recorded }
 import ./layout { ColumnId, LaneId, Layout, LayoutChange, Limit, Name }
 import ./refusal { Refusal }
 
@@ -51,7 +51,7 @@ pub type Board {
   // The rest are about what an edit may do, and they also bind any method that's added later.
   claim every method { @next_card_id >= old @next_card_id }
   claim every method { lets_in_only_accepted(old self, self) }
-  claim every method { keeps_histories(old self, self) }
+  claim every method except [take_back] { keeps_histories(old self, self) }
   claim every method except [delete_card] { keeps_cards(old self, self) }
   claim every method except [set_blocked, set_urgent] { keeps_marks(old self, self) }
   claim every method except [stamp] { @stamps == old @stamps }
@@ -259,6 +259,43 @@ pub fn Board.set_ready(edit self, index: Size, is_ready: Bool, today: Date) {
   column = @cards[index].column()
   if not @layout.is_work(column) { fail Refusal.not_work(@layout.columns[column].name) }
   @cards[index].history.mark(is_ready, today)
+}
+
+// Whether the card can be as it was before its latest move, without breaking a rule of the board.
+pub spec fn may_take_back(board: Board, card: Card) -> Bool {
+  moves = card.history.moves
+  if moves.size < 2 { return false }
+  back = moves[moves.size - 2]
+  (back.to == card.column() or may_move(board, card, back.to))
+    and (not back.is_ready or board.layout.is_work(back.to))
+}
+
+// Whether the two boards differ only in that the card at this index has lost its latest move.
+pub spec fn has_taken_back(was: Board, now: Board, index: Int) -> Bool {
+  card = was.cards.get(index) else return false
+  left = now.cards.get(index)?.history else return false
+  has_replaced(was, now, index, Card { ..card, history: left })
+    and has_dropped_latest(card.history, left)
+}
+
+// Takes back the latest move or mark of the card at this index. Going back to a column is entering
+// it, so its limit applies.
+pub fn Board.take_back(edit self, index: Size) {
+  require index < @cards.size
+  claim succeeds == may_take_back(old self, old @cards[index])
+  claim if succeeds { has_taken_back(old self, self, index) }
+  claim if fails { identical(self, old self) }
+
+  card = @cards[index]
+  back = card.history.previous() else fail Refusal.only_added
+  name = @layout.columns[back.to].name
+  if not @layout.column_order.has(back.to) { fail Refusal.removed(name) }
+  if back.is_ready and not @layout.is_work(back.to) { fail Refusal.not_work(name) }
+  if back.to != card.column() and @entry_refusal(back.to, card.is_urgent) is some(refusal) {
+    fail refusal
+  }
+
+  @cards[index].history.take_back()
 }
 
 // Whether this card is in a column that's over its limit, and no other card there is urgent.

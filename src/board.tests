@@ -119,3 +119,49 @@ test "a removed lane's cards go to the top lane" {
   board.arrange(:remove_lane(2))
   expect board.arrange(:remove_lane(1)) fails :last_lane
 }
+
+test "a move out of a column that has since filled is taken back only as its limit allows" {
+  var board = with_full_review()
+  for index in 0..2 { board.move_card(index, layout.done, day(2)) }
+  for _ in 0..2 { _ = put(edit board, review) }
+  before = copy board
+  expect board.take_back(0) fails :full("Review")
+  expect board == before
+  for index in 0..2 { board.set_urgent(index, true) }
+  board.take_back(0)
+  expect board.count_in(review) == 3
+  expect board.take_back(1) fails :has_urgent_card("Review")
+}
+
+test "a mark is taken back even in a full column, whether it was put on or off" {
+  var board = with_full_review()
+  for is_ready in [true, false] { board.set_ready(0, is_ready, day(2)) }
+  for is_ready in [true, false] {
+    board.take_back(0)
+    expect board.cards[0].column() == review and board.cards[0].history.is_ready() == is_ready
+  }
+}
+
+test "no card goes back to a removed column, or off the board" {
+  var board = with_full_review()
+  board.arrange(:remove_column(to_do))
+  expect board.take_back(0) fails :removed("To do")
+  board.add_card("New", 0, false, day(2))
+  expect board.take_back(2) fails :only_added
+}
+
+test "no card goes back to being ready in what's no longer a work column" {
+  var board = with_full_review()
+  board.set_ready(0, true, day(2))
+  if each(true, false) {
+    board.set_ready(0, false, day(3))
+  } else {
+    board.move_card(0, doing, day(3))
+  }
+
+  board.arrange(:set_work(review, false))
+  expect board.take_back(0) fails :not_work("Review")
+  board.arrange(:set_work(review, true))
+  board.take_back(0)
+  expect board.cards[0].history.latest() == Move { to: review, on: day(2), is_ready: true }
+}

@@ -7,8 +7,9 @@
 import time { Date }
 import ./board {
   Board, Card, CardId, has_added, has_arranged, has_deleted, has_moved, has_replaced, has_set_ready,
-  is_released, may_add, may_arrange, may_move, must_stay_urgent,
+  has_taken_back, is_released, may_add, may_arrange, may_move, may_take_back, must_stay_urgent,
 }
+import ./history { History }
 import ./layout { ColumnId, LaneId, LayoutChange, Name }
 import ./refusal { Refusal }
 
@@ -23,6 +24,8 @@ pub type CardChange =
   // is in a work column and isn't ready.
   | pull(from: ColumnId, to: ColumnId)
   | set_ready(column: ColumnId, Bool)
+  // Takes back the latest line of the history that the user saw.
+  | take_back(seen: History)
   | set_lane(from: LaneId, to: LaneId)
   | set_title(from: Name, to: Name)
   | set_urgent(Bool)
@@ -47,6 +50,7 @@ spec fn may_change_card(was: Board, card: Card, change: CardChange) -> Bool {
       and not card.is_blocked
       and is_released(was, card)
     :set_ready(column, _) => card.column() == column and was.layout.is_work(column)
+    :take_back(seen) => card.history == seen and may_take_back(was, card)
     :set_lane(from, to) => card.lane == from and was.layout.lane_order.has(to)
     :set_title(from, _) => card.title == from
     :set_urgent(is_urgent) => is_urgent or not must_stay_urgent(was, card)
@@ -76,6 +80,7 @@ spec fn has_changed_card(
   match change {
     :move(_, to) | :pull(_, to) => has_moved(was, now, index, to, today)
     :set_ready(_, is_ready) => has_set_ready(was, now, index, is_ready, today)
+    :take_back(_) => has_taken_back(was, now, index)
     :set_lane(_, lane) => has_replaced(was, now, index, Card { ..card, lane })
     :set_title(_, title) => has_replaced(was, now, index, Card { ..card, title })
     :set_urgent(is_urgent) => has_replaced(was, now, index, Card { ..card, is_urgent })
@@ -109,6 +114,10 @@ fn change_card(edit board: Board, id: CardId, change: CardChange, today: Date) {
     :set_ready(column, is_ready) => {
       if board.cards[index].column() != column { fail Refusal.outdated }
       board.set_ready(index, is_ready, today)
+    }
+    :take_back(seen) => {
+      if board.cards[index].history != seen { fail Refusal.outdated }
+      board.take_back(index)
     }
     :set_lane(from, to) => {
       if board.cards[index].lane != from { fail Refusal.outdated }

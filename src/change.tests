@@ -17,6 +17,7 @@ type Work =
   | mark_urgent(card: Pick)
   | mark_blocked(card: Pick)
   | mark_ready(card: Pick)
+  | take_back(card: Pick)
   | pull
   | night
 
@@ -94,6 +95,10 @@ fn Pair.work_change(self, work: Work) -> Change? {
     :mark_ready(pick) => {
       card = @model_card(pick)
       :card(@card(pick), :set_ready(card?.column else done, card?.is_ready != true))
+    }
+    :take_back(pick) => {
+      index = try @board.find(@card(pick))
+      :card(@card(pick), :take_back(@board.cards[index].history))
     }
     :pull => {
       (id, from, to) = try @model.suggestion()

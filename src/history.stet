@@ -76,6 +76,21 @@ pub fn History.mark(edit self, is_ready: Bool, today: Date) {
   @moves.push(Move { to: @column(), on: @current_date(today), is_ready })
 }
 
+// The move that would be the latest if one were taken back, or none if the card was only added.
+pub fn History.previous(self) -> Move? { @moves.get(@moves.size - 2) }
+
+// Whether `now` is `was` without its latest move.
+pub spec fn has_dropped_latest(was: History, now: History) -> Bool {
+  now.moves == was.moves[..was.moves.size - 1]
+}
+
+pub fn History.take_back(edit self) {
+  require @moves.size >= 2
+  claim has_dropped_latest(old self, self)
+
+  _ = @moves.pop()
+}
+
 // The number of the day that the card's age is counted to.
 fn History.last_day(self, today: Date) -> time.DayNumber {
   (if @is_finished() { @latest().on } else { @current_date(today) }).day_number()

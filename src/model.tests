@@ -22,6 +22,17 @@ pub data ModelCard {
   idle: Int = 0,
   // Its age when it first came to each column that it has been in.
   arrivals: Map<Int, Int>,
+  // For each of its moves and marks, the card as it would be by now if it had stopped short of
+  // that.
+  unmoved: List<ModelCard> = [],
+}
+
+fn ModelCard.begin_line(edit self) { @unmoved.push(ModelCard { ..self, unmoved: [] }) }
+
+fn ModelCard.pass_night(edit self) {
+  if @column == finished { @idle += 1 } else { @nights.increment(@column) }
+  if @is_ready { @ready_nights.increment(@column) }
+  for edit card in @unmoved { card.pass_night() }
 }
 
 pub fn ModelCard.age(self) -> Int { @nights.values().sum() }
@@ -127,8 +138,10 @@ fn Model.change_card(edit self, index: Int, change: CardChange) {
     }
     :set_ready(column, is_ready) => {
       insist(@cards[index].column == column and @is_work(column))
+      if @cards[index].is_ready != is_ready { @cards[index].begin_line() }
       @cards[index].is_ready = is_ready
     }
+    :take_back(_) => @take_back(index)
     :set_lane(from, to) => {
       insist(replace(edit @cards[index].lane, @lanes[position(@lanes, to)].id) == from)
     }
@@ -143,12 +156,29 @@ fn Model.move(edit self, index: Int, from: Int, to: Int) {
   insist(@cards[index].column == from and from != to)
   insist(@accepts(@columns[position(@columns, to)], @cards[index].is_urgent))
   edit card = @cards[index]
+  card.begin_line()
   card.nights.get_or_insert(from, 0) += replace(edit card.idle, 0)
   _ = card.nights.get_or_insert(to, 0)
   age = card.age()
   _ = card.arrivals.get_or_insert(to, age)
   card.column = to
   card.is_ready = false
+}
+
+fn Model.take_back(edit self, index: Int) {
+  var card = copy @cards[index]
+  back = card.unmoved.pop() else fail Refused {}
+  column = @columns[position(@columns, back.column)]
+  insist(back.column == card.column or @accepts(column, card.is_urgent))
+  insist(column.is_work or not back.is_ready)
+  @cards[index] = ModelCard {
+    ..back,
+    title: card.title,
+    lane: card.lane,
+    is_urgent: card.is_urgent,
+    is_blocked: card.is_blocked,
+    unmoved: card.unmoved,
+  }
 }
 
 fn Model.arrange(edit self, change: LayoutChange) {
@@ -194,10 +224,7 @@ fn Model.arrange(edit self, change: LayoutChange) {
 }
 
 pub fn Model.pass_night(edit self) {
-  for edit card in @cards {
-    if card.column == finished { card.idle += 1 } else { card.nights.increment(card.column) }
-    if card.is_ready { card.ready_nights.increment(card.column) }
-  }
+  for edit card in @cards { card.pass_night() }
 }
 
 pub fn Model.days_in_progress(self, card: ModelCard) -> Int? {

@@ -11,6 +11,8 @@ pub type Refusal =
   | has_ready_card(Name)
   | done_is_fixed(Name)
   | done_is_not_work(Name)
+  | removed(Name)
+  | only_added
   | last_column
   | last_lane
   | out_of_card_numbers
@@ -28,6 +30,8 @@ pub fn Refusal.message(self) -> Text {
     :has_ready_card(column) => "{column} holds a ready card, so it stays a work column."
     :done_is_fixed(column) => "{column} is for finished cards, so it stays last and has no limit."
     :done_is_not_work(column) => "{column} is for finished cards, so it can't be a work column."
+    :removed(column) => "{column} has been removed, so the card can't go back there."
+    :only_added => "Adding a card can't be taken back. Press x to delete it."
     :last_column => "A board needs a column to start in."
     :last_lane => "A board needs a lane."
     :out_of_card_numbers => "There are no card numbers left."

@@ -42,7 +42,7 @@ fn saves_a_date(board: Board, change: Change) -> Bool {
     :card(_, :set_ready(column, _)) => board.layout.is_work(column)
     :card(_, :set_lane(_, _) | :set_title(_, _) | :set_urgent(_) | :set_blocked(_) | :delete) =>
       false
-    :layout(_) => false
+    :card(_, :take_back(_)) | :layout(_) => false
   }
 }
 
