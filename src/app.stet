@@ -7,9 +7,11 @@ import ./board { Board, Card, CardId }
 import ./board_file { BoardFile, ChangedAgain, HalfKept, Replaced, Unconfirmed }
 import ./change { CardChange, Change }
 import ./grid { Cursor }
+import ./history { History }
 import ./layout { Column, ColumnId, LaneId, Name }
 import ./overview { Overview, cell_of }
 import ./refusal { Refusal }
+import ./report
 import ./wrong_clock { FarDate }
 
 // What's open over the page. It holds ids and not positions, since a teammate's change may arrive
@@ -19,6 +21,7 @@ pub type Dialog =
   | retitle(CardId, from: Name)
   | move(CardId, from: ColumnId, choices: List<Destination>)
   | reopen(CardId, to: ColumnId)
+  | take_back(CardId, seen: History, line: Text)
   | confirm_date(FarDate, Change)
   | delete(CardId, title: Text)
   | history(CardId)
@@ -274,12 +277,23 @@ pub fn App.begin_move(edit self, card: Card) {
   @open(:move(card.id, card.column(), choices))
 }
 
+pub fn App.begin_take_back(edit self, card: Card) {
+  if card.history.previous() is none {
+    @warning = Refusal.only_added.message()
+    return
+  }
+
+  moves = card.history.moves
+  line = report.history_line(moves, moves.size - 1, @board().layout)
+  @open(:take_back(card.id, card.history, line))
+}
+
 pub fn App.change_selected(edit self, wanted: CardChange) {
   card = @selected() else return
   _ = @commit(:card(card.id, wanted))
 }
 
-// Reopening a card changes its age for good, so a slip of the finger mustn't do it.
+// Reopening a card changes its age, so a slip of the finger mustn't do it.
 pub fn App.carry(edit self, id: CardId, from: ColumnId, to: ColumnId) {
   if from == layout.done { @open(:reopen(id, to)) } else { @submit(:card(id, :move(from, to))) }
 }

@@ -82,7 +82,7 @@ test "a card is pulled from a work column only once it's ready, and counts there
   expect ann.press("p").contains(hint) and saved() == before
   expect ann.press("kd").contains("Doing 3/3")
   expect ann.press("hL").contains("Doing is full")
-  expect ann.press("z").contains("Pull next, into Review: #2 B")
+  expect ann.press("v").contains("Pull next, into Review: #2 B")
   expect ann.press("p").contains("Pull next, into Doing: #4 D")
   expect places()[1] == (review, false)
 }

@@ -145,9 +145,12 @@ pub fn show_card(card: Card, shown: Layout, today: Date) {
   }
 
   ui.separator()
-  for index, move in card.history.moves {
-    ui.label("{move.on}  {verb(card.history.moves, index)} {column_label(shown, move.to)}")
-  }
+  moves = card.history.moves
+  for index in 0..moves.size { ui.label(history_line(moves, index, shown)) }
+}
+
+pub fn history_line(moves: [Move], index: Size, shown: Layout) -> Text {
+  "{moves[index].on}  {verb(moves, index)} {column_label(shown, moves[index].to)}"
 }
 
 fn verb(moves: [Move], index: Size) -> Text {

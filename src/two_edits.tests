@@ -16,6 +16,7 @@ fn edits(digit: Int) -> List<(Text, Text)> {
     ("lj", "b"),
     ("lj", "u"),
     ("lj", "d"),
+    ("ljz", "y"),
     ("ljm", "\r"),
     ("lje{digit}", "\r"),
     ("ljx", "y"),

@@ -148,6 +148,7 @@ fn card_keys(edit app: App, card: Card) {
     app.change_selected(:set_ready(card.column(), not card.history.is_ready()))
   }
 
+  if ui.is_pressed(:char('z')) { app.begin_take_back(card) }
   if ui.is_pressed(:enter) { app.open(:history(card.id)) }
   if ui.is_pressed(:char('e')) { app.open(:retitle(card.id, card.title), card.title) }
   if ui.is_pressed(:char('x')) { app.open(:delete(card.id, card.title)) }

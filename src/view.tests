@@ -92,7 +92,7 @@ test "every title and name needs a character that can be seen, and one is enough
 test "a full column says why it refuses a card, until the next key" {
   var ann = with_sample()
   expect ann.press("L").contains("Doing is full. Finish something there first.")
-  expect not ann.press("z").contains("Doing is full")
+  expect not ann.press("v").contains("Doing is full")
   expect ann.press("NOutage\rL").contains("takes just one urgent card at a time")
   expect ann.press("ljLkhhL").contains("Doing 3/3 full")
 }
@@ -181,7 +181,7 @@ test "a damaged file is reported until it's mended" {
   expect ann.wait(1s).contains("Can't read the board")
   expect ann.press("J").contains("the file is damaged")
   io.save("board.json", good)
-  _ = ann.press("z")
+  _ = ann.press("v")
   expect not ann.wait(1s).contains("Can't read")
 }
 
@@ -336,6 +336,7 @@ const any_keys: List<Text> = [
   "b",
   "u",
   "d",
+  "z",
   "w",
   "e",
   "x",
@@ -350,6 +351,7 @@ const any_keys: List<Text> = [
   "\x1b[B",
   escape,
   "xy",
+  "zy",
   "aName\r",
   "nTitle\r",
   "l1\r",

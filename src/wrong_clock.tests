@@ -88,7 +88,9 @@ test "a key asks just when it would save a far date, and y then does as it would
   nearest = if dates.has(day(today - gap)) { day(today - gap) } else { day(today + gap) }
 
   dating: List<Text> = ["nB\r", "NB\r", "p", "lL", "lH", "ld", "lm\r", "lllHy", "lllm\ry"]
-  others: List<Text> = ["lb", "lu", "lJ", "le!\r", "lxy", "saX\r", "sJ", "sjl5\r", "s\txy"]
+  others: List<Text> = [
+    "lb", "lu", "lJ", "le!\r", "lxy", "lzy", "lllzy", "saX\r", "sJ", "sjl5\r", "s\txy",
+  ]
   keys = sim.one_of(dating + others)
   screen = ann.press(keys)
   expect screen.contains(question) == (dating.has(keys) and gap > 30)
