@@ -264,7 +264,7 @@ pub fn Board.set_ready(edit self, index: Size, is_ready: Bool, today: Date) {
 // Whether the card can be as it was before its latest move, without breaking a rule of the board.
 pub spec fn may_take_back(board: Board, card: Card) -> Bool {
   moves = card.history.moves
-  if moves.size < 2 { return false }
+  if moves.size < 2 or card.history.taken_back == Size.largest() { return false }
   back = moves[moves.size - 2]
   (back.to == card.column() or may_move(board, card, back.to))
     and (not back.is_ready or board.layout.is_work(back.to))

@@ -29,6 +29,9 @@ type Step =
   | stale_move(card: Pick, from: Pick, to: Pick)
   | stale_pull(card: Pick, to: Pick)
   | stale_mark(card: Pick, column: Pick, Bool)
+  // A z, and the y that answers the last one about that card, however long ago it was.
+  | ask(card: Pick)
+  | answer(card: Pick)
   | stale(StaleEdit)
   | add_column(after: Pick)
   | rename_column(Pick)
@@ -51,7 +54,13 @@ type StaleEdit =
   | rename_lane(Pick)
   | swap_lanes(Pick, Pick)
 
-type Pair { board: Board = Board.new(), model: Model = Model {}, today: Int = 1, changes: Int = 0 }
+type Pair {
+  board: Board = Board.new(),
+  model: Model = Model {},
+  today: Int = 1,
+  changes: Int = 0,
+  questions: Map<CardId, Change> = Map(),
+}
 
 fn Pair.card(self, pick: Pick) -> CardId { pick % @model.cards_made + 1 }
 fn Pair.column(self, pick: Pick) -> ColumnId { pick % @model.columns_made }
@@ -96,10 +105,7 @@ fn Pair.work_change(self, work: Work) -> Change? {
       card = @model_card(pick)
       :card(@card(pick), :set_ready(card?.column else done, card?.is_ready != true))
     }
-    :take_back(pick) => {
-      index = try @board.find(@card(pick))
-      :card(@card(pick), :take_back(@board.cards[index].history))
-    }
+    :take_back(pick) => @questions.get(@card(pick))
     :pull => {
       (id, from, to) = try @model.suggestion()
       :card(id, :pull(from, to))
@@ -119,6 +125,8 @@ fn Pair.change_for(self, step: Step) -> Change? {
     :stale_pull(card, to) =>
       :card(@card(card), :pull(@model_card(card)?.column else done, @column(to)))
     :stale_mark(card, column, is_ready) => :card(@card(card), :set_ready(@column(column), is_ready))
+    :ask(_) => none
+    :answer(card) => @questions.get(@card(card))
     :stale(stale) => @stale_change(stale)
     :add_column(after) => :layout(:add_column(@new_name(), @column(after)))
     :rename_column(pick) => {
@@ -156,8 +164,15 @@ fn Pair.attempt(edit self, change: Change) -> Bool {
   made
 }
 
+fn Pair.ask(edit self, id: CardId) {
+  index = @board.find(id) else return
+  @questions[id] = :card(id, :take_back(@board.cards[index].history))
+  @model.cards[index].is_asked_about = true
+}
+
 fn Pair.run(edit self, steps: [Step]) {
   for step in steps {
+    if step is :ask(pick) | :work(:take_back(pick)) { @ask(@card(pick)) }
     if @change_for(step) is some(change) {
       made = @attempt(change)
 

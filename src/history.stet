@@ -2,6 +2,7 @@
 import json { Json }
 import time { Date }
 import ./layout { ColumnId, Layout, done }
+import ./refusal { Refusal }
 
 // Putting the ready mark on or off is a move within the card's column. So marks and other moves
 // have one order, and a card is ready just when its latest move says so.
@@ -10,13 +11,25 @@ pub data Move { to: ColumnId, on: Date, is_ready: Bool = false }
 pub Move is Json { omits_defaults = true }
 
 // The first move is the one that put the card on the board.
-pub type History { pub readonly moves: List<Move> }
+pub type History {
+  pub readonly moves: List<Move>,
+  // How many moves have been taken back. Without it, a move that a teammate took back and made
+  // again would pass for the one that the user was asked about.
+  pub readonly taken_back: Size = 0,
+}
   claim @moves.size >= 1
   claim every i in 1..@moves.size { @moves[i - 1].on.day_number() <= @moves[i].on.day_number() }
   // No card enters a column ready.
   claim every i, move in @moves { not move.is_ready or (i > 0 and @moves[i - 1].to == move.to) }
+  // A history that has changed is never the same again.
+  claim every method {
+    self == old self or count_changes(self) > count_changes(old self)
+  }
 
-pub History is Json
+pub History is Json { omits_defaults = true }
+
+// A move that was taken back was first made, so it counts twice.
+spec fn count_changes(history: History) -> Int { history.moves.size + 2 * history.taken_back }
 
 pub fn History.new(column: ColumnId, today: Date) -> History {
   History { moves: [Move { to: column, on: today }] }
@@ -86,8 +99,10 @@ pub spec fn has_dropped_latest(was: History, now: History) -> Bool {
 
 pub fn History.take_back(edit self) {
   require @moves.size >= 2
-  claim has_dropped_latest(old self, self)
+  claim succeeds == (old @taken_back < Size.largest())
+  claim if succeeds { has_dropped_latest(old self, self) } else { identical(self, old self) }
 
+  @taken_back = Size.of(@taken_back + 1) else fail Refusal.too_many_taken_back
   _ = @moves.pop()
 }
 

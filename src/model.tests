@@ -25,9 +25,14 @@ pub data ModelCard {
   // For each of its moves and marks, the card as it would be by now if it had stopped short of
   // that.
   unmoved: List<ModelCard> = [],
+  // Whether z has asked about it since its history last changed.
+  is_asked_about: Bool = false,
 }
 
-fn ModelCard.begin_line(edit self) { @unmoved.push(ModelCard { ..self, unmoved: [] }) }
+fn ModelCard.begin_line(edit self) {
+  @is_asked_about = false
+  @unmoved.push(ModelCard { ..self, unmoved: [] })
+}
 
 fn ModelCard.pass_night(edit self) {
   if @column == finished { @idle += 1 } else { @nights.increment(@column) }
@@ -167,6 +172,7 @@ fn Model.move(edit self, index: Int, from: Int, to: Int) {
 
 fn Model.take_back(edit self, index: Int) {
   var card = copy @cards[index]
+  insist(card.is_asked_about)
   back = card.unmoved.pop() else fail Refused {}
   column = @columns[position(@columns, back.column)]
   insist(back.column == card.column or @accepts(column, card.is_urgent))

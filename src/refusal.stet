@@ -16,6 +16,7 @@ pub type Refusal =
   | last_column
   | last_lane
   | out_of_card_numbers
+  | too_many_taken_back
   // The change was meant for a board that someone else has changed since.
   | outdated
 
@@ -35,6 +36,7 @@ pub fn Refusal.message(self) -> Text {
     :last_column => "A board needs a column to start in."
     :last_lane => "A board needs a lane."
     :out_of_card_numbers => "There are no card numbers left."
+    :too_many_taken_back => "This card has had as many lines taken back as can be counted."
     :outdated => "Someone else has just changed that. Take another look."
   }
 }

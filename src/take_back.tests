@@ -168,6 +168,27 @@ test "so it is after any other change to the history, whether or not that has ap
   expect x.press("y").contains(outdated) and io.read("board.json") == before
 }
 
+test "and even if the teammate has left the history reading just as it did" {
+  var (x, y) = two_copies()
+  _ = x.press("z")
+  _ = y.press(each("zyL", "Lzy", "dzy"))
+  expect saved().cards[0].history.moves == x.app.board().cards[0].history.moves
+  expect x.press("y").contains(outdated) and column() == doing
+  _ = take_back(edit x)
+  expect column() == to_do
+}
+
+test "the count of lines taken back is saved only once there is one, and has an end" {
+  var ann = User.new()
+  _ = ann.press("nA\rLL")
+  expect not io.read_text("board.json").contains("taken_back")
+  _ = take_back(edit ann)
+  field = `"taken_back": `
+  io.save("board.json", io.read_text("board.json").replace("{field}1", "{field}{Size.largest()}"))
+  var bo = User.new()
+  expect bo.press("lzy").contains("as can be counted") and column() == doing
+}
+
 test "a teammate's other edits don't stop it" {
   var (x, y) = two_copies()
   _ = x.press("z")
