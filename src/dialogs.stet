@@ -29,7 +29,7 @@ pub fn show(edit app: App, dialog: Dialog) {
     :take_back(id, seen, line) => ask_take_back(edit app, id, seen, line)
     :confirm_date(far, wanted) => {
       dates = "Today is {far.today} by this clock.\nThe nearest date on the board is {far.nearest}."
-      question = "{dates}\nOnce it's saved, a date can't be corrected."
+      question = "{dates}\nOnce it's saved, a date can be removed with z or x, but not edited."
       confirm(edit app, "Is the date right?", question, wanted, far.today)
     }
     :delete(id, title) => {
@@ -146,6 +146,7 @@ const key_list: List<(Text, Text)> = [
   ("m", "move the card to any column"),
   ("p", "pull the suggested card, marked →"),
   ("d", "mark it ready to pull, or take the mark off"),
+  ("z", "take back its latest move or ready mark"),
   ("n, N", "add a card, or an urgent one"),
   ("b, u", "mark it blocked or urgent, or not"),
   ("e", "edit its title"),

@@ -5,7 +5,7 @@ import system { FakeDisk, FakeLog }
 import tasks
 import ./helpers { day, doing, rearranged_board, review, to_do, working_board }
 import ./layout { done }
-import ./user { User, escape, saved, with_board, with_sample }
+import ./user { User, dialog_lines, escape, saved, with_board, with_sample }
 
 with Fs, Disk, FileInfo, FileControl = FakeDisk.new(), Log = FakeLog.new()
 
@@ -317,6 +317,8 @@ test "? lists the keys, with nothing cut off" {
     expect screen.contains(text)
   }
 
+  lines = dialog_lines(screen)
+  expect lines[0].starts_with("Arrows") and lines.has("z take back its latest move or ready mark")
   expect not screen.contains("…")
 }
 

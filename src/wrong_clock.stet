@@ -1,4 +1,4 @@
-// A saved date can't be corrected, so one that's far from all the others has to be confirmed.
+// A saved date can't be edited, so one that's far from all the others has to be confirmed.
 import time { Date }
 import ./board { Board }
 import ./change { Change }

@@ -1,6 +1,7 @@
 #!/usr/bin/env python3
 """Opens a board of many years' work in the built program, pulls a card, reads the report,
-sets up work columns, marks the card, and keeps the board when a backup is put back."""
+sets up work columns, marks the card, takes back a move, and keeps the board when
+a backup is put back."""
 import datetime, fcntl, json, os, pty, select, shutil, struct, subprocess, sys, termios, time
 
 count = int(sys.argv[1]) if len(sys.argv) > 1 else 20_000
@@ -53,6 +54,9 @@ try:
     press("\x1b", "Pull next")
     press("sjwjw" + redraw, "until a card is ready")
     press("qd" + redraw, "Pull next, into Review")
+    press("p" + redraw, "until a card is ready")
+    press("z" + redraw, "moved to Review")
+    press("y" + redraw, "Pull next, into Review")
     press("r", f"Started and finished: {count - 1}, most with 4 days or less in progress.")
     press("\x1b", "quit")
     os.replace("backup.json", "large.json")
