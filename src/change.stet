@@ -89,11 +89,38 @@ spec fn has_changed_card(
   }
 }
 
+// Each card that stays on the board has all the lines that it had, unless the user saw just that
+// history and took back its last.
+spec fn loses_only_shown_line(was: Board, now: Board, change: Change) -> Bool {
+  every card in now.cards {
+    every earlier in was.cards {
+      if earlier.id == card.id and not earlier.history.moves.is_prefix_of(card.history.moves) {
+        change is :card(id, :take_back(seen))
+          and id == card.id
+          and earlier.history == seen
+          and card.history.moves + [seen.latest()] == seen.moves
+      }
+    }
+  }
+}
+
+proof fn no_other_line_is_lost(was: Board, now: Board, change: Change, today: Date) {
+  require identical(now, was) or (is_allowed(was, change) and has_made(was, now, change, today))
+  claim loses_only_shown_line(was, now, change)
+
+  prove every i, card in was.cards {
+    every j, other in was.cards { card.id != other.id or i == j }
+  }
+}
+
 pub fn apply(edit board: Board, change: Change, today: Date) {
   claim succeeds == is_allowed(old board, change)
   claim if succeeds { has_made(old board, board, change, today) }
   claim if fails { identical(board, old board) }
   claim board.stamps == (old board).stamps
+  claim loses_only_shown_line(old board, board, change) by {
+    no_other_line_is_lost(old board, board, change, today)
+  }
 
   match change {
     :add_card(title, lane, is_urgent) => board.add_card(title, lane, is_urgent, today)

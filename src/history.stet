@@ -292,3 +292,23 @@ proof fn one_ready_stay(history: History, index: Int, column: Int, end: Int) {
   prove every day in arrived..end { was_ready_on(history, column, day) == counts }
   prove ready_between(history, column, arrived, end) == if counts { end - arrived } else { 0 }
 }
+
+// Whatever move or mark is made and then taken back, every later day's answers are as they'd have
+// been without it. `slipped` may itself be what's left after other lines were taken back.
+pub proof fn as_if_never_made(
+  before: History,
+  slip: Move,
+  slipped: History,
+  after: History,
+  shown: Layout,
+  column: ColumnId,
+  today: Date,
+) {
+  require slipped.moves == before.moves + [slip], has_dropped_latest(slipped, after)
+  claim after.moves == before.moves
+  claim after.column() == before.column() and after.is_ready() == before.is_ready()
+  claim after.age(today) == before.age(today)
+  claim after.days_in_progress(shown, today) == before.days_in_progress(shown, today)
+  claim after.days_by_column(today).get(column) == before.days_by_column(today).get(column)
+  claim after.ready_days(column, today) == before.ready_days(column, today)
+}
