@@ -30,6 +30,7 @@ each other's changes within a second or so. Each needs to be able to write the f
 | `m` | Move the card to any column |
 | `p` | Pull the suggested card, which is marked `→` |
 | `d` | Mark a card in a work column as ready to be pulled, or take the mark off |
+| `z` | Take back the card's latest move or ready mark |
 | `n`, `N` | Add a card, or an urgent one |
 | `b`, `u` | Mark the card blocked or urgent, or take the mark off |
 | `e`, `x` | Edit its title, or delete it |
@@ -62,6 +63,23 @@ finished cards that were started.
 an earlier version opens that way. Once this version has saved it, earlier ones can't read it, so
 upgrade everyone together.
 
+## Taking back a slip
+`z` shows the latest line of the selected card's history, and `y` takes it back, whoever made it and
+whenever. That's a move to another column, or a ready mark put on or off. The card is back where it was,
+ready if it was ready then, and its days, the flags, the suggestion and the report go by the lines that
+are left. Its title, lane, urgency and block stay as they are. Another `z` takes back the line before.
+There's no redo, and no question about reopening or the date.
+
+It's refused, and the screen says why, if:
+- The line is the one that added the card. Use `x` for that.
+- A teammate has changed the card's history since the question was shown.
+- The card would go back to a full column that can't take it. Make room, or raise the limit.
+- It would be ready in what's no longer a work column. Press `w` on that column first.
+- It would go back to a column that has been removed.
+
+The file counts the lines taken back from each card. Earlier versions can't read a file that has such a
+count, so upgrade everyone before anyone uses `z`.
+
 ## A replaced file
 An open board follows teammates' changes, however many it has missed. If the file comes to hold a board
 that didn't grow from the one on screen, such as another board or an older copy, the screen keeps its
@@ -91,13 +109,17 @@ If no date on the board is within 30 days of today, either way, then adding a ca
 another column or changing its ready mark asks first. It shows today and the board's nearest date, the
 earlier on a tie. The dates of marks count too. `y` goes ahead, and `n` or Esc changes nothing.
 
-A saved date can't be corrected. Smaller errors pass without a question, as does any date for the first
-card on an empty board, or one that's near a wrong date that was already accepted.
+To correct the date of a move or a mark, put the clock right, take the line back with `z`, and make it
+again. It's then dated today, since a date can't be edited. A card that was added on a wrong date has to
+be deleted and added again.
+
+Smaller errors pass without a question, as does any date for the first card on an empty board, or one
+that's near a wrong date that was already accepted.
 
 ## What's proved
-- **Limits.** A card gets into a column, whether it's new or moved, only if the column has room, or
-  the card is urgent and no urgent card is there. No column is ever over its limit by more than one
-  card, which is urgent.
+- **Limits.** A card gets into a column, whether it's new, moved or taken back, only if the column has
+  room, or the card is urgent and no urgent card is there. No column is ever over its limit by more than
+  one card, which is urgent.
 - **Which changes are accepted.** Saving aside, a new card or a move is refused only for a limit,
   because it names a card, column or lane that has gone, because the card isn't where it was seen or
   is already there, or because card numbers have run out. A pull is also refused if the card is
@@ -109,6 +131,11 @@ card on an empty board, or one that's near a wrong date that was already accepte
   the rest of this card, its earlier moves, and the other columns and lanes stay as they were. Only
   a removed lane's cards change lane with it. One that's refused leaves the board as it was. A
   card's number is never used again.
+- **Taking back.** It removes only the latest line of the history that the user saw, and no other change
+  removes or alters a line of a card that stays on the board. The card's column, ready mark, age, days
+  in progress, and days and ready days in each column are then as if that line had never been made.
+  Saving aside, it's refused just for the reasons above, or if the card has gone or its count of lines
+  taken back has run out. A history that has changed never again passes for the one that was seen.
 - **The suggestion.** A blocked or finished card is never suggested. The suggested card can be
   pulled, none can be pulled further to the right, and there's a suggestion whenever there can be.
   Within a column, it's the first of those that can be pulled, in the order above.
@@ -124,15 +151,16 @@ card on an empty board, or one that's near a wrong date that was already accepte
 - **Old cards.** A card counts as old exactly as said above. With no work column, that's when it's
   unfinished, and older than over half of the finished cards were.
 - **Far dates.** No card is added or moved, and no ready mark is changed, on a day that's over 30 days
-  from all of the board's dates, unless that day is given as confirmed. No other change needs
-  confirming. The nearest date is one of the board's, and the earlier on a tie.
+  from all of the board's dates, unless that day is given as confirmed. Taking a line back needs no
+  confirming, and nor does any other change. The nearest date is one of the board's, and the earlier on
+  a tie.
 - **The file.** A change is taken as made only after its save has succeeded, and what's read from
   the file is taken up only after a sync. Only a change or the answer `1` replaces a file, and the
   only other write is of a new file, to set a board aside.
 - **Where it saves.** The board is opened at the path from the command line, and none of its methods
   changes that path. A change and the answer `1` replace only the file there. A board is set aside only
   under a name that's made from that file's and a number. The compiler checks that nothing else writes.
- saved change adds a stamp. Looking at the file or making a change never
+- **A replaced file.** Each saved change adds a stamp. Looking at the file or making a change never
   leaves the open board without a stamp that it had. `1` saves the board that was asked about in a new
   file before it replaces anything, and `2` gives up the open board only after saving it in one.
 
@@ -145,6 +173,8 @@ given. They don't rule out a panic.
   report's averages.
 - That a file from an earlier version opens, with no work column, is tested.
 - That only `y` confirms a date, and only the one that was shown, is tested.
+- That `z` shows the latest line of the history that `y` then names, and asks nothing else, is tested.
+  So are several people answering at once.
 - That one person's edit doesn't undo another's is tested for pairs of editing keys. So is that a
   selection stays put when a teammate rearranges the board.
 - That the date is the one in the user's time zone is tested, east and west of UTC, at midnight and
