@@ -54,6 +54,23 @@ test "of three people who reach for two places at once, two get them" {
   expect open().board.cards.map(card => card.column() == review) == got_in
 }
 
+test "two people who take back the same line at once don't take back two" {
+  var first = with_cards(1)
+  first.apply(:card(1, :move(to_do, doing)), day(2))
+  first.apply(:card(1, :move(doing, review)), day(3))
+  seen = first.board.cards[0].history
+  var took_it = List<Bool>()
+  simulate(only: [:slow], () => {
+    took_it = tasks.map([1, 2], _ => {
+      var file = copy first
+      file.apply(:card(1, :take_back(seen)), day(4)) catch _ { return false }
+      true
+    })
+  })
+
+  expect took_it.count(did => did) == 1 and open().board.cards[0].column() == doing
+}
+
 test "a change gives up after 3 s if a teammate's copy is stuck in a save, through a link or not" {
   link_to_team_folder(1)
   _ = with_cards(1)
