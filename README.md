@@ -117,16 +117,19 @@ Smaller errors pass without a question, as does any date for the first card on a
 that's near a wrong date that was already accepted.
 
 ## What's proved
+These rules are proved for a given board, change and date. That each key asks for the right change, that
+the file ends up holding the result, and that the screen shows it and keeps up to date are only tested.
+A change that the rules allow may still fail to be saved, and the proofs don't rule out a panic.
+
 - **Limits.** A card gets into a column, whether it's new, moved or taken back, only if the column has
   room, or the card is urgent and no urgent card is there. No column is ever over its limit by more than
   one card, which is urgent.
-- **Which changes are accepted.** Saving aside, a new card or a move is refused only for a limit,
-  because it names a card, column or lane that has gone, because the card isn't where it was seen or
-  is already there, or because card numbers have run out. A pull is also refused if the card is
-  blocked, or is in a work column and isn't ready. A ready mark is refused unless the card is where it
-  was seen, and that's a work column. An edit of a title, name or limit is refused if that's no longer
-  what the user saw. Any other refusal of an edit to a card, column, limit or lane is exactly as
-  NOTES.md says.
+- **Which changes are accepted.** A new card or a move is refused only for a limit, because it names a
+  card, column or lane that has gone, because the card isn't where it was seen or is already there, or
+  because card numbers have run out. A pull is also refused if the card is blocked, or is in a work
+  column and isn't ready. A ready mark is refused unless the card is where it was seen, and that's a
+  work column. An edit of a title, name or limit is refused if that's no longer what the user saw. The
+  other refusals of edits in NOTES.md are proved too, except those of a blank name or a mistyped limit.
 - **What a change does.** One that's accepted does what was asked and nothing else: the other cards,
   the rest of this card, its earlier moves, and the other columns and lanes stay as they were. Only
   a removed lane's cards change lane with it. One that's refused leaves the board as it was. A
@@ -134,11 +137,12 @@ that's near a wrong date that was already accepted.
 - **Taking back.** It removes only the latest line of the history that the user saw, and no other change
   removes or alters a line of a card that stays on the board. The card's column, ready mark, age, days
   in progress, and days and ready days in each column are then as if that line had never been made.
-  Saving aside, it's refused just for the reasons above, or if the card has gone or its count of lines
-  taken back has run out. A history that has changed never again passes for the one that was seen.
+  It's refused just for the reasons under "Taking back a slip", or if the card has gone or its count of
+  lines taken back has run out. Noticing a history that a teammate changed and then changed back is
+  partly proved, and tested as a whole.
 - **The suggestion.** A blocked or finished card is never suggested. The suggested card can be
   pulled, none can be pulled further to the right, and there's a suggestion whenever there can be.
-  Within a column, it's the first of those that can be pulled, in the order above.
+  Of a column's cards that can be pulled, it's the first in the order under "Work and waiting".
 - **Ready.** No card is suggested or pulled from a work column unless it's ready, by a mark made since
   it last entered that column. A ready card is always in a work column, and the last column isn't one.
   No mark or move is dated before the card's last.
@@ -146,26 +150,24 @@ that's near a wrong date that was already accepted.
   its days are never negative and add up to its age, whatever its moves. For each column, the report
   adds up those days over all the cards, and counts the cards that have been there.
 - **Ready days.** A card's ready days in a column are just those that ended with it ready there. They're
-  never negative or more than its days there, and nor are the report's totals.
+  never negative or more than its days there, and nor are the report's totals. That those totals are
+  the sum of the cards' ready days is only tested.
 - **Days in progress** are a card's age, less the days before it first entered what's now a work column.
-- **Old cards.** A card counts as old exactly as said above. With no work column, that's when it's
-  unfinished, and older than over half of the finished cards were.
-- **Far dates.** No card is added or moved, and no ready mark is changed, on a day that's over 30 days
-  from all of the board's dates, unless that day is given as confirmed. Taking a line back needs no
-  confirming, and nor does any other change. The nearest date is one of the board's, and the earlier on
-  a tie.
-- **The file.** A change is taken as made only after its save has succeeded, and what's read from
-  the file is taken up only after a sync. Only a change or the answer `1` replaces a file, and the
-  only other write is of a new file, to set a board aside.
-- **Where it saves.** The board is opened at the path from the command line, and none of its methods
-  changes that path. A change and the answer `1` replace only the file there. A board is set aside only
-  under a name that's made from that file's and a number. The compiler checks that nothing else writes.
-- **A replaced file.** Each saved change adds a stamp. Looking at the file or making a change never
-  leaves the open board without a stamp that it had. `1` saves the board that was asked about in a new
-  file before it replaces anything, and `2` gives up the open board only after saving it in one.
-
-The proofs start from a change and a date, and stop at the numbers and cards that the screen is
-given. They don't rule out a panic.
+- **Old cards.** A card counts as old exactly as "Work and waiting" says. With no work column, that's
+  when it's unfinished, and older than over half of the finished cards were.
+- **Far dates.** On a board that has cards, none is added or moved, and no ready mark is changed, on a
+  day that's over 30 days from all of the board's dates, unless that day is confirmed. No other change
+  needs confirming, including taking a line back. The nearest date is one of the board's, and the
+  earlier on a tie.
+- **Saving.** A change counts as made only after its save has succeeded. When an open board catches up
+  with a teammate's save, it first makes sure that the save has reached the disk. For a board that's
+  taken with the answer `2`, that step isn't proved.
+- **Where it saves.** The board's file is the one on the command line, or board.json, for the whole run.
+  Only a change or the answer `1` replaces a file, and only that one. The only other write is of a new
+  file, to set a board aside, under a name that's made from the board's file's and a number.
+- **A replaced file.** Each saved change adds a stamp to the open board, and neither looking at the file
+  nor making a change takes one away. So it takes up a file that lacks one only by the answer `2`, which
+  sets your board aside first. `1` sets the file's board aside before it replaces anything.
 
 ## What's only tested or checked
 - The keys and the screen are tested: that each key asks for the right change, that the screen shows
