@@ -47,3 +47,41 @@ I saw each of these. They're documented, or could be deliberate, but could hurt 
    leftward. It goes where X's screen said, but other pulls that no longer stand are refused.
 7. **The report cuts column names at 20 characters.** "Waiting for customer reply" and "Waiting for
    customer payment" are both "Waiting for custome…", there and in a card's days by column.
+
+## 2027-01-07, a second review, of cca5cf6
+I found no new bug. The code hasn't changed since the review above, so its bug and its points still stand.
+
+### What I tried
+All of it was in the built program, on a terminal.
+- 48 runs of 400 random keys, typed one by one and then sent all at once. Both ways saved the same board.
+  Pasting on the board and into a title, paging through a long history and report, and mistyped limits.
+- A failed sync or rename, a kill at several steps of a save, and a teammate stuck in one. No message was
+  untrue, nothing shown was lost, and the next copy could always save.
+- With the file deleted: SIGINT, SIGQUIT, SIGHUP, a terminal closed with SIGHUP ignored, and Ctrl-Z
+  followed by `fg`, `bg`, `kill`, `exit` or closing. Each set the board aside. SIGUSR1 and SIGALRM don't.
+- Three earlier versions, built from the history, sharing a file with this one. Their files opened, and
+  they left alone one that they couldn't read.
+- A backup restored under three copies, one of them suspended and one typing, with opposite answers.
+  Every board could be found afterward. A teammate removing the selected column or lane in setup.
+- Midnight passing under an open dialog and report, and 13 ways of writing TZ.
+- File names with spaces, newlines or invalid UTF-8, and chains of links with `..`. Files with a
+  byte-order mark, an unknown or repeated field, or the board twice or inside another document.
+- 800 changes to 2,000 cards with a second copy watching. Each stayed under 7 MB.
+
+### For the owner to decide
+I saw each of these. They're documented, or could be deliberate, but could hurt a user. Worst first.
+1. **`x` deletes a card that a teammate has changed since the question was shown.** X presses `x` on
+   "Duplicate". Y retitles it "Real work", moves it to Doing and marks it ready. X's question still says
+   "Duplicate", and `y` deletes "Real work" and its history for good. "Remove Fixes?" likewise removes a
+   lane that Y has since renamed and put a card in. The tests allow this, but a stale `z`, title or limit
+   is refused, and rule 6 says that a change that was shown is never lost. Should `y` be refused here too?
+2. **One wrong date in the future spreads to the card's later lines, with no question.** A card was added
+   on 2027-01-03, and has a move to Doing dated 2037-01-04. With the clock right, `d`, `p` and `L` each
+   save 2037-01-04, so it finishes with an age of 3,654 and 0 days in progress, and those count in the
+   report and toward what's old. NOTES.md has the rule, but the 30-day question looks only at today,
+   and not at the date that's saved. Should it ask, or point to `z`?
+3. **A stale question is taken if the card has left its column and come back.** X presses `d` on a card in
+   Doing, and is asked about the date. Y moves it to Review, and sends it back. X's `y` then marks it
+   ready, though it has just been returned. "Reopen?" does the same. Only `z` notices such a round trip.
+4. **Lane names are cut to fit the first column,** though the rest of their line is free. With five columns
+   at 80 wide, "Customer bugs" and "Customer requests" are both "Custome…". Only setup tells them apart.
