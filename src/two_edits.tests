@@ -31,6 +31,7 @@ fn edits(digit: Int) -> List<(Text, Text)> {
     ("sje{digit}", "\r"),
     ("sjl{digit}", "\r"),
     ("sja{digit}", "\r"),
+    ("sjjje{digit}", "\r"),
     ("sjjjx", "y"),
   ]
   of_lanes: List<(Text, Text)> = [
@@ -91,7 +92,8 @@ test "an edit never undoes one that a teammate has made since it was begun" {
 
   _ = ann.press(anns_start)
   _ = bo.press(bos_start + bos_end)
-  (before, after_bo) = (facts(board), facts(saved()))
+  bos_board = saved()
+  (before, after_bo) = (facts(board), facts(bos_board))
   expect after_bo != before
 
   // A dialog may stay open for long enough that the board behind it catches up.
@@ -106,6 +108,17 @@ test "an edit never undoes one that a teammate has made since it was begun" {
     if subject.starts_with("lane of") and not at_last.has("name of lane {value}") { continue }
     if before.get(subject) != value and at_last.get(subject) is some(last) {
       expect (subject, last) == (subject, value)
+    }
+  }
+
+  // She can't remove a card that he has changed in any way, or a column or lane that he has named.
+  for card in bos_board.cards {
+    expect board.cards.has(card) or saved().find(card.id) is not none
+  }
+
+  for subject, name in after_bo {
+    if subject.starts_with("name of") and before.get(subject) != name {
+      expect (subject, at_last.has(subject)) == (subject, true)
     }
   }
 }
