@@ -29,6 +29,8 @@
     been made.
 16. Taking back removes only the line that was shown. No other change removes or alters a line of a card
     that stays on the board.
+17. `y` never deletes a card that has changed since its question was shown, or removes a lane or column
+    that has been renamed since.
 
 ## Other rules
 - A limit is a whole number from 1 up, and counts the column's cards in every lane, blocked or not.
@@ -67,6 +69,9 @@
   history and then changed it back, but not for their other edits.
 - Deleting a card asks first, and takes its history out of the report and of what counts as old. Its
   number isn't used again.
+- `x`'s question closes if `y` is refused because a teammate has changed or removed the card, column or
+  lane. After any other refusal it stays. A title, name, lane, urgency or block that was changed and
+  changed back is as it was, but as for `z`, a history isn't.
 - Only an empty column can be removed, and its days are still reported. A removed lane's cards go to
   the top lane. A board keeps at least two columns and one lane.
 - A change that can't be saved isn't made. Nor is one to a card, column or lane that a teammate has

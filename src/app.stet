@@ -23,17 +23,17 @@ pub type Dialog =
   | reopen(CardId, to: ColumnId)
   | take_back(CardId, seen: History, line: Text)
   | confirm_date(FarDate, Change)
-  | delete(CardId, title: Text)
+  | delete(seen: Card)
   | history(CardId)
   | report
   | help
   | new_column(after: ColumnId)
   | rename_column(ColumnId, from: Name)
   | limit(ColumnId, from: Column)
-  | remove_column(ColumnId, name: Text)
+  | remove_column(ColumnId, seen: Name)
   | new_lane(after: LaneId)
   | rename_lane(LaneId, from: Name)
-  | remove_lane(LaneId, name: Text)
+  | remove_lane(LaneId, seen: Name)
 
 pub data Destination { id: ColumnId, name: Text }
 
@@ -168,7 +168,15 @@ pub fn App.commit(edit self, wanted: Change, confirmed: Date? = none) -> Bool {
         @open(:confirm_date(far, wanted))
         none
       }
-      Refusal(refusal) => refusal.message()
+      Refusal(refusal) => {
+        // The question shows what's no longer there, so the next x has to ask afresh.
+        if refusal is :outdated
+            and @dialog is some(:delete(_) | :remove_column(_, _) | :remove_lane(_, _)) {
+          @close()
+        }
+
+        refusal.message()
+      }
       io.Error(problem) => "Not saved: {problem}"
       Replaced(_) => "Not saved, since the file now holds a different board."
       Unconfirmed(save) => "May not be saved, so look before you try again: {save.problem}"

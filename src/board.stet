@@ -385,7 +385,7 @@ pub spec fn may_arrange(board: Board, change: LayoutChange) -> Bool {
     :set_work(id, false) => every card in board.cards {
       not (card.column() == id and card.history.is_ready())
     }
-    :remove_column(id) => every card in board.cards { card.column() != id }
+    :remove_column(id, _) => every card in board.cards { card.column() != id }
     else => true
   }
 }
@@ -397,7 +397,7 @@ pub spec fn has_arranged(was: Board, now: Board, change: LayoutChange) -> Bool {
     and now.next_card_id == was.next_card_id
     and now.cards.size == was.cards.size
     and every i, card in was.cards {
-      is_stranded = change is :remove_lane(lane) and card.lane == lane
+      is_stranded = change is :remove_lane(lane, _) and card.lane == lane
       now.cards[i]
         == if is_stranded { Card { ..card, lane: now.layout.lane_order[0] } } else { card }
     }

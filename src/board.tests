@@ -86,16 +86,16 @@ test "a limit on the first column holds for new cards" {
 
 test "only an empty column can be removed, and then nothing can enter it" {
   var board = with_full_review()
-  expect board.arrange(:remove_column(review)) fails :not_empty("Review")
-  board.arrange(:remove_column(doing))
+  expect board.arrange(:remove_column(review, "Review")) fails :not_empty("Review")
+  board.arrange(:remove_column(doing, "Doing"))
   expect board.move_card(0, doing, day(2)) fails :outdated
-  board.arrange(:remove_column(to_do))
-  expect board.arrange(:remove_column(review)) fails :last_column
+  board.arrange(:remove_column(to_do, "To do"))
+  expect board.arrange(:remove_column(review, "Review")) fails :last_column
 }
 
 test "no card is added to, or carried into, a lane that was removed" {
   var board = with_full_review()
-  board.arrange(:remove_lane(1))
+  board.arrange(:remove_lane(1, "Fixes"))
   expect board.add_card("Too late", 1, false, day(2)) fails :outdated
   expect board.set_lane(0, 1) fails :outdated
 }
@@ -104,7 +104,7 @@ test "the column for finished cards stays last, with no limit" {
   var board = Board.new()
   done = layout.done
   change: LayoutChange =
-    each(:set_limit(done, none, 5), :swap_columns(review, done), :remove_column(done))
+    each(:set_limit(done, none, 5), :swap_columns(review, done), :remove_column(done, "Done"))
   expect board.arrange(change) fails :done_is_fixed("Done")
   board.arrange(:add_column("Release", done))
   expect board.layout.column_order == [to_do, doing, review, 4, done]
@@ -114,10 +114,10 @@ test "a removed lane's cards go to the top lane" {
   var board = with_full_review()
   board.arrange(:add_lane("Chores", 0))
   board.set_lane(1, 1)
-  board.arrange(:remove_lane(0))
+  board.arrange(:remove_lane(0, "Features"))
   expect board.layout.lane_order == [2, 1] and board.cards.map(card => card.lane) == [2, 1]
-  board.arrange(:remove_lane(2))
-  expect board.arrange(:remove_lane(1)) fails :last_lane
+  board.arrange(:remove_lane(2, "Chores"))
+  expect board.arrange(:remove_lane(1, "Fixes")) fails :last_lane
 }
 
 test "a move out of a column that has since filled is taken back only as its limit allows" {
@@ -144,7 +144,7 @@ test "a mark is taken back even in a full column, whether it was put on or off" 
 
 test "no card goes back to a removed column, or off the board" {
   var board = with_full_review()
-  board.arrange(:remove_column(to_do))
+  board.arrange(:remove_column(to_do, "To do"))
   expect board.take_back(0) fails :removed("To do")
   board.add_card("New", 0, false, day(2))
   expect board.take_back(2) fails :only_added

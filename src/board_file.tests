@@ -16,6 +16,8 @@ fn with_cards(count: Int) -> BoardFile {
   file
 }
 
+fn delete_first(file: BoardFile) -> Change { :card(1, :delete(file.board.cards[0])) }
+
 fn saved_text() -> Text { io.read_text("board.json") }
 
 test "a board reads back as it was saved" {
@@ -35,7 +37,7 @@ test "a file that already has an invisible title still opens" {
 test "a change that was meant for an older board is refused" {
   var mine = with_cards(2), theirs = open()
   theirs.apply(:card(1, :move(to_do, review)), day(2))
-  theirs.apply(:card(2, :delete), day(2))
+  theirs.apply(:card(2, :delete(theirs.board.cards[1])), day(2))
   expect mine.apply(:card(1, :move(to_do, doing)), day(2)) fails Refusal.outdated
   expect mine.apply(:card(2, :set_urgent(true)), day(2)) fails Refusal.outdated
   mine.refresh()
@@ -86,7 +88,7 @@ test "a change gives up after 3 s if a teammate's copy is stuck in a save, throu
     _ = tasks.sleep(1s)
     var file = open()
     began = Clock.monotonic()
-    expect file.apply(:card(1, :delete), day(2)) fails io.Error { reason: :busy, .. }
+    expect file.apply(delete_first(file), day(2)) fails io.Error { reason: :busy, .. }
     expect 3s <= Clock.monotonic() - began < 4s
   })
 
@@ -96,7 +98,7 @@ test "a change gives up after 3 s if a teammate's copy is stuck in a save, throu
 test "a change that can't be saved isn't shown" {
   var file = with_cards(1)
   Fs.free_bytes = 0
-  expect file.apply(:card(1, :delete), day(2)) fails io.Error { reason: :full, .. }
+  expect file.apply(delete_first(file), day(2)) fails io.Error { reason: :full, .. }
   expect file.board.cards.size == 1 and open().board == file.board
 }
 
@@ -136,7 +138,7 @@ test "a file that was edited to break a rule is refused, and left alone" {
   damaged = saved_text().replace(right, wrong)
   io.save("board.json", damaged)
   expect open() fails json.Error { .. }
-  expect file.apply(:card(1, :delete), day(3)) fails json.Error { .. }
+  expect file.apply(delete_first(file), day(3)) fails json.Error { .. }
   expect saved_text() == damaged
 }
 

@@ -2,8 +2,8 @@
 //
 // A change is made to the board as it's saved, which a teammate may have changed since the user
 // last saw it. So a change names cards by number, and says what the user wanted and not "toggle".
-// One that replaces something also says what the user saw there, and is refused if that has
-// changed.
+// One that replaces or removes something also says what the user saw there, and is refused if that
+// has changed.
 import time { Date }
 import ./board {
   Board, Card, CardId, has_added, has_arranged, has_deleted, has_moved, has_replaced, has_set_ready,
@@ -30,7 +30,7 @@ pub type CardChange =
   | set_title(from: Name, to: Name)
   | set_urgent(Bool)
   | set_blocked(Bool)
-  | delete
+  | delete(seen: Card)
 
 pub spec fn is_allowed(was: Board, change: Change) -> Bool {
   match change {
@@ -54,7 +54,8 @@ spec fn may_change_card(was: Board, card: Card, change: CardChange) -> Bool {
     :set_lane(from, to) => card.lane == from and was.layout.lane_order.has(to)
     :set_title(from, _) => card.title == from
     :set_urgent(is_urgent) => is_urgent or not must_stay_urgent(was, card)
-    :set_blocked(_) | :delete => true
+    :set_blocked(_) => true
+    :delete(seen) => card == seen
   }
 }
 
@@ -85,7 +86,7 @@ spec fn has_changed_card(
     :set_title(_, title) => has_replaced(was, now, index, Card { ..card, title })
     :set_urgent(is_urgent) => has_replaced(was, now, index, Card { ..card, is_urgent })
     :set_blocked(is_blocked) => has_replaced(was, now, index, Card { ..card, is_blocked })
-    :delete => has_deleted(was, now, index)
+    :delete(_) => has_deleted(was, now, index)
   }
 }
 
@@ -113,6 +114,30 @@ proof fn no_other_line_is_lost(was: Board, now: Board, change: Change, today: Da
   }
 }
 
+// Whatever is no longer on the board was just as the user saw it, when they asked for it to go.
+spec fn removes_only_what_was_shown(was: Board, now: Board, change: Change) -> Bool {
+  cards = every card in was.cards {
+    (change is :card(_, :delete(seen)) and seen == card)
+      or any kept in now.cards { kept.id == card.id }
+  }
+
+  columns = every id in was.layout.column_order {
+    now.layout.column_order.has(id)
+      or (change is :layout(:remove_column(gone, name))
+        and gone == id
+        and name == was.layout.columns[id].name)
+  }
+
+  lanes = every id in was.layout.lane_order {
+    now.layout.lane_order.has(id)
+      or (change is :layout(:remove_lane(gone, name))
+        and gone == id
+        and name == was.layout.lanes[id])
+  }
+
+  cards and columns and lanes
+}
+
 pub fn apply(edit board: Board, change: Change, today: Date) {
   claim succeeds == is_allowed(old board, change)
   claim if succeeds { has_made(old board, board, change, today) }
@@ -121,6 +146,8 @@ pub fn apply(edit board: Board, change: Change, today: Date) {
   claim loses_only_shown_line(old board, board, change) by {
     no_other_line_is_lost(old board, board, change, today)
   }
+
+  claim removes_only_what_was_shown(old board, board, change)
 
   match change {
     :add_card(title, lane, is_urgent) => board.add_card(title, lane, is_urgent, today)
@@ -156,6 +183,9 @@ fn change_card(edit board: Board, id: CardId, change: CardChange, today: Date) {
     }
     :set_urgent(is_urgent) => board.set_urgent(index, is_urgent)
     :set_blocked(is_blocked) => board.set_blocked(index, is_blocked)
-    :delete => board.delete_card(index)
+    :delete(seen) => {
+      if board.cards[index] != seen { fail Refusal.outdated }
+      board.delete_card(index)
+    }
   }
 }

@@ -29,9 +29,10 @@ type Step =
   | stale_move(card: Pick, from: Pick, to: Pick)
   | stale_pull(card: Pick, to: Pick)
   | stale_mark(card: Pick, column: Pick, Bool)
-  // A z, and the y that answers the last one about that card, however long ago it was.
+  // A z or an x, and the y that answers the last one about that card, however long ago it was.
   | ask(card: Pick)
-  | answer(card: Pick)
+  | answer_take_back(card: Pick)
+  | answer_delete(card: Pick)
   | stale(StaleEdit)
   | add_column(after: Pick)
   | rename_column(Pick)
@@ -51,15 +52,18 @@ type StaleEdit =
   | rename_column(Pick)
   | set_limit(Pick, from: SmallLimit?, to: SmallLimit?)
   | swap_columns(Pick, Pick)
+  | remove_column(Pick)
   | rename_lane(Pick)
   | swap_lanes(Pick, Pick)
+  | remove_lane(Pick)
 
 type Pair {
   board: Board = Board.new(),
   model: Model = Model {},
   today: Int = 1,
   changes: Int = 0,
-  questions: Map<CardId, Change> = Map(),
+  // Each card as it was when it was last asked about.
+  asked: Map<CardId, Card> = Map(),
 }
 
 fn Pair.card(self, pick: Pick) -> CardId { pick % @model.cards_made + 1 }
@@ -90,8 +94,10 @@ fn Pair.stale_change(self, stale: StaleEdit) -> Change {
     :set_limit(column, from, to) =>
       :layout(:set_limit(@column(column), as_limit(from), as_limit(to)))
     :swap_columns(a, b) => :layout(:swap_columns(@column(a), @column(b)))
+    :remove_column(column) => :layout(:remove_column(@column(column), "Doing"))
     :rename_lane(lane) => :layout(:rename_lane(@lane(lane), "Fixes", @new_name()))
     :swap_lanes(a, b) => :layout(:swap_lanes(@lane(a), @lane(b)))
+    :remove_lane(lane) => :layout(:remove_lane(@lane(lane), "Fixes"))
   }
 }
 
@@ -105,7 +111,7 @@ fn Pair.work_change(self, work: Work) -> Change? {
       card = @model_card(pick)
       :card(@card(pick), :set_ready(card?.column else done, card?.is_ready != true))
     }
-    :take_back(pick) => @questions.get(@card(pick))
+    :take_back(pick) => :card(@card(pick), :take_back((try @asked.get(@card(pick))).history))
     :pull => {
       (id, from, to) = try @model.suggestion()
       :card(id, :pull(from, to))
@@ -120,13 +126,13 @@ fn Pair.change_for(self, step: Step) -> Change? {
     :retitle(card) => :card(@card(card), :set_title(as_name(@model_card(card)?.title), @new_name()))
     :set_lane(card, lane) =>
       :card(@card(card), :set_lane(@model_card(card)?.lane else 0, @lane(lane)))
-    :delete(card) => :card(@card(card), :delete)
+    :delete(card) | :answer_delete(card) => :card(@card(card), :delete(try @asked.get(@card(card))))
     :stale_move(card, from, to) => :card(@card(card), :move(@column(from), @column(to)))
     :stale_pull(card, to) =>
       :card(@card(card), :pull(@model_card(card)?.column else done, @column(to)))
     :stale_mark(card, column, is_ready) => :card(@card(card), :set_ready(@column(column), is_ready))
     :ask(_) => none
-    :answer(card) => @questions.get(@card(card))
+    :answer_take_back(card) => @work_change(:take_back(card))
     :stale(stale) => @stale_change(stale)
     :add_column(after) => :layout(:add_column(@new_name(), @column(after)))
     :rename_column(pick) => {
@@ -140,14 +146,20 @@ fn Pair.change_for(self, step: Step) -> Change? {
     :set_work(column, is_work) => :layout(:set_work(@column(column), is_work))
     :swap_columns(left) =>
       :layout(:swap_columns(@column(left), next_after(@model.columns, @column(left))))
-    :remove_column(column) => :layout(:remove_column(@column(column)))
+    :remove_column(pick) => {
+      id = @column(pick)
+      :layout(:remove_column(id, as_name(place(@model.columns, id)?.name)))
+    }
     :add_lane(after) => :layout(:add_lane(@new_name(), @lane(after)))
     :rename_lane(pick) => {
       id = @lane(pick)
       :layout(:rename_lane(id, as_name(place(@model.lanes, id)?.name), @new_name()))
     }
     :swap_lanes(upper) => :layout(:swap_lanes(@lane(upper), next_after(@model.lanes, @lane(upper))))
-    :remove_lane(lane) => :layout(:remove_lane(@lane(lane)))
+    :remove_lane(pick) => {
+      id = @lane(pick)
+      :layout(:remove_lane(id, as_name(place(@model.lanes, id)?.name)))
+    }
   }
 }
 
@@ -166,13 +178,13 @@ fn Pair.attempt(edit self, change: Change) -> Bool {
 
 fn Pair.ask(edit self, id: CardId) {
   index = @board.find(id) else return
-  @questions[id] = :card(id, :take_back(@board.cards[index].history))
+  @asked[id] = @board.cards[index]
   @model.cards[index].is_asked_about = true
 }
 
 fn Pair.run(edit self, steps: [Step]) {
   for step in steps {
-    if step is :ask(pick) | :work(:take_back(pick)) { @ask(@card(pick)) }
+    if step is :ask(pick) | :delete(pick) | :work(:take_back(pick)) { @ask(@card(pick)) }
     if @change_for(step) is some(change) {
       made = @attempt(change)
 

@@ -32,13 +32,9 @@ pub fn show(edit app: App, dialog: Dialog) {
       question = "{dates}\nOnce it's saved, a date can be removed with z or x, but not edited."
       confirm(edit app, "Is the date right?", question, wanted, far.today)
     }
-    :delete(id, title) => {
-      confirm(
-        edit app,
-        "Delete #{id}?",
-        "“{title}” and its history will be gone.",
-        :card(id, :delete),
-      )
+    :delete(card) => {
+      consequence = "“{card.title}” and its history will be gone."
+      confirm(edit app, "Delete #{card.id}?", consequence, :card(card.id, :delete(card)))
     }
     :history(id) => frame(edit app, "History of #{id}", "Esc closes", (edit state) => {
       index = state.board().find(id) else return ui.text("Someone else has deleted this card.")
@@ -55,14 +51,14 @@ pub fn show(edit app: App, dialog: Dialog) {
     :limit(id, from) => ask_limit(edit app, id, from)
     :remove_column(id, name) => {
       consequence = "The days that cards have spent there will still be reported."
-      confirm(edit app, "Remove {name}?", consequence, :layout(:remove_column(id)))
+      confirm(edit app, "Remove {name}?", consequence, :layout(:remove_column(id, name)))
     }
     :new_lane(after) => ask_name(edit app, "New lane", name => :layout(:add_lane(name, after)))
     :rename_lane(id, from) =>
       ask_name(edit app, "Lane name", name => :layout(:rename_lane(id, from, name)))
     :remove_lane(id, name) => {
       consequence = "Any cards in it will go to the top lane."
-      confirm(edit app, "Remove {name}?", consequence, :layout(:remove_lane(id)))
+      confirm(edit app, "Remove {name}?", consequence, :layout(:remove_lane(id, name)))
     }
   }
 }

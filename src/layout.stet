@@ -63,18 +63,18 @@ pub fn Layout.has_work_column(self) -> Bool {
 }
 
 // A new column or lane goes after the one that's named, though never after the last column.
-// `from` is what the user saw, and a swap names two neighbors as they were seen.
+// `from` and `seen` are what the user saw, and a swap names two neighbors as they were seen.
 pub type LayoutChange =
   | add_column(Name, after: ColumnId)
   | rename_column(ColumnId, from: Name, to: Name)
   | set_limit(ColumnId, from: Limit?, to: Limit?)
   | set_work(ColumnId, Bool)
   | swap_columns(left: ColumnId, right: ColumnId)
-  | remove_column(ColumnId)
+  | remove_column(ColumnId, seen: Name)
   | add_lane(Name, after: LaneId)
   | rename_lane(LaneId, from: Name, to: Name)
   | swap_lanes(upper: LaneId, lower: LaneId)
-  | remove_lane(LaneId)
+  | remove_lane(LaneId, seen: Name)
 
 // Whether the change would be allowed on a board with no cards.
 pub spec fn may_change(layout: Layout, change: LayoutChange) -> Bool {
@@ -86,11 +86,12 @@ pub spec fn may_change(layout: Layout, change: LayoutChange) -> Bool {
     :set_limit(id, from, _) => columns.has(id) and id != done and layout.columns[id].limit == from
     :set_work(id, _) => columns.has(id) and id != done
     :swap_columns(left, right) => is_just_before(columns, left, right) and right != done
-    :remove_column(id) => columns.has(id) and id != done and columns.size > 2
+    :remove_column(id, seen) =>
+      columns.has(id) and layout.columns[id].name == seen and id != done and columns.size > 2
     :add_lane(_, id) => lanes.has(id)
     :rename_lane(id, from, _) => lanes.has(id) and layout.lanes[id] == from
     :swap_lanes(upper, lower) => is_just_before(lanes, upper, lower)
-    :remove_lane(id) => lanes.has(id) and lanes.size > 1
+    :remove_lane(id, seen) => lanes.has(id) and layout.lanes[id] == seen and lanes.size > 1
   }
 }
 
@@ -121,7 +122,7 @@ pub spec fn has_changed(was: Layout, now: Layout, change: LayoutChange) -> Bool 
         if after == done { at } else { at + 1 },
       )
     :swap_columns(a, b) => has_swapped(was.column_order, now.column_order, a, b)
-    :remove_column(id) => has_removed(was.column_order, now.column_order, id)
+    :remove_column(id, _) => has_removed(was.column_order, now.column_order, id)
     else => now.column_order == was.column_order
   }
 
@@ -136,7 +137,7 @@ pub spec fn has_changed(was: Layout, now: Layout, change: LayoutChange) -> Bool 
     :add_lane(_, after) => was.lane_order.find(after) is some(at)
       and has_inserted(was.lane_order, now.lane_order, was.lanes.size, at + 1)
     :swap_lanes(a, b) => has_swapped(was.lane_order, now.lane_order, a, b)
-    :remove_lane(id) => has_removed(was.lane_order, now.lane_order, id)
+    :remove_lane(id, _) => has_removed(was.lane_order, now.lane_order, id)
     else => now.lane_order == was.lane_order
   }
 
@@ -189,7 +190,8 @@ pub fn Layout.apply(edit self, change: LayoutChange) {
       if @unfinished_position(right) != position + 1 { fail Refusal.outdated }
       @column_order.swap(position, position + 1)
     }
-    :remove_column(id) => {
+    :remove_column(id, seen) => {
+      if @columns.get(id)?.name != seen { fail Refusal.outdated }
       position = @unfinished_position(id)
       if @column_order.size == 2 { fail Refusal.last_column }
       _ = @column_order.remove(position)
@@ -208,8 +210,9 @@ pub fn Layout.apply(edit self, change: LayoutChange) {
       if position_in(@lane_order, lower) != position + 1 { fail Refusal.outdated }
       @lane_order.swap(position, position + 1)
     }
-    :remove_lane(id) => {
+    :remove_lane(id, seen) => {
       position = position_in(@lane_order, id)
+      if @lanes[id] != seen { fail Refusal.outdated }
       if @lane_order.size == 1 { fail Refusal.last_lane }
       _ = @lane_order.remove(position)
     }

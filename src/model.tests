@@ -25,7 +25,7 @@ pub data ModelCard {
   // For each of its moves and marks, the card as it would be by now if it had stopped short of
   // that.
   unmoved: List<ModelCard> = [],
-  // Whether z has asked about it since its history last changed.
+  // Whether z or x has asked about it since its history last changed.
   is_asked_about: Bool = false,
 }
 
@@ -153,7 +153,11 @@ fn Model.change_card(edit self, index: Int, change: CardChange) {
     :set_title(from, to) => insist(replace(edit @cards[index].title, to) == from)
     :set_urgent(is_urgent) => @cards[index].is_urgent = is_urgent
     :set_blocked(is_blocked) => @cards[index].is_blocked = is_blocked
-    :delete => _ = @cards.remove(index)
+    :delete(seen) => {
+      card = @cards.remove(index)
+      insist(card.title == seen.title and card.lane == seen.lane and card.is_asked_about)
+      insist(card.is_urgent == seen.is_urgent and card.is_blocked == seen.is_blocked)
+    }
   }
 }
 
@@ -209,8 +213,8 @@ fn Model.arrange(edit self, change: LayoutChange) {
       insist(right != finished)
       swap_neighbors(edit @columns, left, right)
     }
-    :remove_column(id) => {
-      insist(unfinished.size > 1)
+    :remove_column(id, seen) => {
+      insist(unfinished.size > 1 and unfinished[position(unfinished, id)].name == seen)
       @removed_columns.push(@columns.remove(position(unfinished, id)))
     }
     :add_lane(name, after) => {
@@ -219,9 +223,9 @@ fn Model.arrange(edit self, change: LayoutChange) {
     }
     :rename_lane(id, from, to) => rename(edit @lanes, id, from, to)
     :swap_lanes(upper, lower) => swap_neighbors(edit @lanes, upper, lower)
-    :remove_lane(id) => {
+    :remove_lane(id, seen) => {
       insist(@lanes.size > 1)
-      _ = @lanes.remove(position(@lanes, id))
+      insist(@lanes.remove(position(@lanes, id)).name == seen)
       for edit card in @cards {
         if card.lane == id { card.lane = @lanes[0].id }
       }

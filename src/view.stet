@@ -151,5 +151,5 @@ fn card_keys(edit app: App, card: Card) {
   if ui.is_pressed(:char('z')) { app.begin_take_back(card) }
   if ui.is_pressed(:enter) { app.open(:history(card.id)) }
   if ui.is_pressed(:char('e')) { app.open(:retitle(card.id, card.title), card.title) }
-  if ui.is_pressed(:char('x')) { app.open(:delete(card.id, card.title)) }
+  if ui.is_pressed(:char('x')) { app.open(:delete(card)) }
 }

@@ -40,7 +40,7 @@ fn saves_a_date(board: Board, change: Change) -> Bool {
   match change {
     :add_card(_, _, _) | :card(_, :move(_, _) | :pull(_, _)) => true
     :card(_, :set_ready(column, _)) => board.layout.is_work(column)
-    :card(_, :set_lane(_, _) | :set_title(_, _) | :set_urgent(_) | :set_blocked(_) | :delete) =>
+    :card(_, :set_lane(_, _) | :set_title(_, _) | :set_urgent(_) | :set_blocked(_) | :delete(_)) =>
       false
     :card(_, :take_back(_)) | :layout(_) => false
   }
