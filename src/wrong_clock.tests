@@ -179,3 +179,87 @@ test "no mark or move is dated before the card's last one of either kind" {
   _ = ann.press(escape + "d")
   expect saved_dates()[2..].map(date => "{date}") == ["2027-01-10", "2027-01-10", "2027-01-10"]
 }
+
+// ## A card whose latest line is dated far ahead
+
+// It's 2027-01-07, and the selected card is the only one. It's in Doing.
+fn with_card_moved(moved: Str, added: Str = "2027-01-03") -> User {
+  set_clock(added)
+  var ann = User.new()
+  _ = ann.press("nA\r")
+  set_clock(moved)
+  _ = ann.press("Ly")
+  set_clock("2027-01-07")
+  _ = ann.wait(1s)
+  ann
+}
+
+fn latest_date() -> Text { "{saved().cards[0].history.latest().on}" }
+
+fn asks_about(screen: Str, dates: [Str]) -> Bool {
+  screen.contains(question) and dates.all(date => screen.contains(date))
+}
+
+test "d and L ask before they save a date ten years ahead, and no leaves the file as it was" {
+  var ann = with_card_moved("2037-01-04")
+  before = io.read("board.json")
+  screen = ann.press(each("d", "L"))
+  expect asks_about(screen, ["2027-01-07", "2037-01-04", "z or x"])
+  expect not ann.press(each("n", escape)).contains(question) and io.read("board.json") == before
+}
+
+test "a change of lane doesn't ask, and nor does a move once the wrong date is taken back" {
+  var ann = with_card_moved("2037-01-04")
+  expect not ann.press("J").contains(question) and saved().cards[0].lane == 1
+  _ = ann.press("zy")
+  expect saved().cards[0].column() == to_do
+  expect not ann.press("p").contains(question)
+  expect saved().cards[0].column() == doing and latest_date() == "2027-01-07"
+}
+
+test "a mark 30 days ahead is saved at once" {
+  var ann = with_card_moved("2027-02-06")
+  expect not ann.press("d").contains(question)
+  expect saved().cards[0].history.is_ready() and latest_date() == "2027-02-06"
+}
+
+test "one 31 days ahead asks, and so does the pull after it" {
+  var ann = with_card_moved("2027-02-07")
+  expect ann.press("d").contains(question) and not ann.press("y").contains(question)
+  expect saved().cards[0].history.is_ready() and latest_date() == "2027-02-07"
+  expect ann.press("p").contains(question)
+}
+
+test "if today is far from the board's dates too, one question shows all three" {
+  var ann = with_card_moved("2037-01-04", added: "2026-10-01")
+  expect asks_about(ann.press("d"), ["2027-01-07", "2026-10-01", "2037-01-04"])
+  expect not ann.press("y").contains(question)
+  expect saved().cards[0].history.is_ready() and latest_date() == "2037-01-04"
+}
+
+test "y asks again if a teammate has made it another far date" {
+  var ann = with_card_moved("2037-01-04", added: each("2027-01-03", "2026-10-01")), bo = User.new()
+  _ = ann.press("L")
+  set_clock("2047-01-04")
+  _ = bo.press("ldy")
+  set_clock("2027-01-07")
+  expect asks_about(ann.press("y"), ["2047-01-04"]) and saved().cards[0].column() == doing
+  _ = ann.press("y")
+  expect saved().cards[0].column() == review and latest_date() == "2047-01-04"
+}
+
+test "a y for today's date doesn't cover a far one that a teammate has since given the card" {
+  var ann = with_card_moved("2026-10-02", added: "2026-10-01"), bo = User.new()
+  expect ann.press("L").contains(question)
+  set_clock("2037-01-04")
+  _ = bo.press("ldy")
+  set_clock("2027-01-07")
+  expect asks_about(ann.press("y"), ["2037-01-04"]) and saved().cards[0].column() == doing
+}
+
+test "there's no question about a line that a teammate has just made" {
+  var ann = with_card_moved("2037-01-04"), bo = User.new()
+  key = each("d", "L")
+  _ = bo.press("l{key}y")
+  expect not ann.press(key).contains(question) and saved().cards[0].history.moves.size == 3
+}
