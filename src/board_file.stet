@@ -5,7 +5,7 @@ import json
 import time { Date }
 import ./board { Board }
 import ./change { Change }
-import ./wrong_clock { far_date, must_confirm }
+import ./wrong_clock { must_confirm }
 
 // How long a change waits for a teammate's to be saved. The screen is frozen meanwhile.
 const max_wait = 3s
@@ -114,8 +114,7 @@ pub fn BoardFile.apply(edit self, wanted: Change, today: Date, confirmed: Date? 
     }
 
     if not board.grew_from(@board.value) { fail Replaced {} }
-    if confirmed != today and far_date(board, wanted, today) is some(far) { fail far }
-    change.apply(edit board, wanted, today)
+    wrong_clock.apply_or_ask(edit board, wanted, today, confirmed)
     board.stamp(stamp)
     contents = encode(board)
     saved = (board, contents)

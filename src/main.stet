@@ -10,7 +10,9 @@ import zone
 import extra/term_ui as ui
 import ./app { App }
 import ./board_file { BoardFile }
+import ./change
 import ./view
+import ./wrong_clock
 
 // Nothing writes a file but `io.update`, which takes turns with teammates and syncs what it saves,
 // and `io.save_new`, which replaces nothing.
@@ -28,6 +30,9 @@ claim never uses board_file.save_beside except [
 claim before BoardFile.open(path) {
   any cli.read<Options>(_) returned options { identical(path, options.board_path()) }
 }
+
+// No change gets past the questions about its date.
+claim never uses change.apply except [wrong_clock.apply_or_ask]
 
 // Nothing is read without a look at what it is, since a pipe might never end.
 claim never uses io.read except [board_file.read_ordinary]

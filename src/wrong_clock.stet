@@ -23,8 +23,28 @@ pub spec fn must_confirm(board: Board, change: Change, today: Date) -> Bool {
     }
 }
 
+// Whether each line that a card has gained is dated at most 30 days after today, or on this date.
+spec fn adds_no_line_far_ahead(was: Board, now: Board, today: Date, agreed: Date?) -> Bool {
+  every card in now.cards {
+    every index, move in card.history.moves {
+      move.on.day_number() - today.day_number() <= 30
+        or agreed == move.on
+        or any earlier in was.cards { earlier.id == card.id and index < earlier.history.moves.size }
+    }
+  }
+}
+
+// Makes the change, or fails with the `FarDate` that the user has to agree to first.
+pub fn apply_or_ask(edit board: Board, wanted: Change, today: Date, confirmed: Date?) {
+  claim adds_no_line_far_ahead(old board, board, today, confirmed)
+  claim board.stamps == (old board).stamps
+
+  if confirmed != today and far_date(board, wanted, today) is some(far) { fail far }
+  change.apply(edit board, wanted, today)
+}
+
 // Returns what to ask the user before this change, or none if it can go ahead.
-pub fn far_date(board: Board, change: Change, today: Date) -> FarDate? {
+fn far_date(board: Board, change: Change, today: Date) -> FarDate? {
   claim (result is not none) == must_confirm(board, change, today)
   claim if result is some(far) {
     far.today == today and far.nearest == nearest_date(board, today)
