@@ -31,6 +31,7 @@
     that stays on the board.
 17. `y` never deletes a card that has changed since its question was shown, or removes a lane or column
     that has been renamed since.
+18. No move or mark is dated over 30 days after today unless the user confirmed that very date.
 
 ## Other rules
 - A limit is a whole number from 1 up, and counts the column's cards in every lane, blocked or not.
@@ -56,6 +57,9 @@
   saved board has cards and none of their dates is within 30 days of today. That comes before any limit
   is checked, and after "Reopen?". `y` covers only the date that was shown, so it asks again if the
   clock has since gone to another far one.
+- The question about a line that would be dated over 30 days ahead comes at the same point. `y` asks
+  again if the line would by then get another such date. If its date no longer needs a question, because
+  the clock was put right or a teammate took the wrong line back, `y` goes ahead.
 - Age begins on the day that a card is added, and not when work starts.
 - Age stops when a card is finished. Reopening it asks first, and the days that it lay finished then
   count toward its age, in the last column.

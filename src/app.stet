@@ -160,7 +160,7 @@ fn App.look_again(edit self, selected: Selection) {
 fn position_of(id: Size?, order: [Size]) -> Size? { order.find(try id) }
 
 // Saves the change and returns true, or else sets `warning` or asks about the date.
-pub fn App.commit(edit self, wanted: Change, confirmed: Date? = none) -> Bool {
+pub fn App.commit(edit self, wanted: Change, confirmed: FarDate? = none) -> Bool {
   selected = @selection()
   @file.apply(wanted, today_in(@zone.value), confirmed) catch e {
     @warning = match e {
@@ -266,7 +266,7 @@ pub fn App.open(edit self, dialog: Dialog, typed: Str = "") {
 pub fn App.close(edit self) { @dialog = none }
 
 // If the change is refused, the dialog stays open with what was typed.
-pub fn App.submit(edit self, wanted: Change, confirmed: Date? = none) {
+pub fn App.submit(edit self, wanted: Change, confirmed: FarDate? = none) {
   if @commit(wanted, confirmed) { @close() }
 }
 

@@ -5,7 +5,7 @@ import json
 import time { Date }
 import ./board { Board }
 import ./change { Change }
-import ./wrong_clock { must_confirm }
+import ./wrong_clock { FarDate, must_confirm }
 
 // How long a change waits for a teammate's to be saved. The screen is frozen meanwhile.
 const max_wait = 3s
@@ -94,14 +94,14 @@ pub fn BoardFile.refresh(edit self) {
 // Makes the change to the board in the file, while other copies of the program wait. So the limits
 // are checked against the newest board, and `board` never shows a change that wasn't saved.
 // If this fails with anything but `Unconfirmed`, the change wasn't made. It fails with `FarDate` if
-// the clock may be wrong, unless `confirmed` says that the user has agreed to this very date.
-pub fn BoardFile.apply(edit self, wanted: Change, today: Date, confirmed: Date? = none) {
+// a date may be wrong, unless `confirmed` says that the user has agreed to this very date.
+pub fn BoardFile.apply(edit self, wanted: Change, today: Date, confirmed: FarDate? = none) {
   claim before io.update(target) { identical(target, old @path) }
   claim if succeeds { io.update returned _ } else { identical(self, old self) }
   claim @board.grew_from((old @board).value)
   claim if succeeds { @board.stamps.size > (old @board).stamps.size }
   claim before change.apply(changed, made, date) {
-    confirmed == date or not must_confirm(changed, made, date)
+    confirmed?.today == date or not must_confirm(changed, made, date)
   }
 
   stamp = Random.below(stamp_range)

@@ -1,5 +1,4 @@
 // The boxes that open over a page. Esc closes any of them.
-import time { Date }
 import extra/term_ui as ui
 import extra/tui { Style }
 import ./app { App, Destination, Dialog }
@@ -10,6 +9,7 @@ import ./flags { Flag }
 import ./history { History }
 import ./layout { Column, ColumnId, Limit, Name }
 import ./report
+import ./wrong_clock { FarDate }
 
 pub const warning_style = Style { color: :red, bold: true }
 
@@ -27,11 +27,8 @@ pub fn show(edit app: App, dialog: Dialog) {
       confirm(edit app, "Reopen #{id}?", question, :card(id, :move(layout.done, to)))
     }
     :take_back(id, seen, line) => ask_take_back(edit app, id, seen, line)
-    :confirm_date(far, wanted) => {
-      dates = "Today is {far.today} by this clock.\nThe nearest date on the board is {far.nearest}."
-      question = "{dates}\nOnce it's saved, a date can be removed with z or x, but not edited."
-      confirm(edit app, "Is the date right?", question, wanted, far.today)
-    }
+    :confirm_date(far, wanted) =>
+      confirm(edit app, "Is the date right?", explain_dates(far), wanted, far)
     :delete(card) => {
       consequence = "“{card.title}” and its history will be gone."
       confirm(edit app, "Delete #{card.id}?", consequence, :card(card.id, :delete(card)))
@@ -100,12 +97,22 @@ fn ask_limit(edit app: App, id: ColumnId, from: Column) {
   })
 }
 
+fn explain_dates(far: FarDate) -> Text {
+  var text = "Today is {far.today} by this clock.\n"
+  if far.nearest is some(date) { text += "The nearest date on the board is {date}.\n" }
+  if far.ahead is some(date) {
+    text += "This would be dated {date}, as the card's latest line is.\n"
+  }
+
+  text + "Once it's saved, a date can be removed with z or x, but not edited."
+}
+
 const yes_or_no = "y for yes, n for no"
 
-fn confirm(edit app: App, title: Str, consequence: Str, wanted: Change, date: Date? = none) {
+fn confirm(edit app: App, title: Str, consequence: Str, wanted: Change, far: FarDate? = none) {
   frame(edit app, title, yes_or_no, (edit state) => {
     ui.text(consequence)
-    if ui.is_pressed(:char('y')) { state.submit(wanted, date) }
+    if ui.is_pressed(:char('y')) { state.submit(wanted, far) }
     if ui.is_pressed(:char('n')) { state.close() }
   })
 }

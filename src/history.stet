@@ -45,7 +45,7 @@ pub fn History.is_ready(self) -> Bool { @latest().is_ready }
 
 // Time never runs backward for a card. A teammate in another time zone may have moved it on a day
 // that hasn't begun here, and then that day stands in for today.
-fn History.current_date(self, today: Date) -> Date {
+pub fn History.current_date(self, today: Date) -> Date {
   latest = @latest().on
   if today.day_number() < latest.day_number() { latest } else { today }
 }

@@ -1,12 +1,19 @@
-// A saved date can't be edited, so one that's far from all the others has to be confirmed.
+// A saved date can't be edited, so one that's far from all the others, or far ahead of today, has
+// to be confirmed.
 import time { Date }
 import ./board { Board }
-import ./change { Change }
+import ./change { Change, has_made, is_allowed }
 
 const max_days_apart = 30
 
-// Today, and the date on the board that's nearest to it.
-pub data FarDate { today: Date, nearest: Date }
+// What the user is asked about, for either of two reasons or both.
+pub data FarDate {
+  today: Date,
+  // The date on the board that's nearest to today, if even that one is far from it.
+  nearest: Date?,
+  // The date that would be saved, if that's far ahead of today, as the card's latest line is.
+  ahead: Date?,
+}
 
 spec fn days_apart(a: Date, b: Date) -> Int {
   max(a.day_number() - b.day_number(), b.day_number() - a.day_number())
@@ -34,26 +41,83 @@ spec fn adds_no_line_far_ahead(was: Board, now: Board, today: Date, agreed: Date
   }
 }
 
-// Makes the change, or fails with the `FarDate` that the user has to agree to first.
-pub fn apply_or_ask(edit board: Board, wanted: Change, today: Date, confirmed: Date?) {
-  claim adds_no_line_far_ahead(old board, board, today, confirmed)
+proof fn no_other_date_is_ahead(was: Board, now: Board, wanted: Change, today: Date) {
+  require is_allowed(was, wanted), has_made(was, now, wanted, today)
+  claim adds_no_line_far_ahead(was, now, today, date_ahead(was, wanted, today))
+
+  prove every i, card in was.cards {
+    every j, other in was.cards { card.id != other.id or i == j }
+  }
+}
+
+// Makes the change, or fails with the question that the user has to answer first. `confirmed` is
+// the one that they have just said yes to.
+pub fn apply_or_ask(edit board: Board, wanted: Change, today: Date, confirmed: FarDate?) {
+  claim adds_no_line_far_ahead(old board, board, today, confirmed?.ahead) by {
+    if succeeds { no_other_date_is_ahead(old board, board, wanted, today) }
+  }
+
+  claim if succeeds {
+    has_made(old board, board, wanted, today)
+  } else {
+    identical(board, old board)
+  }
+
   claim board.stamps == (old board).stamps
 
-  if confirmed != today and far_date(board, wanted, today) is some(far) { fail far }
+  // Nobody is asked for no reason, or asked the same thing again.
+  spec due = far_date(old board, wanted, today)
+  claim if due is none or due == confirmed { succeeds == is_allowed(old board, wanted) }
+
+  if far_date(board, wanted, today) is some(far) and not far.is_settled_by(confirmed) { fail far }
   change.apply(edit board, wanted, today)
+}
+
+// A yes covers only the dates that its question was about.
+fn FarDate.is_settled_by(self, confirmed: FarDate?) -> Bool {
+  shown = confirmed else return false
+  (@nearest is none or (shown.nearest is not none and shown.today == @today))
+    and (@ahead is none or shown.ahead == @ahead)
 }
 
 // Returns what to ask the user before this change, or none if it can go ahead.
 fn far_date(board: Board, change: Change, today: Date) -> FarDate? {
-  claim (result is not none) == must_confirm(board, change, today)
+  claim (result?.nearest is not none) == must_confirm(board, change, today)
+  claim result?.ahead == date_ahead(board, change, today)
   claim if result is some(far) {
-    far.today == today and far.nearest == nearest_date(board, today)
+    far.today == today
+      and (far.nearest is not none or far.ahead is not none)
+      and (far.nearest is none or far.nearest == nearest_date(board, today))
   }
 
-  if not saves_a_date(board, change) { return none }
-  nearest = try nearest_date(board, today)
-  if distance(nearest, today) <= max_days_apart { return none }
-  FarDate { today, nearest }
+  closest = if saves_a_date(board, change) { nearest_date(board, today) } else { none }
+  is_far = closest is some(date) and distance(date, today) > max_days_apart
+  ahead = date_ahead(board, change, today)
+  if not is_far and ahead is none { return none }
+  FarDate { today, nearest: if is_far { closest } else { none }, ahead }
+}
+
+// The date that the change would give a card's new line, if that's over 30 days after today.
+fn date_ahead(board: Board, change: Change, today: Date) -> Date? {
+  claim if result is some(date) { date.day_number() - today.day_number() > 30 }
+
+  :card(id, wanted) = change else return none
+  card = board.cards[try board.find(id)]
+  adds_line = match wanted {
+    :move(from, _) | :pull(from, _) => card.column() == from
+    :set_ready(column, is_ready) => card.column() == column
+      and board.layout.is_work(column)
+      and card.history.is_ready() != is_ready
+    :take_back(_)
+      | :set_lane(_, _)
+      | :set_title(_, _)
+      | :set_urgent(_)
+      | :set_blocked(_)
+      | :delete(_) => false
+  }
+
+  date = card.history.current_date(today)
+  if adds_line and distance(date, today) > max_days_apart { date } else { none }
 }
 
 fn saves_a_date(board: Board, change: Change) -> Bool {

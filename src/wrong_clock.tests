@@ -1,4 +1,4 @@
-// What happens when the user's clock is far from every date on the board.
+// What happens when the user's clock is far from every date on the board, or far behind a card's.
 import clock { FakeClock }
 import io
 import sim
@@ -93,15 +93,24 @@ test "a key asks just when it would save a far date, and y then does as it would
   ]
   keys = sim.one_of(dating + others)
   screen = ann.press(keys)
-  expect screen.contains(question) == (dating.has(keys) and gap > 30)
-  if screen.contains(question) {
-    expect saved() == board
-    expect screen.contains("{day(today)}") and screen.contains("{nearest}")
+  is_asked = screen.contains(question)
+  if is_asked {
+    expect saved() == board and screen.contains("Today is {day(today)}")
     _ = ann.press("y")
   }
 
   expect saved() != board and ann.app.dialog is none
   expect (saved_dates().size == dates.size + 1) == dating.has(keys)
+  if dating.has(keys) {
+    changed = saved().cards.first_where(card => not board.cards.has(card)) else panic("one is")
+    date = changed.history.latest().on
+    is_ahead = date.day_number() > day(today + 30).day_number()
+    expect is_asked == (gap > 30 or is_ahead)
+    expect screen.contains("on the board is {nearest}") == (gap > 30)
+    expect screen.contains("would be dated {date}") == is_ahead
+  } else {
+    expect not is_asked
+  }
 }
 
 fn saved_dates() -> List<Date> {
