@@ -1,7 +1,10 @@
 // Who can read a board that's set aside, or written again after its file was deleted.
 import file_details
 import io
+import json
+import sim
 import system { FakeDisk, FakeLog }
+import ./board { Board }
 import ./user { User, saved }
 
 // Its umask is 022.
@@ -70,4 +73,74 @@ test "a deleted file comes back with its mode and group" {
   io.remove(file)
   _ = x.press("b")
   expect permissions(file) == before and saved().cards[0].is_blocked
+}
+
+// ## Any permissions, and any way to lose the file
+
+type Loss = deleted | damaged | replaced
+
+// Whatever takes the board's place is open to everyone. Returns the keys that then save the board,
+// each with where it's saved.
+fn lose_file(edit user: User, loss: Loss) -> List<(Text, Path)> {
+  match loss {
+    :deleted => {
+      io.remove(file)
+      return [("b", file), ("q", aside)]
+    }
+    :damaged => io.open_to_write(file).resize(10)
+    :replaced => io.save(file, io.read("older.json"))
+  }
+
+  set_permissions(0o666)
+  _ = user.wait(1s)
+  if loss is :damaged { [("q", aside)] } else { [("q", aside), ("2", aside)] }
+}
+
+// Presses the key, and looks at the disk as it was after any one of the steps that this took. No
+// new file may let in anyone that this mode and group don't. That includes hidden files, and empty
+// ones, which someone could open and read later.
+fn press_without_exposing(edit user: User, key: Str, mode: Int, group: Int) {
+  before = io.list(".").map(entry => entry.stat.inode)
+  (began, most_steps) = (Disk.changes_tried, 12)
+  Disk.snapshot_at = each(0..=most_steps)
+  _ = user.press(key)
+  expect Disk.changes_tried - began <= most_steps
+
+  with Fs, Disk, FileInfo, FileControl = Disk.at_snapshot() {
+    for entry in io.list(".").filter(entry => not before.has(entry.stat.inode)) {
+      found = file_details.metadata("./{entry.name}", false) else panic("it was listed")
+      allowed = if found.group == group { mode } else { mode & 0o700 }
+      expect (entry.name, found.mode & ~allowed) == (entry.name, 0)
+    }
+  }
+}
+
+type Bits = Int where 0 <= it <= 0o77
+type Sighting = at_start | by_looking | by_saving | by_teammates_save
+
+test "a board gets the permissions that it was last seen with, and never more" (
+  earlier: Bits,
+  latest: Bits,
+  is_teams: Bool,
+  sighting: Sighting,
+  loss: Loss,
+) {
+  var x = with_file(0o600 | earlier)
+  (mode, group) = (0o600 | latest, if is_teams { team } else { 0 })
+  set_permissions(mode, group)
+  wanted = permissions(file)
+  match sighting {
+    :at_start => x = User.new()
+    :by_looking => _ = x.wait(1s)
+    :by_saving => _ = x.press("u")
+    :by_teammates_save => {
+      var y = User.new()
+      _ = (y.press("u"), x.wait(1s))
+    }
+  }
+
+  (key, path) = sim.one_of(lose_file(edit x, loss))
+  press_without_exposing(edit x, key, mode, group)
+  expect permissions(path) == wanted
+  expect json.decode_saved<Board>(io.read(path)) == x.app.board()
 }
