@@ -32,6 +32,7 @@
 17. `y` never deletes a card that has changed since its question was shown, or removes a lane or column
     that has been renamed since.
 18. No move or mark is dated over 30 days after today unless the user confirmed that very date.
+19. Setting a board aside, or writing its deleted file again, never lets more people read it.
 
 ## Other rules
 - A limit is a whole number from 1 up, and counts the column's cards in every lane, blocked or not.
@@ -89,13 +90,17 @@
   saved", and shows whatever the file holds. "Not saved" always means that the change wasn't made.
 - Anything but an ordinary file, or a link to one, is refused, at the start or later.
 - A missing file is a new board, which is first saved when it's changed. If the file disappears while
-  the board is open, the board says so, and the next change writes it again.
+  the board is open, the board says so, and the next change writes it again. One that was under way as
+  the file went may be refused.
 - A board is shared on one machine only. On a network or synced folder, copies don't take turns.
 - The question of which board to keep stands below the board or the setup page, whose keys still work.
   An answer isn't taken if the file has changed since the question was shown. If the file goes or can't
   be read, the question gives way to the warning about that.
-- A board is set aside as FILE.aside-N, with the lowest N that's free and a new file's permissions. If
-  FILE is a link, that's beside the file that it leads to. The program never removes one.
+- A board is set aside as FILE.aside-N, with the lowest N that's free. If FILE is a link, that's beside
+  the file that it leads to. The program never removes one.
+- A board that's set aside or written again keeps its access control list along with its mode and group.
+  It belongs to whoever saved it. A new board whose file hasn't been seen since its first save gets a new
+  file's permissions again.
 - `q` looks at the file once more, and sets the board aside if that's replaced, missing, damaged or
   unreadable. If that fails, it says so and doesn't quit. A new board that was never changed isn't set
   aside. Ctrl-C, a signal and a closed terminal do the same, but end the program even if it fails.

@@ -6,6 +6,6 @@ limits src/main.stet
   // so the claims at the top of src/main.stet say where it saves.
   may edit anything
   may read /etc/localtime, /usr/share/zoneinfo
-  only src/board_file may use files except files.read
+  only src/board_file, src/access may use files except files.read
   only src/board_file may use file_details.resolve_link
   nobody may use other opt-outs

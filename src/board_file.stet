@@ -3,7 +3,8 @@ import file_details
 import io
 import json
 import time { Date }
-import ./board { Board }
+import ./access { Access }
+import ./board { Board, Stamp }
 import ./change { Change }
 import ./wrong_clock { FarDate, must_confirm }
 
@@ -23,6 +24,9 @@ pub type BoardFile {
   pub readonly board: Frozen<Board>,
   // What the file held then, so that it's only parsed again if it has changed.
   contents: Frozen<List<u8>>?,
+  // Who could use the file when it was last seen to hold this board. It's none until a new board's
+  // file has been seen, which was made as any new file is.
+  access: Access? = none,
   // What the last refresh found in its place.
   pub readonly rival: Frozen<Rival>? = none,
 }
@@ -54,24 +58,28 @@ pub fn BoardFile.open(path: Path) -> BoardFile {
 // the board stays as it is.
 pub fn BoardFile.refresh(edit self) {
   claim @board.grew_from((old @board).value)
-  claim identical(self, BoardFile { ..old self, rival: @rival })
+  claim identical(self, BoardFile { ..old self, rival: @rival, access: @access })
     or (succeeds and io.sync_parent returned _)
   claim if succeeds and @contents is some(known) {
-    any io.read(_, _) returned found { known.value == found }
+    any io.File.read_all(_, _) returned found { known.value == found }
   }
 
-  claim before io.sync_parent(synced) { io.read(synced, _) returned _ }
+  claim before io.sync_parent(synced) { read_ordinary(synced) returned _ }
 
   last_rival = @rival.take()
 
   // If the user named a link, a save replaces the file that it leads to, in that file's folder.
   real_path = file_details.resolve_link(@path)
-  contents = read_ordinary(real_path) catch e {
+  (contents, its_access) = read_ordinary(real_path) catch e {
     if e.reason is :missing and @contents is none { return }
     fail e
   }
 
-  if @is_known(contents) { return }
+  if @is_known(contents) {
+    @access = its_access
+    return
+  }
+
   if last_rival is some(rival) and rival.contents == contents {
     @rival = rival
     fail Replaced {}
@@ -89,6 +97,7 @@ pub fn BoardFile.refresh(edit self) {
 
   @board = Frozen.of(board)
   @contents = Frozen.of(contents)
+  @access = its_access
 }
 
 // Makes the change to the board in the file, while other copies of the program wait. So the limits
@@ -97,7 +106,13 @@ pub fn BoardFile.refresh(edit self) {
 // a date may be wrong, unless `confirmed` says that the user has agreed to this very date.
 pub fn BoardFile.apply(edit self, wanted: Change, today: Date, confirmed: FarDate? = none) {
   claim before io.update(target) { identical(target, old @path) }
-  claim if succeeds { io.update returned _ } else { identical(self, old self) }
+  claim before access.save_new(target) { is_real_path(target, old @path) }
+  claim if succeeds {
+    io.update returned _ or access.save_new returned _
+  } else {
+    identical(self, old self)
+  }
+
   claim @board.grew_from((old @board).value)
   claim if succeeds { @board.stamps.size > (old @board).stamps.size }
   claim before change.apply(changed, made, date) {
@@ -105,42 +120,72 @@ pub fn BoardFile.apply(edit self, wanted: Change, today: Date, confirmed: FarDat
   }
 
   stamp = Random.below(stamp_range)
-  var saved: (Board, List<u8>)? = none, before: List<u8>? = none
-  io.update(@path, wait: max_wait, found => {
-    var board = if found is some(contents) and not @is_known(contents) {
-      json.decode_saved<Board>(contents)
-    } else {
-      copy @board.value
+  var saved: (Board, List<u8>)? = none, before: List<u8>? = none, kept = copy @access
+  {
+    // `io.update` would give a file that has gone the access of any new one.
+    if @access is not none and io.stat(@path) is none {
+      (board, contents) = @with_change(none, wanted, today, confirmed, stamp)
+      saved = (board, contents)
+      real_path = file_details.resolve_link(@path)
+      access.save_new(real_path, contents, kept, max_wait) catch io.Error { reason: :exists, .. } {
+        saved = none  // A teammate has just written it again.
+      }
     }
 
-    if not board.grew_from(@board.value) { fail Replaced {} }
-    wrong_clock.apply_or_ask(edit board, wanted, today, confirmed)
-    board.stamp(stamp)
-    contents = encode(board)
-    saved = (board, contents)
-    before = found
-    contents
-  }) catch io.Error(problem) {
+    if saved is none {
+      io.update(@path, wait: max_wait, found => {
+        if found is none and @access is not none { fail io.error(@path, :changed) }
+        kept = if found is none { none } else { Access.of(file_details.open_regular_file(@path)) }
+        (board, contents) = @with_change(found, wanted, today, confirmed, stamp)
+        saved = (board, contents)
+        before = found
+        contents
+      })
+    }
+  } catch io.Error(problem) {
     if saved is none or @still_holds(before) { fail problem }
     fail Unconfirmed { problem }
   }
 
-  (board, contents) = take saved else panic("an update that succeeds has made the change")
+  (board, contents) = take saved else panic("a save that succeeds has made the change")
   @board = Frozen.of(board)
   @contents = Frozen.of(contents)
+  @access = kept
+}
+
+// Returns the board to save, and its bytes, given what's in the file.
+fn BoardFile.with_change(
+  self,
+  found: [u8]?,
+  wanted: Change,
+  today: Date,
+  confirmed: FarDate?,
+  stamp: Stamp,
+) -> (Board, List<u8>) {
+  var board = if found is some(contents) and not @is_known(contents) {
+    json.decode_saved<Board>(contents)
+  } else {
+    copy @board.value
+  }
+
+  if not board.grew_from(@board.value) { fail Replaced {} }
+  wrong_clock.apply_or_ask(edit board, wanted, today, confirmed)
+  board.stamp(stamp)
+  contents = encode(board)
+  (board, contents)
 }
 
 // Saves the open board in the rival's place, and returns where the rival was set aside.
 pub fn BoardFile.keep_mine(edit self) -> Path {
   claim before io.update(target) { identical(target, old @path) }
-  claim before io.save_new(target) { is_beside(target, old @path) }
+  claim before access.save_new(target) { is_beside(target, old @path) }
   claim identical(@board, old @board)
   claim before io.update(_) {
-    any io.save_new(_, kept) returned _ { old @rival is some(asked) and kept == asked.contents }
+    any access.save_new(_, kept) returned _ { old @rival is some(asked) and kept == asked.contents }
   }
 
-  rival = @unchanged_rival()
-  aside = save_beside(@path, rival.contents)
+  (rival, its_access) = @unchanged_rival()
+  aside = save_beside(@path, rival.contents, its_access)
   contents = encode(@board.value)
   io.update(@path, wait: max_wait, found => {
     if found != rival.contents[..] { fail io.error(@path, :changed) }
@@ -150,48 +195,58 @@ pub fn BoardFile.keep_mine(edit self) -> Path {
   }
 
   @contents = Frozen.of(contents)
+  @access = its_access
   @rival = none
   aside
 }
 
 // Opens the rival, and returns where the board that was open was set aside.
 pub fn BoardFile.take_rival(edit self) -> Path {
-  claim before io.save_new(target) { is_beside(target, old @path) }
+  claim before access.save_new(target) { is_beside(target, old @path) }
   claim if fails { identical(self, old self) }
   claim if succeeds {
-    any io.save_new(_, kept) returned _ { kept == encode((old @board).value) }
+    any access.save_new(_, kept) returned _ { kept == encode((old @board).value) }
   }
 
-  rival = @unchanged_rival()
-  aside = save_beside(@path, encode(@board.value))
+  (rival, its_access) = @unchanged_rival()
+  aside = save_beside(@path, encode(@board.value), @access)
   @board = Frozen.of(rival.board)
   @contents = Frozen.of(rival.contents)
+  @access = its_access
   @rival = none
   aside
 }
 
 // Sets the open board aside and returns where, unless the file is seen to have all of it.
 pub fn BoardFile.leave(edit self) -> Path? {
-  claim before io.save_new(target) { is_beside(target, old @path) }
+  claim before access.save_new(target) { is_beside(target, old @path) }
   claim if succeeds and (old @contents) is not none {
     BoardFile.refresh returned _
-      or any io.save_new(_, kept) returned _ { kept == encode((old @board).value) }
+      or any access.save_new(_, kept) returned _ { kept == encode((old @board).value) }
   }
 
   // A new board that was never changed has nothing to lose.
   if @contents is none { return none }
-  @refresh() catch _ { return save_beside(@path, encode(@board.value)) }
+  @refresh() catch _ { return save_beside(@path, encode(@board.value), @access) }
   none
 }
 
 // An answer is about the rival that the user saw, so this fails if the file holds anything else.
-fn BoardFile.unchanged_rival(self) -> Frozen<Rival> {
+fn BoardFile.unchanged_rival(self) -> (Frozen<Rival>, Access) {
   rival = @rival else fail ChangedAgain {}
-  if not @still_holds(rival.contents) { fail ChangedAgain {} }
-  rival
+  (contents, its_access) = read_ordinary(@path) catch _ { fail ChangedAgain {} }
+  if contents != rival.contents { fail ChangedAgain {} }
+  (rival, its_access)
 }
 
 fn aside_path(file: Path, number: Int) -> Path { "{file}.aside-{number}" }
+
+// Whether `target` is `path`, or the file that a link there leads to.
+spec fn is_real_path(target: Path, path: Path) -> Bool {
+  any file_details.resolve_link(link) returned real_path {
+    identical(link, path) and identical(target, real_path)
+  }
+}
 
 // Whether `aside` is FILE.aside-N, where FILE is `path`, or the file that a link there leads to.
 spec fn is_beside(aside: Path, path: Path) -> Bool {
@@ -201,8 +256,8 @@ spec fn is_beside(aside: Path, path: Path) -> Bool {
 }
 
 // Saves a new file beside the board's, under the first unused name, and returns that.
-pub fn save_beside(path: Path, contents: [u8]) -> Path {
-  claim before io.save_new(target) { is_beside(target, path) }
+pub fn save_beside(path: Path, contents: [u8], wanted: Access?) -> Path {
+  claim before access.save_new(target) { is_beside(target, path) }
 
   // The user can write in the folder that a link leads to, but perhaps not in its own.
   real_path = file_details.resolve_link(path)
@@ -210,7 +265,10 @@ pub fn save_beside(path: Path, contents: [u8]) -> Path {
   loop {
     number += 1
     aside = aside_path(real_path, number)
-    io.save_new(aside, contents, wait: max_wait) catch io.Error { reason: :exists, .. } { continue }
+    access.save_new(aside, contents, wanted, max_wait) catch io.Error { reason: :exists, .. } {
+      continue
+    }
+
     return aside
   }
 }
@@ -223,18 +281,12 @@ fn BoardFile.is_known(self, contents: [u8]) -> Bool {
 
 // Whether the file is known to have these contents, or for none, to be missing.
 fn BoardFile.still_holds(self, contents: [u8]?) -> Bool {
-  found = read_ordinary(@path) catch e { return e.reason is :missing and contents is none }
+  (found, _) = read_ordinary(@path) catch e { return e.reason is :missing and contents is none }
   contents == found[..]
 }
 
-pub fn read_ordinary(path: Path) -> List<u8> {
-  claim before io.read(source, _) {
-    last io.stat(source) returned seen and (seen is none or seen?.kind == :file)
-  }
-
-  if io.stat(path) is some(found) and found.kind != :file {
-    fail io.error(path, if found.kind is :folder { :is_folder } else { :not_file })
-  }
-
-  io.read(path)
+// Both results are of one file, even if another is taking its place.
+pub fn read_ordinary(path: Path) -> (List<u8>, Access) {
+  file = file_details.open_regular_file(path)
+  (file.read_all(), Access.of(file))
 }

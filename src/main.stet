@@ -8,6 +8,7 @@ import system
 import terminal
 import zone
 import extra/term_ui as ui
+import ./access
 import ./app { App }
 import ./board_file { BoardFile }
 import ./change
@@ -15,10 +16,10 @@ import ./view
 import ./wrong_clock
 
 // Nothing writes a file but `io.update`, which takes turns with teammates and syncs what it saves,
-// and `io.save_new`, which replaces nothing.
-claim never uses files except [files.read, io.sync_parent, io.update, io.save_new]
+// and `access.save_new`, which replaces nothing.
+claim never uses files except [files.read, io.sync_parent, io.update, access.save_new]
 claim never uses io.update except [BoardFile.apply, BoardFile.keep_mine]
-claim never uses io.save_new except [board_file.save_beside]
+claim never uses access.save_new except [BoardFile.apply, board_file.save_beside]
 
 claim never uses board_file.save_beside except [
   BoardFile.keep_mine,
@@ -35,7 +36,8 @@ claim before BoardFile.open(path) {
 claim never uses change.apply except [wrong_clock.apply_or_ask]
 
 // Nothing is read without a look at what it is, since a pipe might never end.
-claim never uses io.read except [board_file.read_ordinary]
+claim never uses io.read
+claim never uses io.File.read_all except [board_file.read_ordinary]
 
 // A task board that limits work in progress.
 data Options {

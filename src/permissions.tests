@@ -4,7 +4,11 @@ import io
 import json
 import sim
 import system { FakeDisk, FakeLog }
+import tasks
 import ./board { Board }
+import ./board_file { BoardFile }
+import ./helpers { day }
+import ./layout { Name }
 import ./user { User, saved }
 
 // Its umask is 022.
@@ -75,6 +79,75 @@ test "a deleted file comes back with its mode and group" {
   expect permissions(file) == before and saved().cards[0].is_blocked
 }
 
+test "so does one that a link leads to, and the link stays" {
+  io.make_folders("team")
+  file_details.make_symlink("team/board.json", file)
+  var x = User.new()
+  _ = x.press("nA\r")
+  file_details.chmod("team/board.json", 0o600)
+  _ = x.wait(1s)
+  io.remove("team/board.json")
+  _ = x.press("b")
+  expect permissions("team/board.json") == "600 0" and saved().cards[0].is_blocked
+}
+
+test "a board that was taken with 2 has its own permissions from then on" {
+  var x = with_file(0o644)
+  file_details.chmod("older.json", 0o600)
+  restore_older(edit x)
+  _ = x.press("2")
+  io.remove(file)
+  _ = x.press("b")
+  expect permissions(file) == "600 0"
+}
+
+test "if the group or the mode can't be set, it's saved for its owner alone" {
+  var x = with_file(0o664, team)
+  io.remove(file)
+  if each(true, false) {
+    FileControl.chown_in.answer_next(:failed(:denied))
+  } else {
+    FileControl.chmod_in.answer_next(:failed(:denied))
+  }
+
+  (key, path) = each(("b", file), ("q", aside))
+  _ = x.press(key)
+  expect permissions(path).starts_with("600")
+  expect json.decode_saved<Board>(io.read(path)) == x.app.board()
+}
+
+test "two people who write a deleted file again at once keep its permissions, and both changes" {
+  _ = with_file(0o660, team)
+  first = BoardFile.open(file)
+  io.remove(file)
+  titles: List<Name> = ["Ann's", "Bo's"]
+  var is_saved = List<Bool>()
+  simulate(only: [:slow], () => {
+    is_saved = tasks.map(titles, title => {
+      var own = copy first
+      own.apply(:add_card(title, 0, false), day(1)) catch e {
+        expect e is io.Error { reason: :busy, .. }
+        return false
+      }
+
+      true
+    })
+  })
+
+  expect permissions(file) == "660 50"
+  expect titles.map(title => saved().cards.any(card => card.title == title)) == is_saved
+}
+
+test "whatever fails as a deleted file is written again, it's no more open, and the screen is true" {
+  var x = with_file(0o660, team), screen = ""
+  io.remove(file)
+  simulate(() => screen = x.press("b"))
+  if screen.contains("Not saved") { expect not io.exists(file) }
+  Disk.restart(Sim.below(9))
+  expect permissions(file) is "missing" | "660 50" | "600 50" | "600 0"
+  if x.app.warning is none { expect saved().cards[0].is_blocked }
+}
+
 // ## Any permissions, and any way to lose the file
 
 type Loss = deleted | damaged | replaced
@@ -140,7 +213,8 @@ test "a board gets the permissions that it was last seen with, and never more" (
   }
 
   (key, path) = sim.one_of(lose_file(edit x, loss))
+  own = copy x.app.board()
   press_without_exposing(edit x, key, mode, group)
   expect permissions(path) == wanted
-  expect json.decode_saved<Board>(io.read(path)) == x.app.board()
+  expect json.decode_saved<Board>(io.read(path)) == if key == "b" { x.app.board() } else { own }
 }

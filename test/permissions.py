@@ -1,0 +1,69 @@
+#!/usr/bin/env python3
+"""Deletes the built program's file, and checks who can use the board once it's saved again."""
+import errno, fcntl, os, pty, select, struct, subprocess, termios
+
+own_list, folders_list = "system.posix_acl_access", "system.posix_acl_default"
+
+
+def list_for(user):
+    """An access control list that lets in the owner and this user, but not the file's group."""
+    entries = [(1, 6, -1), (2, 6, user), (4, 0, -1), (16, 6, -1), (32, 0, -1)]
+    return struct.pack("<I", 2) + b"".join(struct.pack("<HHi", *entry) for entry in entries)
+
+
+def permissions(path):
+    found = os.stat(path)
+    listed = os.getxattr(path, own_list) if own_list in os.listxattr(path) else None
+    return oct(found.st_mode), found.st_gid, listed
+
+
+def press(terminal, keys, expected):
+    output = b""
+    os.write(terminal, keys.encode())
+    while expected.encode() not in output:
+        assert select.select([terminal], [], [], 30)[0], f"no {expected}: {output}"
+        output += os.read(terminal, 65536)
+
+
+def check(folder, mode, listed=b""):
+    path = f"{folder}/board.json"
+    terminal, its_side = pty.openpty()
+    fcntl.ioctl(terminal, termios.TIOCSWINSZ, struct.pack("HHHH", 24, 80, 0, 0))
+    program = subprocess.Popen(
+        [os.environ["PROGRAM"], path], umask=0o022,
+        stdin=its_side, stdout=its_side, stderr=its_side, env={**os.environ, "TERM": "xterm"},
+    )
+    try:
+        press(terminal, "", "Doing")
+        press(terminal, "nA\r", "#1")
+        os.chown(path, -1, 50 if os.getuid() == 0 else max([os.getgid(), *os.getgroups()]))
+        if listed or own_list in os.listxattr(path):
+            os.setxattr(path, own_list, listed)
+        os.chmod(path, mode)
+        wanted = permissions(path)
+        press(terminal, "u", "urgent")
+        os.remove(path)
+        press(terminal, "b\x0c", "blocked")
+        assert permissions(path) == wanted, (folder, permissions(path), wanted)
+        os.truncate(path, 10)
+        os.chmod(path, 0o666)
+        press(terminal, "q", "\x1b[?1049l")
+        assert program.wait(30) == 0
+    finally:
+        program.kill()
+
+    assert permissions(f"{path}.aside-1") == wanted, (folder, permissions(f"{path}.aside-1"))
+
+
+for folder in ["private", "team", "listed", "inherits"]:
+    os.mkdir(folder)
+check("private", 0o600)
+check("team", 0o660)
+try:
+    os.setxattr("inherits", folders_list, list_for(1234))
+except OSError as error:
+    assert error.errno == errno.ENOTSUP
+    print("This disk has no access control lists.")
+else:
+    check("listed", 0o660, list_for(1234))
+    check("inherits", 0o660)
