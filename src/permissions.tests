@@ -101,6 +101,33 @@ test "a board that was taken with 2 has its own permissions from then on" {
   expect permissions(file) == "600 0"
 }
 
+test "1 doesn't leave a board in a file that more people can read than could read its own" {
+  (own, older, wanted) = each(
+    (0o600, 0o644, "600 50"),
+    (0o660, 0o644, "660 50"),
+    (0o660, 0o660, "660 50"),  // The older copy is another group's.
+    (0o644, 0o600, "600 0"),
+    (0o644, 0o664, "664 0"),
+  )
+  var x = with_file(own, team)
+  file_details.chmod("older.json", older)
+  restore_older(edit x)
+  _ = x.press("1")
+  expect permissions(file) == wanted and saved().cards.size == 2
+  io.remove(file)
+  _ = x.press("b")
+  expect permissions(file) == wanted
+}
+
+test "nor if its file was deleted, and a teammate has started a new board there" {
+  var x = with_file(0o600)
+  io.remove(file)
+  var y = User.new()
+  _ = (y.press("nC\r"), x.wait(1s))
+  _ = x.press("1")
+  expect permissions(file) == "600 0" and permissions(aside) == "644 0"
+}
+
 test "if the group or the mode can't be set, it's saved for its owner alone" {
   var x = with_file(0o664, team)
   io.remove(file)
