@@ -1,6 +1,9 @@
 # Notes
 
 ## Open questions about the spec
+- Is the answer `1` an ordinary save, which keeps the permissions of the file that it replaces? It's
+  treated as one, unless that would let more people read your board. Then, going by rule 19, the file
+  gets the permissions that your board had, which may shut out whoever put the other board there.
 - Should `z` put a card back in a column that's now full, has been removed, or is no longer a work
   column though the card was ready there? It's refused, since rules 1, 13 and 15 come first. A removed
   column can't be brought back, so a move out of one stays for good, as do the lines before it.

@@ -31,6 +31,23 @@ fn acl_of(file: FileId) -> List<u8>? {
   }
 }
 
+// Whether someone may be able to read a file with this access who couldn't with the other.
+pub fn Access.exposes_more_than(self, other: Access) -> Bool {
+  (readers, others_readers) = (@mode & 0o044, other.mode & 0o044)
+  if readers == 0 or (others_readers == 0o044 and other.acl.is_empty()) { return false }
+  readers != others_readers or @group != other.group or @acl != other.acl
+}
+
+// Opens up a private file that was just saved, unless it no longer holds what was saved.
+pub fn Access.restore(self, path: Path, contents: [u8]) {
+  claim before io.open_to_write(target, create) { identical(target, path) and not create }
+  claim never uses files except [files.read, io.open_to_write, Access.give_to]
+
+  file = io.open_to_write(path, create: false) catch _ { return }
+  found = file.read_all() catch _ { return }
+  if found == contents { @give_to(file.handle.id()) }
+}
+
 // The file has to be for its owner alone, and it stays so if any step fails. The mode comes last,
 // since it would let in the wrong group, or whoever is on a list that the file got from its folder.
 fn Access.give_to(self, file: FileId) {

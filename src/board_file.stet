@@ -175,29 +175,42 @@ fn BoardFile.with_change(
   (board, contents)
 }
 
+spec fn has_kept(rival: Frozen<Rival>?) -> Bool {
+  any access.save_new(_, kept) returned _ { rival is some(asked) and kept == asked.contents }
+}
+
 // Saves the open board in the rival's place, and returns where the rival was set aside.
 pub fn BoardFile.keep_mine(edit self) -> Path {
-  claim before io.update(target) { identical(target, old @path) }
+  claim before io.update(target) { identical(target, old @path) and has_kept(old @rival) }
+  claim before io.update_private(target) { identical(target, old @path) and has_kept(old @rival) }
+  claim before Access.restore(_, target) { io.update_private(target) returned _ }
   claim before access.save_new(target) { is_beside(target, old @path) }
   claim identical(@board, old @board)
-  claim before io.update(_) {
-    any access.save_new(_, kept) returned _ { old @rival is some(asked) and kept == asked.contents }
-  }
 
   (rival, its_access) = @unchanged_rival()
   aside = save_beside(@path, rival.contents, its_access)
   contents = encode(@board.value)
-  io.update(@path, wait: max_wait, found => {
-    if found != rival.contents[..] { fail io.error(@path, :changed) }
-    contents
-  }) catch problem {
+  {
+    // An update keeps the file's access, which is now the rival's.
+    if @access is some(own) and its_access.exposes_more_than(own) {
+      io.update_private(@path, wait: max_wait, found => @in_place_of(rival.value, found, contents))
+      own.restore(@path, contents)
+    } else {
+      io.update(@path, wait: max_wait, found => @in_place_of(rival.value, found, contents))
+      @access = its_access
+    }
+  } catch problem {
     fail HalfKept { aside, problem }
   }
 
   @contents = Frozen.of(contents)
-  @access = its_access
   @rival = none
   aside
+}
+
+fn BoardFile.in_place_of(self, rival: Rival, found: [u8]?, contents: [u8]) -> List<u8> {
+  if found != rival.contents[..] { fail io.error(@path, :changed) }
+  contents
 }
 
 // Opens the rival, and returns where the board that was open was set aside.

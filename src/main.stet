@@ -8,16 +8,26 @@ import system
 import terminal
 import zone
 import extra/term_ui as ui
-import ./access
+import ./access { Access }
 import ./app { App }
 import ./board_file { BoardFile }
 import ./change
 import ./view
 import ./wrong_clock
 
-// Nothing writes a file but `io.update`, which takes turns with teammates and syncs what it saves,
+// Nothing writes a file but the updates, which take turns with teammates and sync what they save,
 // and `access.save_new`, which replaces nothing.
-claim never uses files except [files.read, io.sync_parent, io.update, access.save_new]
+claim never uses files except [
+  files.read,
+  io.sync_parent,
+  io.update,
+  io.update_private,
+  access.save_new,
+  Access.restore,
+]
+
+claim never uses io.update_private except [BoardFile.keep_mine]
+claim never uses Access.restore except [BoardFile.keep_mine]
 claim never uses io.update except [BoardFile.apply, BoardFile.keep_mine]
 claim never uses access.save_new except [BoardFile.apply, board_file.save_beside]
 
@@ -37,7 +47,7 @@ claim never uses change.apply except [wrong_clock.apply_or_ask]
 
 // Nothing is read without a look at what it is, since a pipe might never end.
 claim never uses io.read
-claim never uses io.File.read_all except [board_file.read_ordinary]
+claim never uses io.File.read_all except [board_file.read_ordinary, Access.restore]
 
 // A task board that limits work in progress.
 data Options {
