@@ -1,4 +1,4 @@
-import ./helpers { day, put, rearranged_board, review, sample_board, to_do }
+import ./helpers { day, doing, put, rearranged_board, review, sample_board, to_do }
 
 fn drawn(board: Board, size: (Int, Int), cursor: Cursor = Cursor {}) -> Text {
   var frame = Frame.new(size)
@@ -79,4 +79,41 @@ test "the selected card is on a screen of any size that has room for it" (
   for _ in 0..30 { _ = put(edit board, to_do, added: 19) }
   screen = drawn(board, (width, height), Cursor { row: 30 })
   expect width < min_column_width or height < 3 or screen.contains("Card 37")
+}
+
+// ## Where there's little room
+
+fn with_qa() -> Board {
+  var board = Board.new()
+  board.arrange(:add_column("QA", review))
+  board
+}
+
+// Adds a finished card that took a day, and #1234, which is urgent, blocked and 120 days in Doing.
+fn with_late_card(take board: Board, is_ready: Bool) -> Board {
+  board.move_card(put(edit board, doing), layout.done, day(2))
+  while board.next_card_id < 1234 { board.delete_card(put(edit board, to_do)) }
+  index = put(edit board, doing, is_urgent: true, added: -100, moved: -100)
+  board.set_blocked(index, true)
+  board.set_ready(index, is_ready, day(20))
+  board
+}
+
+test "a narrow tile shortens its number, and keeps its days and every mark" {
+  expect drawn(with_late_card(with_qa(), false), (80, 20)).contains("│  #12… 120d !✗*│")
+  expect drawn(with_late_card(with_qa(), true), (80, 20)).contains("│  #1… 120d ✓!✗*│")
+  expect drawn(with_late_card(Board.new(), true), (80, 20)).contains("│  #1234 120d ✓!✗*  │")
+}
+
+test "a limit of 19 digits is cut short inside its column" {
+  var board = Board.new()
+  board.arrange(:set_limit(doing, 3, Int.max_value()))
+  expect drawn(board, (80, 20)).lines()[0]
+    == " To do 0           │ Doing 0/92233720… │ Review 0/2        │ Done 0"
+}
+
+test "the arrow to more lanes doesn't cover the end of a tile" {
+  var board = sample_board()
+  board.arrange(:add_lane("Chores", 1))
+  expect drawn(board, (80, 5)).ends_with("│ Typo in footer  2d▼")
 }
