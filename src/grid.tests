@@ -1,3 +1,5 @@
+import json
+import ./flags { Flag }
 import ./helpers { day, doing, put, rearranged_board, review, sample_board, to_do }
 
 fn drawn(board: Board, size: (Int, Int), cursor: Cursor = Cursor {}) -> Text {
@@ -116,4 +118,76 @@ test "the arrow to more lanes doesn't cover the end of a tile" {
   var board = sample_board()
   board.arrange(:add_lane("Chores", 1))
   expect drawn(board, (80, 5)).ends_with("│ Typo in footer  2d▼")
+}
+
+// Whether the word is the whole text, or its start and then "…".
+fn stands_for(word: Str, whole: Str) -> Bool {
+  word == whole or (word.strip_suffix("…") is some(start) and whole.starts_with(start))
+}
+
+// The rows of one column, without the arrows at the screen's edge.
+fn column_rows(screen: Str, column: Band) -> List<Text> {
+  screen.lines().map(line => {
+    inside = line.char_list().first_items(column.start + column.size)
+    shown = inside[min(column.start, inside.size)..].filter(char => char is not '‹' | '›' | '▼')
+    shown.map(char => "{char}").join("")
+  })
+}
+
+type Digits = Int where 1 <= it <= 15
+type Width = Int where 6 <= it <= 100
+type Height = Int where 3 <= it <= 8
+
+fn with_digits(count: Digits) -> Int { "123456789123456"[..count].to_int() else panic("digits") }
+
+test "at any size, a tile has all its marks, and no number there or in a heading reads as another" (
+  id_digits: Digits,
+  day_digits: Digits,
+  limit_digits: Digits,
+  is_marked: [Bool; 4],
+  more_lanes: Bool,
+  width: Width,
+  height: Height,
+) {
+  (id, days) = (with_digits(id_digits) + 1, with_digits(min(day_digits, 6)) + 1)
+  limit = with_digits(limit_digits) + 1
+  var board = with_qa()
+  board.arrange(:set_limit(doing, 3, limit))
+  if more_lanes { board.arrange(:add_lane("Chores", 1)) }
+  finished = put(edit board, doing)
+  if is_marked[3] { board.move_card(finished, layout.done, day(2)) } else { board.delete_card(0) }
+  index = put(edit board, doing, is_marked[1], added: 20 - days, moved: 20 - days)
+  board.set_ready(index, is_marked[0], day(20))
+  board.set_blocked(index, is_marked[2])
+  board.set_title(index, "T")
+  numbered = json.encode(board).replace(`"id":2`, "\"id\":{id}")
+  board =
+    json.decode_saved<Board>(numbered.replace(`"next_card_id":3`, "\"next_card_id\":{id + 1}"))
+
+  screen = drawn(board, (width, height), Cursor { column: 1 })
+  for band in column_bands(5, 1, width) {
+    rows = column_rows(screen, band)
+    (name, load) = [
+      ("To do", "0"),
+      ("Doing", "1/{limit}"),
+      ("Review", "0/2"),
+      ("QA", "0"),
+      ("Done", "{board.count_in(layout.done)}"),
+    ][band.position]
+    (shown_name, shown_load) = rows[0].trim().cut_last(' ')
+    expect rows[0].starts_with(" ") or band.start == 0
+    expect stands_for(shown_name, name) and stands_for(shown_load else "", load)
+    if band.position != 1 { continue }
+
+    var tile = rows[2..].first_items(2).filter(row => not row.contains("─")).join(" ")
+    for at, flag in Flag.all {
+      expect (flag, tile.contains(flag.mark) or tile.contains(flag.name)) == (flag, is_marked[at])
+      tile = tile.replace(flag.mark, " ").replace(flag.name, " ")
+    }
+
+    // The days give way only once the number has gone, and never in a column of the usual width.
+    words = tile.replace("→", " ").replace("T", " ").words().map(word => "{word}")
+    expect words.all(word => stands_for(word, "#{id}") or stands_for(word, "{days}d"))
+    expect words.has("{days}d") or (width < min_column_width and not tile.contains("#"))
+  }
 }
