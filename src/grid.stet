@@ -17,6 +17,16 @@ const muted = Style { dim: true }
 pub fn draw(edit frame: Frame, board: Board, seen: Overview, cursor: Cursor) {
   columns = column_bands(board.layout.column_order.size, cursor.column, frame.columns)
   (lanes, card_height) = lane_bands(seen, cursor.lane, max(frame.rows - 1, 0))
+
+  // Arrows at the edges point to the columns and lanes that are off the screen. These are the ones
+  // on the right, by row. Text has to end before them.
+  var arrows = Map<Int, Text>()
+  if columns[columns.size - 1].position + 1 < seen.cells.size { arrows[0] = "›" }
+  if lanes[0].position > 0 { arrows[1] = "▲" }
+  if lanes[lanes.size - 1].position + 1 < board.layout.lane_order.size {
+    arrows[frame.rows - 1] = "▼"
+  }
+
   for lane in lanes { frame.put(0, lane.start, "─".repeat(frame.columns), muted) }
 
   for column in columns {
@@ -39,18 +49,16 @@ pub fn draw(edit frame: Frame, board: Board, seen: Overview, cursor: Cursor) {
     title = tui.truncate(name, max(columns[0].size - 7, 0))
     frame.put(0, lane.start, " {title} ", Style { color: :cyan, bold: true })
     for column in columns {
-      draw_cell(edit frame, board, seen, cursor, column, lane, card_height)
+      draw_cell(edit frame, board, seen, cursor, column, lane, card_height, arrows)
     }
   }
 
-  // Arrows at the edges point to the columns and lanes that are off the screen.
-  right = frame.columns - 1
   if columns[0].position > 0 { frame.put(0, 0, "‹", Style {}) }
-  if columns[columns.size - 1].position + 1 < seen.cells.size { frame.put(right, 0, "›", Style {}) }
-  if lanes[0].position > 0 { frame.put(right, 1, "▲", Style {}) }
-  if lanes[lanes.size - 1].position + 1 < board.layout.lane_order.size {
-    frame.put(right, frame.rows - 1, "▼", Style {})
-  }
+  for row, arrow in arrows { frame.put(frame.columns - 1, row, arrow, Style {}) }
+}
+
+fn row_end(frame: Frame, arrows: Map<Int, Text>, row: Int) -> Int {
+  frame.columns - if arrows.has(row) { 1 } else { 0 }
 }
 
 // Returns the first of `shown` items out of `count`, with the selected one near their middle.
@@ -110,13 +118,17 @@ fn heading(column: Column, count: Int, width: Int) -> List<Run> {
     some(limit) => Run { text: " {count}/{limit} over", style: Style { color: :red, bold: true } }
   }
 
+  // The name gives way to the load, unless that's too long to show in any case.
+  name = cut(column.name, if load.text.size < width { width - load.text.size } else { width / 2 })
   [
-    Run {
-      text: tui.truncate(column.name, max(width - load.text.size, 1)),
-      style: Style { bold: true },
-    },
-    load,
+    Run { text: name, style: Style { bold: true } },
+    Run { ..load, text: cut(load.text, width - tui.display_width(name)) },
   ]
+}
+
+// Ends in "…" if it's too long, or is empty if there's no room at all.
+fn cut(text: Str, room: Int) -> Text {
+  if room > 0 { tui.truncate(text, room) } else { "" }
 }
 
 fn draw_cell(
@@ -127,6 +139,7 @@ fn draw_cell(
   column: Band,
   lane: Band,
   card_height: Int,
+  arrows: Map<Int, Text>,
 ) {
   cell = seen.cells[column.position][lane.position]
   has_cursor = cursor.column == column.position and cursor.lane == lane.position
@@ -140,15 +153,17 @@ fn draw_cell(
   first = if has_cursor { first_shown(cell.size, shown, cursor.row) } else { 0 }
   for i in 0..shown {
     index = cell[first + i]
+    top = lane.start + 1 + i * card_height
     var tile = Frame.new((column.size, card_height))
     draw_card(
       edit tile,
+      min(column.size, row_end(frame, arrows, top + card_height - 1) - column.start),
       board.cards[index],
       seen,
       seen.suggestion?.index == index,
       has_cursor and cursor.row == first + i,
     )
-    frame.put_frame(column.start, lane.start + 1 + i * card_height, tile)
+    frame.put_frame(column.start, top, tile)
   }
 
   // The lane's line says how many of the cell's cards are scrolled out of sight.
@@ -158,7 +173,15 @@ fn draw_cell(
   }
 }
 
-fn draw_card(edit tile: Frame, card: Card, seen: Overview, is_suggested: Bool, is_selected: Bool) {
+// `width` is how much of the tile's last row can be seen.
+fn draw_card(
+  edit tile: Frame,
+  width: Int,
+  card: Card,
+  seen: Overview,
+  is_suggested: Bool,
+  is_selected: Bool,
+) {
   plain = Style { reverse: is_selected }
   for row in 0..tile.rows { tile.put(0, row, " ".repeat(tile.columns), plain) }
   if is_suggested {
@@ -166,11 +189,8 @@ fn draw_card(edit tile: Frame, card: Card, seen: Overview, is_suggested: Bool, i
   }
 
   raised = flags.of(card, seen)
-  days = Run {
-    text: "{card.history.days_on_tile(seen.layout, seen.today)}d",
-    style: Style { ..plain, dim: not is_selected },
-  }
-
+  days = "{card.history.days_on_tile(seen.layout, seen.today)}d"
+  figures = Style { ..plain, dim: not is_selected }
   marks = raised.map(flag => Run {
     text: flag.mark,
     style: Style { ..plain, color: flag.color, bold: true },
@@ -178,25 +198,44 @@ fn draw_card(edit tile: Frame, card: Card, seen: Overview, is_suggested: Bool, i
 
   var title_width = tile.columns - 1
   if tile.rows == 1 {
-    details = marks + [days]
-    title_width -= tui.row_width(details) + 1
-    tile.put_row(tile.columns - tui.row_width(details), 0, details)
+    room = width - if is_suggested { 1 } else { 0 }
+    details = cut_marks(marks, room) + [Run { text: cut(days, room - marks.size), style: figures }]
+    title_width = width - tui.row_width(details) - 2
+    tile.put_row(width - tui.row_width(details), 0, details)
   } else {
-    number = Run { text: "#{card.id} ", style: days.style }
     words = raised.map(flag => Run {
       text: " {flag.name}",
       style: Style { ..plain, color: flag.color, bold: true },
     })
 
-    in_words = [number, days] + words
-    fits = 2 + tui.row_width(in_words) <= tile.columns
+    in_words = [Run { text: "#{card.id} {days}", style: figures }] + words
+    indent = (width - marks.size).clamp(0, 2)
+    room = width - indent
     tile.put_row(
-      2,
+      indent,
       1,
-      if fits { in_words } else { [number, days, Run { text: " ", style: plain }] + marks },
+      if tui.row_width(in_words) <= room {
+        in_words
+      } else {
+        text = shorten("#{card.id}", days, room - marks.size, not marks.is_empty())
+        [Run { text, style: figures }] + cut_marks(marks, room)
+      },
     )
   }
 
   title_style = Style { ..plain, dim: card.history.is_finished() and not is_selected }
-  tile.put(1, 0, tui.truncate(card.title, max(title_width, 0)), title_style)
+  tile.put(1, 0, cut(card.title, title_width), title_style)
+}
+
+// Fits a card's number and days in the room that its marks leave. The number gives way first.
+fn shorten(number: Str, days: Str, room: Int, has_marks: Bool) -> Text {
+  gap = if has_marks and room > 0 { " " } else { "" }
+  shown = [cut(number, room - gap.size - days.size - 1), cut(days, room - gap.size)]
+  shown.filter(part => not part.is_empty()).join(" ") + gap
+}
+
+// Each mark takes one cell.
+fn cut_marks(marks: [Run], room: Int) -> List<Run> {
+  if marks.size <= room { return copy marks }
+  marks.first_items(max(room - 1, 0)) + [Run { text: cut("…", room) }]
 }

@@ -107,6 +107,19 @@ test "a narrow tile shortens its number, and keeps its days and every mark" {
   expect drawn(with_late_card(Board.new(), true), (80, 20)).contains("│  #1234 120d ✓!✗*  │")
 }
 
+test "the days give way next, and on a screen too narrow even for the marks, it says they're cut" {
+  board = with_late_card(Board.new(), true)
+  (width, in_two_rows, in_one_row) = each(
+    (11, "  120d ✓!✗*", " … ✓!✗*120d"),
+    (10, "  12… ✓!✗*", "  ✓!✗*120d"),
+    (7, "   ✓!✗*", "✓!✗*12…"),
+    (4, "✓!✗*", "✓!✗*"),
+    (3, "✓!…", "✓!…"),
+  )
+  expect drawn(board, (width, 7), Cursor { column: 1 }).lines()[3] == in_two_rows
+  expect drawn(board, (width, 5), Cursor { column: 1 }).lines()[2] == in_one_row
+}
+
 test "a limit of 19 digits is cut short inside its column" {
   var board = Board.new()
   board.arrange(:set_limit(doing, 3, Int.max_value()))
