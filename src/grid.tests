@@ -1,6 +1,7 @@
 import json
 import ./flags { Flag }
 import ./helpers { day, doing, put, rearranged_board, review, sample_board, to_do }
+import ./layout { Name }
 
 fn drawn(board: Board, size: (Int, Int), cursor: Cursor = Cursor {}) -> Text {
   var frame = Frame.new(size)
@@ -203,4 +204,33 @@ test "at any size, a tile has all its marks, and no number there or in a heading
     expect words.all(word => stands_for(word, "#{id}") or stands_for(word, "{days}d"))
     expect words.has("{days}d") or (width < min_column_width and not tile.contains("#"))
   }
+}
+
+// The sample's cards in five columns, with these names for its two lanes.
+fn with_lane_names(upper: Name, lower: Name) -> Board {
+  var board = sample_board()
+  board.arrange(:add_column("QA", review))
+  board.arrange(:rename_lane(0, "Features", upper))
+  board.arrange(:rename_lane(1, "Fixes", lower))
+  board
+}
+
+test "a lane's name runs on past the first column, and each card stays in its cell" {
+  expect drawn(with_lane_names("Customer bugs", "Customer requests"), (80, 9)) == """
+     To do 1       │ Doi… 3/3 full │ Review 1/2    │ QA 0          │ Done 2
+     Customer bugs ┼───────────────┼───────────────┼───────────────┼────────────────
+     Invite a team…│ Dark mode     │→Export to CSV │               │ Sign-up form
+      #7 2d        │  #4 5d        │  #3 17d old   │               │  #1 6d
+     Customer requests ────────────┼───────────────┼───────────────┼────────────────
+                   │ Crash at login│               │               │ Typo in footer
+                   │  #6 1d urgent │               │               │  #2 2d
+                   │ Slow search   │               │               │
+                   │  #5 4d blocked│               │               │
+    """
+}
+
+test "a name of 100 letters is cut at the screen's edge, and takes one line" {
+  usual = drawn(with_lane_names("A", "B"), (80, 20)).lines().map(line => "{line}")
+  screen = drawn(with_lane_names(Name("a".repeat(100)), "B"), (80, 20))
+  expect screen == ([usual[0], " {"a".repeat(78)}…"] + usual[2..]).join("\n")
 }
