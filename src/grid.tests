@@ -234,3 +234,35 @@ test "a name of 100 letters is cut at the screen's edge, and takes one line" {
   screen = drawn(with_lane_names(Name("a".repeat(100)), "B"), (80, 20))
   expect screen == ([usual[0], " {"a".repeat(78)}…"] + usual[2..]).join("\n")
 }
+
+type Letters = Int where 1 <= it <= 110
+
+test "at any width, a lane's name is cut only at the edge, and hidden cards are still counted" (
+  letters: Letters,
+  is_wide: Bool,
+  is_scrolled: Bool,
+  width: Width,
+) {
+  name = Name((if is_wide { "字" } else { "a" }).repeat(letters))
+  var board = with_lane_names("Above", name)
+  for _ in 0..12 { board.add_card("More", 1, false, day(20)) }
+
+  // The lane has room for one card. If it's the only lane shown, its line ends in an arrow.
+  (height, row, arrow) = if is_scrolled { (3, 1, "▲") } else { (5, 3, "") }
+  line = copy drawn(board, (width, height), Cursor { lane: 1 }).lines()[row]
+  expect line.ends_with(arrow)
+  text = line.trim_suffix(arrow)
+  spare = width - tui.display_width(" {name}{arrow}")
+  if spare >= 0 {
+    expect "{text} ".starts_with(" {name} ")
+  } else {
+    expect text.ends_with("…") and stands_for(text.trim(), name)
+    expect tui.display_width(text + arrow) >= width - if is_wide { 1 } else { 0 }
+  }
+
+  // The count is over its column, or else says which that is.
+  if spare >= " +11 in To do".size {
+    at = tui.display_width(text.cut_text("+11").0)
+    expect text.contains(" +11 in To do") or at + 3 <= column_bands(5, 0, width)[0].size
+  }
+}
