@@ -56,6 +56,8 @@
 - The suggestion is always a move of one column to the right. A card further right comes before an
   urgent one further left, and a tie goes to the lowest number.
 - In a heading, the name gives way to the count and limit. If those don't fit even so, each gets half.
+- A lane's line counts each column's hidden cards, as "+3". A count that the lane's name pushes out of
+  its column follows the name, as "+3 in To do". It's cut short or left out if the line is full.
 - Days are calendar days in the user's time zone, weekends included. A card added today is 0 days old.
 - No move or ready mark is dated before the card's last one of either kind, even if the clock is behind.
 - Adding a card, moving or pulling one to another column, or `d` in a work column, asks first if the

@@ -2,7 +2,7 @@
 import extra/tui { Frame, Run, Style }
 import ./board { Board, Card }
 import ./flags
-import ./layout { Column }
+import ./layout { Column, Layout }
 import ./overview { Overview }
 
 // The positions of the selected column and lane, and of the card among those that are there.
@@ -45,12 +45,11 @@ pub fn draw(edit frame: Frame, board: Board, seen: Overview, cursor: Cursor) {
   }
 
   for lane in lanes {
-    name = board.layout.lanes[board.layout.lane_order[lane.position]]
-    title = tui.truncate(name, max(columns[0].size - 7, 0))
-    frame.put(0, lane.start, " {title} ", Style { color: :cyan, bold: true })
-    for column in columns {
+    hidden = columns.map(column => {
       draw_cell(edit frame, board, seen, cursor, column, lane, card_height, arrows)
-    }
+    })
+
+    label_lane(edit frame, board.layout, lane, columns, hidden, row_end(frame, arrows, lane.start))
   }
 
   if columns[0].position > 0 { frame.put(0, 0, "‹", Style {}) }
@@ -131,6 +130,7 @@ fn cut(text: Str, room: Int) -> Text {
   if room > 0 { tui.truncate(text, room) } else { "" }
 }
 
+// Returns how many of the cell's cards there's no room for.
 fn draw_cell(
   edit frame: Frame,
   board: Board,
@@ -140,7 +140,7 @@ fn draw_cell(
   lane: Band,
   card_height: Int,
   arrows: Map<Int, Text>,
-) {
+) -> Int {
   cell = seen.cells[column.position][lane.position]
   has_cursor = cursor.column == column.position and cursor.lane == lane.position
   if has_cursor and cell.is_empty() {
@@ -166,10 +166,33 @@ fn draw_cell(
     frame.put_frame(column.start, top, tile)
   }
 
-  // The lane's line says how many of the cell's cards are scrolled out of sight.
-  if shown < cell.size {
-    more = " +{cell.size - shown} "
-    frame.put(column.start + column.size - 1 - more.size, lane.start, more, Style { bold: true })
+  cell.size - shown
+}
+
+// A lane's line has its name, and says how many cards are scrolled out of sight in each column.
+fn label_lane(
+  edit frame: Frame,
+  shown: Layout,
+  lane: Band,
+  columns: [Band],
+  hidden: [Int],
+  end: Int,
+) {
+  title = cut(shown.lanes[shown.lane_order[lane.position]], end - 1)
+  frame.put(0, lane.start, " {title} ", Style { color: :cyan, bold: true })
+  var free = tui.display_width(title) + 2
+  for i, column in columns {
+    if hidden[i] == 0 { continue }
+    var count = "+{hidden[i]}"
+    at = max(column.start + column.size - 2 - count.size, free)
+
+    // A count that's pushed out of its column mustn't pass for the next one's.
+    if at + count.size > column.start + column.size {
+      count += " in {cut(shown.columns[shown.column_order[column.position]].name, column.size)}"
+    }
+
+    frame.put(at - 1, lane.start, " {cut(count, end - at)} ", Style { bold: true })
+    free = at + tui.display_width(count) + 1
   }
 }
 

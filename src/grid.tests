@@ -193,7 +193,8 @@ test "at any size, a tile has all its marks, and no number there or in a heading
     expect stands_for(shown_name, name) and stands_for(shown_load else "", load)
     if band.position != 1 { continue }
 
-    var tile = rows[2..].first_items(2).filter(row => not row.contains("─")).join(" ")
+    (_, card_height) = lane_bands(Overview.new(board, day(20)), 0, height - 1)
+    var tile = rows[2..2 + card_height].join(" ")
     for at, flag in Flag.all {
       expect (flag, tile.contains(flag.mark) or tile.contains(flag.name)) == (flag, is_marked[at])
       tile = tile.replace(flag.mark, " ").replace(flag.name, " ")
@@ -256,8 +257,8 @@ test "at any width, a lane's name is cut only at the edge, and hidden cards are 
   if spare >= 0 {
     expect "{text} ".starts_with(" {name} ")
   } else {
-    expect text.ends_with("…") and stands_for(text.trim(), name)
-    expect tui.display_width(text + arrow) >= width - if is_wide { 1 } else { 0 }
+    expect text.trim().ends_with("…") and stands_for(text.trim(), name)
+    expect tui.display_width(text.trim_end() + arrow) >= width - if is_wide { 1 } else { 0 }
   }
 
   // The count is over its column, or else says which that is.
@@ -265,4 +266,11 @@ test "at any width, a lane's name is cut only at the edge, and hidden cards are 
     at = tui.display_width(text.cut_text("+11").0)
     expect text.contains(" +11 in To do") or at + 3 <= column_bands(5, 0, width)[0].size
   }
+}
+
+test "a count of hidden cards that a name pushes out of its column says which that is" {
+  var board = with_lane_names("Above", "Customer requests")
+  for _ in 0..3 { board.add_card("More", 1, false, day(20)) }
+  expect drawn(board, (80, 5)).lines()[3]
+    == " Customer requests +2 in To do +1 in Doing ────┼───────────────┼────────────────"
 }
