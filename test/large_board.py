@@ -1,7 +1,7 @@
 #!/usr/bin/env python3
 """Opens a board of many years' work in the built program, pulls a card, reads the report,
-sets up work columns, marks the card, takes back a move, and keeps the board when
-a backup is put back."""
+sets up work columns, marks the card, takes back a move, keeps the board when
+a backup is put back, and deletes a card after the file has gone."""
 import datetime, fcntl, json, os, pty, select, shutil, struct, subprocess, sys, termios, time
 
 count = int(sys.argv[1]) if len(sys.argv) > 1 else 20_000
@@ -27,6 +27,7 @@ layout = {
 with open("large.json", "w") as file:
     json.dump({"layout": layout, "cards": cards, "next_card_id": count + 1}, file)
 shutil.copy("large.json", "backup.json")
+os.chmod("large.json", 0o600)
 
 terminal, its_side = pty.openpty()
 fcntl.ioctl(terminal, termios.TIOCSWINSZ, struct.pack("HHHH", 24, 80, 0, 0))
@@ -62,11 +63,17 @@ try:
     os.replace("backup.json", "large.json")
     press("", "keep?")
     press("1", "large.json.aside-1")
+    press("nSpare\r" + redraw, f"#{count + 1} 0d")
+    os.remove("large.json")
+    press("x" + redraw, "history will be gone")
+    press("yr", "Started and finished")
+    press("\x1b", "quit")
     press("q", "\x1b[?1049l")
     assert program.wait(60) == 0
 finally:
     program.kill()
 
+assert os.stat("large.json").st_mode & 0o777 == 0o600
 with open("large.json") as file:
     saved = json.load(file)["cards"]
 assert [each["history"] for each in saved[:-1]] == [each["history"] for each in cards[:-1]]
