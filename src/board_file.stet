@@ -300,6 +300,10 @@ fn BoardFile.still_holds(self, contents: [u8]?) -> Bool {
 
 // Both results are of one file, even if another is taking its place.
 pub fn read_ordinary(path: Path) -> (List<u8>, Access) {
+  claim before io.File.read_all(source, _) {
+    any file_details.open_regular_file(_) returned opened { opened.name == source.name }
+  }
+
   file = file_details.open_regular_file(path)
   (file.read_all(), Access.of(file))
 }

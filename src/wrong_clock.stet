@@ -99,7 +99,11 @@ fn far_date(board: Board, change: Change, today: Date) -> FarDate? {
 
 // The date that the change would give a card's new line, if that's over 30 days after today.
 fn date_ahead(board: Board, change: Change, today: Date) -> Date? {
-  claim if result is some(date) { date.day_number() - today.day_number() > 30 }
+  claim if result is some(date) {
+    change is :card(id, :move(_, _) | :pull(_, _) | :set_ready(_, _))
+      and date.day_number() - today.day_number() > 30
+      and any card in board.cards { card.id == id and card.history.latest().on == date }
+  }
 
   :card(id, wanted) = change else return none
   card = board.cards[try board.find(id)]
