@@ -40,7 +40,12 @@ each other's changes within a second or so. Each needs to be able to write the f
 | `w`, in setup | Make a column a work column, or take that off |
 | `?`, `q` | List the keys, or quit |
 
-Where there's no room for words, `✓` means ready, `!` urgent, `✗` blocked and `*` old.
+Where there's no room for words, `✓` means ready, `!` urgent, `✗` blocked and `*` old. If even those
+don't fit, the card's number gives way, and then its days. Whatever is cut short ends in `…`, and a
+lane's name is cut only at the screen's edge.
+
+`x` asks first. `y` is refused if a teammate has since changed the card's title, lane, urgency, block or
+history, or in setup, has renamed the column or lane. Press `x` again to see what's there now.
 
 ## Work and waiting
 **Work columns** are where cards are worked on. On a new board they're Doing and Review. An added column
@@ -94,6 +99,10 @@ own, refuses every change, and asks:
 A board is set aside beside the file, under an unused name such as `board.json.aside-1`, and opens like
 any other. If it can't be, the question stays. Ctrl-C tries too, but quits either way.
 
+**Permissions.** A board that's set aside, or written again after its file was deleted, gets the mode and
+group that the file had when it was last seen holding that board. If they can't be set, it's saved for
+you alone. `1` gives the file your board's permissions if its own would let more people read it.
+
 **To restore a backup,** copy it over the file, and answer `2` on every open board. Anyone who answers
 `1` puts their own board back. Or have everyone quit first, but then nothing is set aside.
 
@@ -109,12 +118,16 @@ If no date on the board is within 30 days of today, either way, then adding a ca
 another column or changing its ready mark asks first. It shows today and the board's nearest date, the
 earlier on a tie. The dates of marks count too. `y` goes ahead, and `n` or Esc changes nothing.
 
+No line is dated before the card's last, so a wrong date in the future would pass to its later moves and
+marks. One that would be dated over 30 days after today asks first, every time, and shows that date. If
+both questions are due, they're asked as one.
+
 To correct the date of a move or a mark, put the clock right, take the line back with `z`, and make it
 again. It's then dated today, since a date can't be edited. A card that was added on a wrong date has to
 be deleted and added again.
 
-Smaller errors pass without a question, as does any date for the first card on an empty board, or one
-that's near a wrong date that was already accepted.
+Smaller errors pass without a question, as does any date for the first card on an empty board, or a
+clock that's near a wrong date that was already accepted.
 
 ## What's proved
 These rules are proved for a given board, change and date. That each key asks for the right change, that
@@ -134,6 +147,8 @@ A change that the rules allow may still fail to be saved, and the proofs don't r
   the rest of this card, its earlier moves, and the other columns and lanes stay as they were. Only
   a removed lane's cards change lane with it. One that's refused leaves the board as it was. A
   card's number is never used again.
+- **Deleting.** A card leaves the board only by a deletion that names it exactly as it is, and a column or
+  lane only by a removal that has its present name.
 - **Taking back.** It removes only the latest line of the history that the user saw, and no other change
   removes or alters a line of a card that stays on the board. The card's column, ready mark, age, days
   in progress, and days and ready days in each column are then as if that line had never been made.
@@ -156,15 +171,17 @@ A change that the rules allow may still fail to be saved, and the proofs don't r
 - **Old cards.** A card counts as old exactly as "Work and waiting" says. With no work column, that's
   when it's unfinished, and older than over half of the finished cards were.
 - **Far dates.** On a board that has cards, none is added or moved, and no ready mark is changed, on a
-  day that's over 30 days from all of the board's dates, unless that day is confirmed. No other change
-  needs confirming, including taking a line back. The nearest date is one of the board's, and the
-  earlier on a tie.
+  day that's over 30 days from all of the board's dates, unless that day is confirmed. No move or mark is
+  dated over 30 days after today unless that very date is confirmed. No other kind of change needs
+  confirming, including taking a line back, and one that's allowed goes ahead once it's confirmed. The
+  nearest date is one of the board's, and the earlier on a tie.
 - **Saving.** A change counts as made only after its save has succeeded. When an open board catches up
   with a teammate's save, it first makes sure that the save has reached the disk. For a board that's
   taken with the answer `2`, that step isn't proved.
 - **Where it saves.** The board's file is the one on the command line, or board.json, for the whole run.
-  Only a change or the answer `1` replaces a file, and only that one. The only other write is of a new
-  file, to set a board aside, under a name that's made from the board's file's and a number.
+  Only a change or the answer `1` replaces a file, and only that one. The only other writes are of a new
+  file: the board's, if it has gone, or one that's set aside, under a name that's made from the board's
+  file's and a number. The last step, from that path to a name in a folder, is only tested.
 - **A replaced file.** Each saved change adds a stamp to the open board, and neither looking at the file
   nor making a change takes one away. So it takes up a file that lacks one only by the answer `2`, which
   sets your board aside first. `1` sets the file's board aside before it replaces anything.
@@ -174,7 +191,14 @@ A change that the rules allow may still fail to be saved, and the proofs don't r
   the answers above, with each card in its cell, in order and with the right days on its tile, and the
   report's averages.
 - That a file from an earlier version opens, with no work column, is tested.
+- That marks are never dropped, and that numbers and lanes' names are cut as described, is tested at many
+  sizes of screen.
 - That only `y` confirms a date, and only the one that was shown, is tested.
+- That `x` names the card, column or lane as it was shown, and that its question closes if that has
+  changed, is tested.
+- Permissions are tested, for random modes and each way to lose the file. So is that a board that's set aside
+  or written again is no more open at any step, and that it keeps an access control list. Sharing between
+  different users isn't tested.
 - That `z` shows the latest line of the history that `y` then names, and asks nothing else, is tested.
   So are several people answering at once.
 - That one person's edit doesn't undo another's is tested for pairs of editing keys. So is that a
