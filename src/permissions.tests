@@ -225,6 +225,7 @@ test "a board gets the permissions that it was last seen with, and never more" (
   sighting: Sighting,
   loss: Loss,
 ) {
+  set_time_limit(120s)
   var x = with_file(0o600 | earlier)
   (mode, group) = (0o600 | latest, if is_teams { team } else { 0 })
   set_permissions(mode, group)
