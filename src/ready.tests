@@ -2,11 +2,10 @@
 import io
 import system { FakeDisk, FakeLog }
 import ./helpers { doing, review, to_do }
-import ./user { User, dialog_lines, escape, saved }
+import ./user { User, dialog_lines, escape, outdated, saved }
 
 with Fs, Disk, FileInfo, FileControl = FakeDisk.new(), Log = FakeLog.new()
 
-const outdated = "Someone else has just changed that."
 const hint = "Nothing to pull until a card is ready. Press d"
 
 // Each saved card's column, and whether it's ready there.

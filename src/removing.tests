@@ -2,11 +2,9 @@
 import io
 import system { FakeDisk, FakeLog }
 import ./helpers { doing, review }
-import ./user { User, dialog_lines, saved }
+import ./user { User, clear_field, dialog_lines, outdated, saved, with_sample }
 
 with Fs, Disk, FileInfo, FileControl = FakeDisk.new(), Log = FakeLog.new()
-
-const clear_field = "\x15"
 
 // Two copies, of which the first is asking whether to delete the only card.
 fn asked_to_delete() -> (User, User) {
@@ -21,7 +19,7 @@ fn expect_refusal(edit user: User) {
   if each(true, false) { _ = user.wait(1s) }
   screen = user.press("y")
   expect io.read("board.json") == before
-  expect screen.contains("Someone else has just changed that.") and not screen.contains("y for yes")
+  expect screen.contains(outdated) and not screen.contains("y for yes")
 }
 
 test "y doesn't delete a card that a teammate has made into real work, until x asks again" {
@@ -49,6 +47,15 @@ test "it does if the card is as it was, whatever else has changed" {
   var (x, y) = asked_to_delete()
   _ = y.press(each("nAnother\r", "se!\r", "s\te!\r", "bb"))
   expect not x.press("y").contains("y for yes") and saved().find(1) is none
+}
+
+test "y is refused if a teammate has deleted the card first, and doesn't take the next one instead" {
+  var ann = with_sample(), bo = User.new()
+  expect ann.press("ljx").contains("“Crash at login” and its history will be gone.")
+  _ = bo.press("ljxy")
+  _ = ann.wait(1s)
+  expect ann.press("y").contains(outdated)
+  expect saved().cards.map(card => card.id) == [1, 2, 3, 4, 5, 7]
 }
 
 test "y doesn't remove a lane or a column that a teammate has renamed" {

@@ -8,7 +8,7 @@ import system { FakeDisk, FakeLog }
 import tasks
 import ./board { Board }
 import ./helpers { doing, to_do }
-import ./user { User, escape, saved }
+import ./user { User, escape, outdated, saved }
 
 with Fs, Disk, FileInfo, FileControl = FakeDisk.new(), Log = FakeLog.new()
 
@@ -273,7 +273,7 @@ fn compare_with_model(events: [Event]) {
         screen = mate.user.press(keys_for(wanted, mate.user))
         _ = mate.user.press(escape + escape)
         expect screen.contains("Not saved") == not base.has_all(mate.edits)
-        if screen.contains("Someone else has just changed that") {
+        if screen.contains(outdated) {
           expect base != mate.edits and Fs.files.get("board.json") == contents
           mate.edits = base
         } else if base.has_all(mate.edits) {

@@ -1,10 +1,8 @@
 import system { FakeDisk, FakeLog }
 import ./helpers { doing }
-import ./user { User, dialog_lines, escape, saved, with_sample }
+import ./user { User, clear_field, dialog_lines, escape, outdated, saved, with_sample }
 
 with Fs, Disk, FileInfo, FileControl = FakeDisk.new(), Log = FakeLog.new()
-
-const clear_field = "\x15"
 
 fn saved_columns() -> List<(Text, Int?)> {
   shown = saved().layout
@@ -59,7 +57,7 @@ test "a teammate removes the selected lane" {
   _ = ann.press("js\tje")
   _ = bo.press("s\tjxy")
   _ = ann.wait(1s)
-  expect ann.press("\r").contains("Someone else has just changed that")
+  expect ann.press("\r").contains(outdated)
   expect ann.press(escape + escape).contains("Pull next")
 }
 

@@ -3,20 +3,12 @@ import clock { FakeClock }
 import io
 import system { FakeDisk, FakeLog }
 import tasks
-import time { Date }
+import ./fake_clock { set_clock }
 import ./helpers { doing, review, to_do }
 import ./layout { done }
-import ./user { User, dialog_lines, escape, saved }
+import ./user { User, dialog_lines, escape, outdated, saved }
 
 with Fs, Disk, FileInfo, FileControl = FakeDisk.new(), Log = FakeLog.new(), Clock = FakeClock.new()
-
-const outdated = "Someone else has just changed that."
-
-fn set_clock(date: Str) {
-  noon = (Date.parse(date) else panic("no such day")).start_of_day() + 12h
-  jump = noon - Clock.now()
-  Clock.ms += jump.ms()
-}
 
 // Someone who has pressed these keys on these dates, starting from a new board.
 fn after_pressing(days: [(Str, Str)]) -> User {

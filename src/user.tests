@@ -11,6 +11,10 @@ import ./helpers { day, sample_board }
 import ./view
 
 pub const escape = "\x1b"
+pub const clear_field = "\x15"  // Ctrl-U
+
+// What the screen says when a teammate has overtaken a change.
+pub const outdated = "Someone else has just changed that."
 
 pub data User { app: App, session: ui.Session }
 

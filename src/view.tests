@@ -5,7 +5,7 @@ import system { FakeDisk, FakeLog }
 import tasks
 import ./helpers { day, doing, rearranged_board, review, to_do, working_board }
 import ./layout { done }
-import ./user { User, dialog_lines, escape, saved, with_board, with_sample }
+import ./user { User, clear_field, dialog_lines, escape, outdated, saved, with_board, with_sample }
 
 with Fs, Disk, FileInfo, FileControl = FakeDisk.new(), Log = FakeLog.new()
 
@@ -81,7 +81,7 @@ const unseen: List<Text> = [
 test "every title and name needs a character that can be seen, and one is enough" {
   var ann = with_sample()
   before = saved()
-  _ = ann.press(each("n", "N", "e", "sa", "se", "s\ta", "s\te") + "\x15")
+  _ = ann.press(each("n", "N", "e", "sa", "se", "s\ta", "s\te") + clear_field)
   nothing = each(unseen)
   expect ann.press(each(nothing, "{nothing} {nothing}") + "\r").contains("It can't be blank.")
   expect saved() == before
@@ -220,7 +220,7 @@ test "blocking the suggested card moves the suggestion on" {
 test "p doesn't pull a card that a teammate has just blocked" {
   var ann = with_sample(), bo = User.new()
   _ = bo.press("llb")
-  expect ann.press("p").contains("Someone else has just changed that.")
+  expect ann.press("p").contains(outdated)
   expect saved().cards[2].column() == review
 }
 
@@ -265,7 +265,7 @@ test "m refuses a column that a teammate has removed, and doesn't take the next 
   _ = ann.press("jm")
   _ = bo.press("sjxy")
   _ = ann.wait(1s)
-  expect ann.press("\r").contains("Someone else has just changed that.")
+  expect ann.press("\r").contains(outdated)
   expect saved().cards[6].column() == to_do
 }
 
@@ -282,7 +282,7 @@ test "a title that a teammate changes while it's being edited isn't overwritten"
   _ = ann.wait(1s)
   screen = ann.press("!\r")
   expect saved().cards[3].title == "Dark mode for iOS"
-  expect screen.contains("Someone else has just changed that.")
+  expect screen.contains(outdated)
 }
 
 test "a blocked card stays blocked and unsuggested, whatever else is done to it" {
@@ -291,15 +291,6 @@ test "a blocked card stays blocked and unsuggested, whatever else is done to it"
   keys = each("e!\r", "u", "J", "m\r")
   expect ann.press(keys).contains("Pull next, into Review: #6")
   expect saved().cards[2].is_blocked
-}
-
-test "deleting asks first, and deletes the card that it asked about" {
-  var ann = with_sample(), bo = User.new()
-  expect ann.press("ljx").contains("“Crash at login” and its history will be gone.")
-  _ = bo.press("ljxy")
-  _ = ann.wait(1s)
-  expect ann.press("y").contains("Someone else has just changed that.")
-  expect saved().cards.map(card => card.id) == [1, 2, 3, 4, 5, 7]
 }
 
 test "a question that's answered no, or escaped, changes nothing" {

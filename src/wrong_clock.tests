@@ -5,6 +5,7 @@ import sim
 import system { FakeDisk, FakeLog }
 import time { Date }
 import ./board { Board }
+import ./fake_clock { set_clock }
 import ./helpers { day, doing, put, review, to_do }
 import ./layout { done }
 import ./user { User, dialog_lines, escape, saved, with_board, with_sample }
@@ -12,12 +13,6 @@ import ./user { User, dialog_lines, escape, saved, with_board, with_sample }
 with Fs, Disk, FileInfo, FileControl = FakeDisk.new(), Log = FakeLog.new(), Clock = FakeClock.new()
 
 const question = "Is the date right?"
-
-fn set_clock(date: Str) {
-  noon = (Date.parse(date) else panic("no such day")).start_of_day() + 12h
-  jump = noon - Clock.now()
-  Clock.ms += jump.ms()
-}
 
 fn with_one_card() -> User {
   set_clock("2027-01-06")
