@@ -2,11 +2,11 @@
 """Opens a board of many years' work in the built program, pulls a card, reads the report,
 sets up work columns, marks the card, takes back a move, keeps the board when
 a backup is put back, and deletes a card after the file has gone."""
-import datetime, fcntl, json, os, pty, select, shutil, struct, subprocess, sys, termios, time
+import datetime, json, os, shutil, sys, time
+from terminal import Terminal, redraw
 
 count = int(sys.argv[1]) if len(sys.argv) > 1 else 20_000
 done, to_do, doing, review = range(4)
-redraw = "\x0c"  # Otherwise only the cells that have changed are sent.
 
 
 def card(number, path):
@@ -29,25 +29,14 @@ with open("large.json", "w") as file:
 shutil.copy("large.json", "backup.json")
 os.chmod("large.json", 0o600)
 
-terminal, its_side = pty.openpty()
-fcntl.ioctl(terminal, termios.TIOCSWINSZ, struct.pack("HHHH", 24, 80, 0, 0))
-program = subprocess.Popen(
-    [os.environ["PROGRAM"], "large.json"],
-    stdin=its_side, stdout=its_side, stderr=its_side, env={**os.environ, "TERM": "xterm"},
-)
-
 
 def press(keys, expected):
-    began, output = time.monotonic(), b""
-    os.write(terminal, keys.encode())
-    while expected.encode() not in output:
-        left = began + 60 - time.monotonic()
-        assert left > 0 and select.select([terminal], [], [], left)[0], f"no {expected}: {output}"
-        output += os.read(terminal, 65536)
+    began = time.monotonic()
+    terminal.press(keys, expected)
     print(f"{keys!r} took {time.monotonic() - began:.3f} s")
 
 
-try:
+with Terminal("large.json", patience=60) as terminal:
     press("", f"Pull next, into Doing: #{count}")
     press("p", "right?")  # Its last move was years ago.
     press("y", "1/3")
@@ -68,10 +57,7 @@ try:
     press("x" + redraw, "history will be gone")
     press("yr", "Started and finished")
     press("\x1b", "quit")
-    press("q", "\x1b[?1049l")
-    assert program.wait(60) == 0
-finally:
-    program.kill()
+    terminal.quit()
 
 assert os.stat("large.json").st_mode & 0o777 == 0o600
 with open("large.json") as file:

@@ -1,20 +1,13 @@
 #!/usr/bin/env python3
 """Has the built program save in every way that it can, and looks for anything else that changed."""
-import fcntl, os, pty, select, struct, subprocess, termios
+import os
 from pathlib import Path
+from terminal import Terminal
 
 
 def snapshot(top):
     """A folder's time gives away even a file that was made and then removed."""
     return {str(path.relative_to(top)): path.lstat().st_ctime_ns for path in [top, *top.rglob("*")]}
-
-
-def press(terminal, keys, expected):
-    output = b""
-    os.write(terminal, keys.encode())
-    while expected.encode() not in output:
-        assert select.select([terminal], [], [], 30)[0], f"no {expected}: {output}"
-        output += os.read(terminal, 65536)
 
 
 def put_back(file, contents):
@@ -33,27 +26,18 @@ for number, (arguments, name) in enumerate(cases):
     (top / f"{name}.aside-1").symlink_to("../home/planted")
     file, before = top / name, snapshot(top)
 
-    terminal, its_side = pty.openpty()
-    fcntl.ioctl(terminal, termios.TIOCSWINSZ, struct.pack("HHHH", 24, 400, 0, 0))
-    program = subprocess.Popen(
-        [os.environ["PROGRAM"], *arguments], cwd=top / "work",
-        stdin=its_side, stdout=its_side, stderr=its_side,
-        env={**os.environ, "TERM": "xterm", "HOME": f"{top}/home", "TMPDIR": f"{top}/home"},
-    )
-    try:
-        press(terminal, "", "Doing")
-        press(terminal, "nA\r", "#1")
+    env = {"HOME": f"{top}/home", "TMPDIR": f"{top}/home"}
+    with Terminal(*arguments, columns=400, cwd=top / "work", env=env) as terminal:
+        terminal.wait_for("Doing")
+        terminal.press("nA\r", "#1")
         backup = file.read_bytes()
-        press(terminal, "b", "blocked")
+        terminal.press("b", "blocked")
         for answer, aside in [("1", ".aside-2"), ("2", ".aside-3")]:
             put_back(file, backup)
-            press(terminal, "", "keep?")
-            press(terminal, answer, aside)
+            terminal.wait_for("keep?")
+            terminal.press(answer, aside)
         put_back(file, b"damaged")
-        press(terminal, "q", "\x1b[?1049l")
-        assert program.wait(30) == 0
-    finally:
-        program.kill()
+        terminal.quit()
 
     changed = {path for path, _ in before.items() ^ snapshot(top).items()}
     expected = {os.path.dirname(name), name, *(f"{name}.aside-{n}" for n in [2, 3, 4])}

@@ -1,6 +1,7 @@
 #!/usr/bin/env python3
 """Deletes the built program's file, and checks who can use the board once it's saved again."""
-import errno, fcntl, os, pty, select, struct, subprocess, termios
+import errno, os, struct
+from terminal import Terminal, redraw
 
 own_list, folders_list = "system.posix_acl_access", "system.posix_acl_default"
 
@@ -17,40 +18,23 @@ def permissions(path):
     return oct(found.st_mode), found.st_gid, listed
 
 
-def press(terminal, keys, expected):
-    output = b""
-    os.write(terminal, keys.encode())
-    while expected.encode() not in output:
-        assert select.select([terminal], [], [], 30)[0], f"no {expected}: {output}"
-        output += os.read(terminal, 65536)
-
-
 def check(folder, mode, listed=b""):
     path = f"{folder}/board.json"
-    terminal, its_side = pty.openpty()
-    fcntl.ioctl(terminal, termios.TIOCSWINSZ, struct.pack("HHHH", 24, 80, 0, 0))
-    program = subprocess.Popen(
-        [os.environ["PROGRAM"], path], umask=0o022,
-        stdin=its_side, stdout=its_side, stderr=its_side, env={**os.environ, "TERM": "xterm"},
-    )
-    try:
-        press(terminal, "", "Doing")
-        press(terminal, "nA\r", "#1")
+    with Terminal(path, umask=0o022) as terminal:
+        terminal.wait_for("Doing")
+        terminal.press("nA\r", "#1")
         os.chown(path, -1, 50 if os.getuid() == 0 else max([os.getgid(), *os.getgroups()]))
         if listed or own_list in os.listxattr(path):
             os.setxattr(path, own_list, listed)
         os.chmod(path, mode)
         wanted = permissions(path)
-        press(terminal, "u", "urgent")
+        terminal.press("u", "urgent")
         os.remove(path)
-        press(terminal, "b\x0c", "blocked")
+        terminal.press("b" + redraw, "blocked")
         assert permissions(path) == wanted, (folder, permissions(path), wanted)
         os.truncate(path, 10)
         os.chmod(path, 0o666)
-        press(terminal, "q", "\x1b[?1049l")
-        assert program.wait(30) == 0
-    finally:
-        program.kill()
+        terminal.quit()
 
     assert permissions(f"{path}.aside-1") == wanted, (folder, permissions(f"{path}.aside-1"))
 
