@@ -91,6 +91,21 @@ test "so does one that a link leads to, and the link stays" {
   expect permissions("team/board.json") == "600 0" and saved().cards[0].is_blocked
 }
 
+test "if its folder is deleted, nothing is saved until that's made again" {
+  path: Path = "team/board.json"
+  io.make_folders("team")
+  var x = User.at(path)
+  _ = x.press("nA\r")
+  file_details.chmod(path, 0o600)
+  _ = x.wait(1s)
+  io.remove_tree("team")
+  expect x.press("b").contains("Not saved")
+  expect x.press("q").contains("can't set the board aside") and not x.session.has_quit()
+  io.make_folders("team")
+  _ = x.press("b")
+  expect permissions(path) == "600 0" and BoardFile.open(path).board.cards[0].is_blocked
+}
+
 test "a board that was taken with 2 has its own permissions from then on" {
   var x = with_file(0o644)
   file_details.chmod("older.json", 0o600)

@@ -66,6 +66,24 @@ test "a removed work column still starts a card, but tiles go by age once there'
   expect dialog_lines(ann.press("\r")).has("In progress 15d")
 }
 
+test "the report then judges by age, and still gives the days in progress" {
+  var board = Board.new()
+  board.move_card(put(edit board, doing, added: 10, moved: 14), done, day(16))
+  _ = put(edit board, to_do, added: 13)
+  var ann = with_board(board)
+  screen = ann.press("sjxyw" + escape)
+  expect screen.contains("#1 6d") and screen.contains("#2 7d old")
+  lines = dialog_lines(ann.press("r"))
+  expect lines.has("Doing (removed) 1 2 0 2.0")
+  expect lines.last_items(5) == [
+    "All 2 13 0",
+    "Finished: 1, most of them in 6 days or less.",
+    "Unfinished and older than that: 1.",
+    "Started and finished: 1, most with 2 days or less in progress.",
+    "Esc closes",
+  ]
+}
+
 // The titles of the cards whose tiles say that they're old.
 fn flagged(screen: Str) -> Text {
   tiles =

@@ -76,3 +76,20 @@ test "it does if they've only renamed another" {
   _ = x.press("y")
   expect not saved().layout.column_order.has(review)
 }
+
+test "the question stays if the column still has cards, and y works once they've gone" {
+  var x = User.new()
+  _ = x.press("nA\rLL")
+  var y = User.new()
+  lines = dialog_lines(x.press("sjjxy"))
+  expect lines.has("Review still has cards. Move them out first.")
+  _ = y.press("llL")
+  expect not x.press("y").contains("y for yes") and not saved().layout.column_order.has(review)
+}
+
+test "it stays if the change can't be saved" {
+  var x = with_sample()
+  Fs.free_bytes = 0
+  screen = x.press(each("xy", "s\txy"))
+  expect screen.contains("Not saved") and screen.contains("y for yes")
+}

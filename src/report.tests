@@ -113,3 +113,11 @@ test "the report adds up the ready days of every card, finished or not" {
 
   expect dialog_lines(ann.press("r"))[2..5] == ["Doing 2 6 6 3.0", "Review 1 2 2 2.0", "All 2 8 8"]
 }
+
+test "an open history says so if a teammate deletes its card" {
+  var x = User.new()
+  expect x.press("nA\r\r").contains("History of #1")
+  var y = User.new()
+  _ = y.press("xy")
+  expect dialog_lines(x.wait(1s)) == ["Someone else has deleted this card.", "Esc closes"]
+}

@@ -223,4 +223,5 @@ test "a line stays if its removal can't be saved" {
   Fs.free_bytes = 0
   screen = ann.press("zy")
   expect screen.contains("Not saved") and screen.contains("Review 1/2") and column() == review
+  expect ann.app.dialog is none
 }

@@ -18,9 +18,11 @@ pub const outdated = "Someone else has just changed that."
 
 pub data User { app: App, session: ui.Session }
 
-// Opens whatever board is in the file.
-pub fn User.new(time_zone: Str = "UTC0") -> User {
-  app = App.new(BoardFile.open("board.json"), zone.local(time_zone))
+// Opens whatever board is in board.json.
+pub fn User.new(time_zone: Str = "UTC0") -> User { User.at("board.json", time_zone) }
+
+pub fn User.at(path: Path, time_zone: Str = "UTC0") -> User {
+  app = App.new(BoardFile.open(path), zone.local(time_zone))
   var user = User { app, session: ui.Session.new((80, 24)) }
   _ = user.screen()
   user

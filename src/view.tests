@@ -3,7 +3,8 @@ import io
 import json
 import system { FakeDisk, FakeLog }
 import tasks
-import ./helpers { day, doing, rearranged_board, review, to_do, working_board }
+import ./board { Board }
+import ./helpers { day, doing, put, rearranged_board, review, to_do, working_board }
 import ./layout { done }
 import ./user { User, clear_field, dialog_lines, escape, outdated, saved, with_board, with_sample }
 
@@ -24,6 +25,37 @@ test "the cursor goes through cells and lanes, and stops at the edges" {
   for (keys, id) in steps {
     _ = ann.press(keys)
     expect ann.selected_id() == id
+  }
+}
+
+test "the columns scroll with the cursor, and arrows point to those that are off the screen" {
+  var ann = User.new()
+  _ = ann.press("sjjaQA\raUAT\raLive\r" + escape)
+  (keys, headings) = each(
+    ("", " To do 0       │ Doing 0/3     │ Review 0/2    │ QA 0          │ UAT 0         ›"),
+    ("lll", "‹Doing 0/3     │ Review 0/2    │ QA 0          │ UAT 0         │ Live 0        ›"),
+    ("llllll", "‹Review 0/2    │ QA 0          │ UAT 0         │ Live 0        │ Done 0"),
+  )
+  expect ann.press(keys).lines()[0].trim_end() == headings
+}
+
+test "work in progress gets its rows first, and the first column has the rest" {
+  var board = Board.new()
+  for _ in 0..12 { _ = put(edit board, to_do, added: 20) }
+  for _ in 0..3 { board.set_lane(put(edit board, doing, added: 20), 1) }
+  var ann = with_board(board)
+  (rows, tile_rows, last_shown) = each((24, 2, 5), (14, 1, 4))
+  ann.session.resize((80, rows))
+  lines = ann.screen().lines().map(line => "{line}")
+  expect lines[1].starts_with(" Features") and lines[1].contains(" +{12 - last_shown} ")
+  for id in 1..=last_shown {
+    expect lines[2 + (id - 1) * tile_rows].starts_with(" Card {id} ")
+  }
+
+  fixes = 2 + last_shown * tile_rows
+  expect lines[fixes].starts_with(" Fixes") and not lines[fixes].contains("+")
+  for i in 0..3 {
+    expect lines[fixes + 1 + i * tile_rows].contains("Card {13 + i}")
   }
 }
 

@@ -267,3 +267,30 @@ test "there's no question about a line that a teammate has just made" {
   _ = bo.press("l{key}y")
   expect not ann.press(key).contains(question) and saved().cards[0].history.moves.size == 3
 }
+
+test "y goes ahead, dated today, if a teammate has taken the far line back" {
+  var x = with_card_moved("2027-01-05")
+  set_clock("2037-01-04")
+  _ = x.press("dy")
+  set_clock("2027-01-07")
+  var y = User.new()
+  expect asks_about(x.press("L"), ["2037-01-04"])
+  _ = y.press("lzy")
+  expect not x.press("y").contains(question)
+  expect saved().cards[0].column() == review and latest_date() == "2027-01-07"
+}
+
+test "a y that a full column refuses leaves the question open, and the far date goes no further" {
+  set_clock("2027-01-03")
+  var ann = User.new()
+  _ = ann.press("nA\rnB\rLLnC\rLLhh")
+  set_clock("2037-01-04")
+  _ = ann.press("mjj\ry")
+  set_clock("2027-01-07")
+  expect ann.press("H").contains("Reopen #1?")
+  expect asks_about(ann.press("y"), ["2037-01-04"])
+  expect asks_about(ann.press("y"), ["2037-01-04", "Review is full. Finish something there first."])
+  expect saved().cards[0].column() == done
+  expect not ann.press("nnD\r").contains(question)
+  expect "{saved().cards[3].history.latest().on}" == "2027-01-07"
+}
