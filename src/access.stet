@@ -2,7 +2,7 @@
 import file_changes { PendingFile, SaveOptions }
 import file_details
 import io
-import system { FileId }
+import system { FileId, OpenFile }
 import tasks
 import unix { FileControl, FileInfo }
 
@@ -51,6 +51,13 @@ pub fn Access.restore(self, path: Path, contents: [u8]) {
 // The file has to be for its owner alone, and it stays so if any step fails. The mode comes last,
 // since it would let in the wrong group, or whoever is on a list that the file got from its folder.
 fn Access.give_to(self, file: FileId) {
+  claim never uses files except [
+    files.read,
+    FileControl.chown_in,
+    FileControl.set_attribute,
+    FileControl.chmod_in,
+  ]
+
   if FileControl.chown_in(file, [], none, @group) is not :done { return }
   if acl_of(file) != @acl[..]
       and FileControl.set_attribute(file, acl_attribute, @acl) is not :done {
@@ -69,12 +76,16 @@ pub fn save_new(path: Path, contents: [u8], access: Access?, wait: Duration) {
     file_changes.with_uncommitted_file_in,
     fill,
   ]
-  claim before io.save_new(target) { identical(target, path) and access is none }
+  claim before io.save_new(target, bytes) {
+    identical(target, path) and bytes == contents and access is none
+  }
+
   claim before file_details.with_parent(target) { identical(target, path) }
   claim before file_changes.with_uncommitted_file_in(_, _, how) {
     how.overwrite is :nothing and (how.mode & 0o077) == 0
   }
 
+  claim before fill(_, bytes) { bytes == contents }
   claim if succeeds { io.save_new returned _ or PendingFile.commit returned _ }
 
   wanted = access else return io.save_new(path, contents, wait: wait)
@@ -101,6 +112,11 @@ pub fn save_new(path: Path, contents: [u8], access: Access?, wait: Duration) {
 }
 
 fn fill(draft: PendingFile, contents: [u8], wanted: Access) {
+  // The draft gets just these bytes, and all of them before it gets its name.
+  claim never uses files except [Access.give_to, OpenFile.write_at, PendingFile.commit]
+  claim before OpenFile.write_at(_, at, bytes) { at == 0 and bytes == contents }
+  claim before PendingFile.commit(_) { OpenFile.write_at returned _ }
+
   wanted.give_to(draft.file)
   draft.file.write_at(0, contents)
   draft.commit()
