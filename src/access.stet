@@ -42,8 +42,14 @@ pub fn Access.exposes_more_than(self, other: Access) -> Bool {
 pub fn Access.restore(self, path: Path, contents: [u8]) {
   claim before io.open_to_write(target, create) { identical(target, path) and not create }
   claim never uses files except [files.read, io.open_to_write, Access.give_to]
+  claim before io.File.read_all(source, _) {
+    any io.File.stat(opened) returned seen { opened.name == source.name and seen.kind is :file }
+  }
 
+  // A file that's opened only to read can't be given another access.
   file = io.open_to_write(path, create: false) catch _ { return }
+  seen = file.stat() catch _ { return }
+  if seen.kind is not :file { return }
   found = file.read_all() catch _ { return }
   if found == contents { @give_to(file.handle.id()) }
 }

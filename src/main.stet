@@ -45,7 +45,8 @@ claim before BoardFile.open(path) {
 // No change gets past the questions about its date.
 claim never uses change.apply except [wrong_clock.apply_or_ask]
 
-// Nothing is read without a look at what it is, since a pipe might never end.
+// Nothing is read without a look at what it is, since a pipe might never end. Both readers claim
+// that they take one.
 claim never uses io.read
 claim never uses io.File.read_all except [board_file.read_ordinary, Access.restore]
 

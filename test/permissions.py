@@ -1,5 +1,5 @@
 #!/usr/bin/env python3
-"""Deletes the built program's file, and checks who can use the board once it's saved again."""
+"""Deletes, replaces and damages the built program's file, and checks who can then use the board."""
 import errno, os, struct
 from terminal import Terminal, redraw
 
@@ -23,6 +23,8 @@ def check(folder, mode, listed=b""):
     with Terminal(path, umask=0o022) as terminal:
         terminal.wait_for("Doing")
         terminal.press("nA\r", "#1")
+        with open(path, "rb") as file:
+            older = file.read()
         os.chown(path, -1, 50 if os.getuid() == 0 else max([os.getgid(), *os.getgroups()]))
         if listed or own_list in os.listxattr(path):
             os.setxattr(path, own_list, listed)
@@ -32,11 +34,18 @@ def check(folder, mode, listed=b""):
         os.remove(path)
         terminal.press("b" + redraw, "blocked")
         assert permissions(path) == wanted, (folder, permissions(path), wanted)
+        with open(f"{folder}/older", "wb") as file:
+            file.write(older)
+        os.chmod(file.name, 0o666)
+        os.replace(file.name, path)
+        terminal.wait_for("keep?")
+        terminal.press("1", ".aside-1")
+        assert permissions(path) == wanted, (folder, permissions(path), wanted)
         os.truncate(path, 10)
         os.chmod(path, 0o666)
         terminal.quit()
 
-    assert permissions(f"{path}.aside-1") == wanted, (folder, permissions(f"{path}.aside-1"))
+    assert permissions(f"{path}.aside-2") == wanted, (folder, permissions(f"{path}.aside-2"))
 
 
 for folder in ["private", "team", "listed", "inherits"]:
