@@ -62,13 +62,13 @@ pub type App {
 }
 
 pub fn App.new(take file: BoardFile, take zone: Zone) -> App {
-  seen = Frozen.of(Overview.new(file.board.value, today_in(zone)))
+  seen = Frozen.of(Overview.new(file.board(), today_in(zone)))
   App { file, zone: Frozen.of(zone), seen }
 }
 
 fn today_in(zone: Zone) -> Date { zone.to_local(Clock.now()).date }
 
-pub fn App.board(self) -> read Board { @file.board.value }
+pub fn App.board(self) -> read Board { @file.board() }
 
 // ## The cursor
 

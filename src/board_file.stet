@@ -17,16 +17,29 @@ const stamp_range = 1 << 53
 // A board in the file that didn't grow from the one that's open.
 pub data Rival { board: Board, contents: List<u8> }
 
-// The interface copies its state for each key, so the large parts are frozen.
-pub type BoardFile {
-  path: Path,
-  // The board as it was last read or saved.
-  pub readonly board: Frozen<Board>,
-  // What the file held then, so that it's only parsed again if it has changed.
-  contents: Frozen<List<u8>>?,
+// A board and the file that held it. The interface copies its state for each key, so the large
+// parts are frozen.
+data Version {
+  board: Frozen<Board>,
+  // The file's bytes, so that it's only parsed again if it has changed. A new board has none.
+  contents: Frozen<List<u8>>? = none,
   // Who could use the file when it was last seen to hold this board. It's none until a new board's
   // file has been seen, which was made as any new file is.
   access: Access? = none,
+}
+
+fn Version.new(take board: Board, take contents: List<u8>, take access: Access?) -> Version {
+  Version { board: Frozen.of(board), contents: Frozen.of(contents), access }
+}
+
+fn Version.was_saved_as(self, contents: [u8]) -> Bool {
+  @contents is some(known) and known.value == contents
+}
+
+pub type BoardFile {
+  path: Path,
+  // The open board, as it was last read or saved.
+  current: Version,
   // What the last refresh found in its place.
   pub readonly rival: Frozen<Rival>? = none,
 }
@@ -49,18 +62,20 @@ pub data Unconfirmed { problem: io.Error }
 pub fn BoardFile.open(path: Path) -> BoardFile {
   claim if succeeds { identical(result.path, path) }
 
-  var file = BoardFile { path, board: Frozen.of(Board.new()), contents: none }
+  var file = BoardFile { path, current: Version { board: Frozen.of(Board.new()) } }
   file.refresh()
   file
 }
 
+pub fn BoardFile.board(self) -> read Board { @current.board.value }
+
 // Catches up with what teammates have saved. If the file has gone or been replaced, this fails and
 // the board stays as it is.
 pub fn BoardFile.refresh(edit self) {
-  claim @board.grew_from((old @board).value)
-  claim identical(self, BoardFile { ..old self, rival: @rival, access: @access })
+  claim @board().grew_from((old self).board())
+  claim identical(@current, Version { ..old @current, access: @current.access })
     or (succeeds and io.sync_parent returned _)
-  claim if succeeds and @contents is some(known) {
+  claim if succeeds and @current.contents is some(known) {
     any io.File.read_all(_, _) returned found { known.value == found }
   }
 
@@ -71,12 +86,12 @@ pub fn BoardFile.refresh(edit self) {
   // If the user named a link, a save replaces the file that it leads to, in that file's folder.
   real_path = file_details.resolve_link(@path)
   (contents, its_access) = read_ordinary(real_path) catch e {
-    if e.reason is :missing and @contents is none { return }
+    if e.reason is :missing and @current.contents is none { return }
     fail e
   }
 
-  if @is_known(contents) {
-    @access = its_access
+  if @current.was_saved_as(contents) {
+    @current.access = its_access
     return
   }
 
@@ -90,14 +105,12 @@ pub fn BoardFile.refresh(edit self) {
   // Whoever saved it may have died, or may still be busy, between renaming the file and syncing its
   // name. A power cut would then take back a change that this copy had shown.
   io.sync_parent(real_path)
-  if not board.grew_from(@board.value) {
+  if not board.grew_from(@board()) {
     @rival = Frozen.of(Rival { board, contents })
     fail Replaced {}
   }
 
-  @board = Frozen.of(board)
-  @contents = Frozen.of(contents)
-  @access = its_access
+  @current = Version.new(board, contents, its_access)
 }
 
 // Makes the change to the board in the file, while other copies of the program wait. So the limits
@@ -113,17 +126,17 @@ pub fn BoardFile.apply(edit self, wanted: Change, today: Date, confirmed: FarDat
     identical(self, old self)
   }
 
-  claim @board.grew_from((old @board).value)
-  claim if succeeds { @board.stamps.size > (old @board).stamps.size }
+  claim @board().grew_from((old self).board())
+  claim if succeeds { @board().stamps.size > (old self).board().stamps.size }
   claim before change.apply(changed, made, date) {
     confirmed?.today == date or not must_confirm(changed, made, date)
   }
 
   stamp = Random.below(stamp_range)
-  var saved: (Board, List<u8>)? = none, before: List<u8>? = none, kept = copy @access
+  var saved: (Board, List<u8>)? = none, before: List<u8>? = none, kept = copy @current.access
   {
     // `io.update` would give a file that has gone the access of any new one.
-    if @access is not none and io.stat(@path) is none {
+    if @current.access is not none and io.stat(@path) is none {
       (board, contents) = @with_change(none, wanted, today, confirmed, stamp)
       saved = (board, contents)
       real_path = file_details.resolve_link(@path)
@@ -134,7 +147,7 @@ pub fn BoardFile.apply(edit self, wanted: Change, today: Date, confirmed: FarDat
 
     if saved is none {
       io.update(@path, wait: max_wait, found => {
-        if found is none and @access is not none { fail io.error(@path, :changed) }
+        if found is none and @current.access is not none { fail io.error(@path, :changed) }
         kept = if found is none { none } else { Access.of(file_details.open_regular_file(@path)) }
         (board, contents) = @with_change(found, wanted, today, confirmed, stamp)
         saved = (board, contents)
@@ -148,9 +161,7 @@ pub fn BoardFile.apply(edit self, wanted: Change, today: Date, confirmed: FarDat
   }
 
   (board, contents) = take saved else panic("a save that succeeds has made the change")
-  @board = Frozen.of(board)
-  @contents = Frozen.of(contents)
-  @access = kept
+  @current = Version.new(board, contents, kept)
 }
 
 // Returns the board to save, and its bytes, given what's in the file.
@@ -162,50 +173,57 @@ fn BoardFile.with_change(
   confirmed: FarDate?,
   stamp: Stamp,
 ) -> (Board, List<u8>) {
-  var board = if found is some(contents) and not @is_known(contents) {
+  var board = if found is some(contents) and not @current.was_saved_as(contents) {
     json.decode_saved<Board>(contents)
   } else {
-    copy @board.value
+    copy @board()
   }
 
-  if not board.grew_from(@board.value) { fail Replaced {} }
+  if not board.grew_from(@board()) { fail Replaced {} }
   wrong_clock.apply_or_ask(edit board, wanted, today, confirmed)
   board.stamp(stamp)
   contents = encode(board)
   (board, contents)
 }
 
-spec fn has_kept(rival: Frozen<Rival>?) -> Bool {
-  any access.save_new(_, kept) returned _ { rival is some(asked) and kept == asked.contents }
+spec fn has_set_aside(rival: Frozen<Rival>?) -> Bool {
+  any access.save_new(_, bytes) returned _ { rival is some(asked) and bytes == asked.contents }
 }
 
 // Saves the open board in the rival's place, and returns where the rival was set aside.
 pub fn BoardFile.keep_mine(edit self) -> Path {
-  claim before io.update(target) { identical(target, old @path) and has_kept(old @rival) }
-  claim before io.update_private(target) { identical(target, old @path) and has_kept(old @rival) }
+  claim before io.update(target) { identical(target, old @path) and has_set_aside(old @rival) }
+  claim before io.update_private(target) {
+    identical(target, old @path) and has_set_aside(old @rival)
+  }
+
   claim before Access.restore(_, target) { io.update_private(target) returned _ }
   claim before access.save_new(target) { is_beside(target, old @path) }
-  claim identical(@board, old @board)
+  claim identical(@current.board, old @current.board)
 
   (rival, its_access) = @unchanged_rival()
   aside = save_beside(@path, rival.contents, its_access)
-  contents = encode(@board.value)
-  {
-    // An update keeps the file's access, which is now the rival's.
-    if @access is some(own) and its_access.exposes_more_than(own) {
-      io.update_private(@path, wait: max_wait, found => @in_place_of(rival.value, found, contents))
-      own.restore(@path, contents)
-    } else {
-      io.update(@path, wait: max_wait, found => @in_place_of(rival.value, found, contents))
-      @access = its_access
-    }
-  } catch problem {
+  contents = encode(@board())
+  new_access = @replace_rival(rival.value, its_access, contents) catch problem {
     fail HalfKept { aside, problem }
   }
 
-  @contents = Frozen.of(contents)
+  @current = Version { ..@current, contents: Frozen.of(contents), access: new_access }
   @rival = none
   aside
+}
+
+// Puts these contents in the rival's place, and returns the access that they should have there. An
+// update keeps the file's access, which is the rival's, so that won't do if it would expose them.
+fn BoardFile.replace_rival(self, rival: Rival, its_access: Access, contents: [u8]) -> Access {
+  if @current.access is some(own) and its_access.exposes_more_than(own) {
+    io.update_private(@path, wait: max_wait, found => @in_place_of(rival, found, contents))
+    own.restore(@path, contents)
+    return own
+  }
+
+  io.update(@path, wait: max_wait, found => @in_place_of(rival, found, contents))
+  its_access
 }
 
 fn BoardFile.in_place_of(self, rival: Rival, found: [u8]?, contents: [u8]) -> List<u8> {
@@ -218,14 +236,12 @@ pub fn BoardFile.take_rival(edit self) -> Path {
   claim before access.save_new(target) { is_beside(target, old @path) }
   claim if fails { identical(self, old self) }
   claim if succeeds {
-    any access.save_new(_, kept) returned _ { kept == encode((old @board).value) }
+    any access.save_new(_, bytes) returned _ { bytes == encode((old self).board()) }
   }
 
   (rival, its_access) = @unchanged_rival()
-  aside = save_beside(@path, encode(@board.value), @access)
-  @board = Frozen.of(rival.board)
-  @contents = Frozen.of(rival.contents)
-  @access = its_access
+  aside = save_beside(@path, encode(@board()), @current.access)
+  @current = Version.new(rival.board, rival.contents, its_access)
   @rival = none
   aside
 }
@@ -233,14 +249,14 @@ pub fn BoardFile.take_rival(edit self) -> Path {
 // Sets the open board aside and returns where, unless the file is seen to have all of it.
 pub fn BoardFile.leave(edit self) -> Path? {
   claim before access.save_new(target) { is_beside(target, old @path) }
-  claim if succeeds and (old @contents) is not none {
+  claim if succeeds and (old @current.contents) is not none {
     BoardFile.refresh returned _
-      or any access.save_new(_, kept) returned _ { kept == encode((old @board).value) }
+      or any access.save_new(_, bytes) returned _ { bytes == encode((old self).board()) }
   }
 
   // A new board that was never changed has nothing to lose.
-  if @contents is none { return none }
-  @refresh() catch _ { return save_beside(@path, encode(@board.value), @access) }
+  if @current.contents is none { return none }
+  @refresh() catch _ { return save_beside(@path, encode(@board()), @current.access) }
   none
 }
 
@@ -287,10 +303,6 @@ pub fn save_beside(path: Path, contents: [u8], wanted: Access?) -> Path {
 }
 
 fn encode(board: Board) -> List<u8> { (json.pretty(json.encode(board)) + "\n").into_bytes() }
-
-fn BoardFile.is_known(self, contents: [u8]) -> Bool {
-  @contents is some(known) and known.value == contents
-}
 
 // Whether the file is known to have these contents, or for none, to be missing.
 fn BoardFile.still_holds(self, contents: [u8]?) -> Bool {

@@ -16,7 +16,7 @@ fn with_cards(count: Int) -> BoardFile {
   file
 }
 
-fn delete_first(file: BoardFile) -> Change { :card(1, :delete(file.board.cards[0])) }
+fn delete_first(file: BoardFile) -> Change { :card(1, :delete(file.board().cards[0])) }
 
 fn saved_text() -> Text { io.read_text("board.json") }
 
@@ -24,24 +24,24 @@ test "a board reads back as it was saved" {
   var file = with_cards(2)
   file.apply(:card(2, :move(to_do, doing)), day(5))
   file.apply(:card(2, :set_blocked(true)), day(5))
-  expect open().board == file.board
+  expect open().board() == file.board()
   expect saved_text().contains(`"on": "2027-03-05"`)
 }
 
 test "a file that already has an invisible title still opens" {
   _ = with_cards(1)
   io.save("board.json", saved_text().replace("Card 1", "\u{200b}"))
-  expect open().board.cards[0].title == "\u{200b}"
+  expect open().board().cards[0].title == "\u{200b}"
 }
 
 test "a change that was meant for an older board is refused" {
   var mine = with_cards(2), theirs = open()
   theirs.apply(:card(1, :move(to_do, review)), day(2))
-  theirs.apply(:card(2, :delete(theirs.board.cards[1])), day(2))
+  theirs.apply(:card(2, :delete(theirs.board().cards[1])), day(2))
   expect mine.apply(:card(1, :move(to_do, doing)), day(2)) fails Refusal.outdated
   expect mine.apply(:card(2, :set_urgent(true)), day(2)) fails Refusal.outdated
   mine.refresh()
-  expect mine.board == theirs.board
+  expect mine.board() == theirs.board()
 }
 
 test "of three people who reach for two places at once, two get them" {
@@ -53,14 +53,14 @@ test "of three people who reach for two places at once, two get them" {
   })
 
   expect got_in.count(did => did) == 2
-  expect open().board.cards.map(card => card.column() == review) == got_in
+  expect open().board().cards.map(card => card.column() == review) == got_in
 }
 
 test "two people who take back the same line at once don't take back two" {
   var first = with_cards(1)
   first.apply(:card(1, :move(to_do, doing)), day(2))
   first.apply(:card(1, :move(doing, review)), day(3))
-  seen = first.board.cards[0].history
+  seen = first.board().cards[0].history
   var took_it = List<Bool>()
   simulate(only: [:slow], () => {
     took_it = tasks.map([1, 2], _ => {
@@ -70,7 +70,7 @@ test "two people who take back the same line at once don't take back two" {
     })
   })
 
-  expect took_it.count(did => did) == 1 and open().board.cards[0].column() == doing
+  expect took_it.count(did => did) == 1 and open().board().cards[0].column() == doing
 }
 
 test "a change gives up after 3 s if a teammate's copy is stuck in a save, through a link or not" {
@@ -92,21 +92,21 @@ test "a change gives up after 3 s if a teammate's copy is stuck in a save, throu
     expect 3s <= Clock.monotonic() - began < 4s
   })
 
-  expect open().board.cards.size == 1
+  expect open().board().cards.size == 1
 }
 
 test "a change that can't be saved isn't shown" {
   var file = with_cards(1)
   Fs.free_bytes = 0
   expect file.apply(delete_first(file), day(2)) fails io.Error { reason: :full, .. }
-  expect file.board.cards.size == 1 and open().board == file.board
+  expect file.board().cards.size == 1 and open().board() == file.board()
 }
 
 test "a new board that can't be saved leaves no file" {
   var file = open()
   Fs.free_bytes = 0
   expect file.apply(:add_card("A card", 0, false), day(1)) fails io.Error { reason: :full, .. }
-  expect file.board.cards.is_empty() and not io.exists("board.json")
+  expect file.board().cards.is_empty() and not io.exists("board.json")
 }
 
 test "if the file goes missing, the next change saves the whole board" {
@@ -114,7 +114,7 @@ test "if the file goes missing, the next change saves the whole board" {
   io.remove("board.json")
   expect file.refresh() fails io.Error { reason: :missing, .. }
   file.apply(:card(1, :set_urgent(true)), day(2))
-  expect open().board.cards.size == 2
+  expect open().board().cards.size == 2
 }
 
 test "a file that was edited to break a rule is refused, and left alone" {
@@ -146,7 +146,7 @@ test "a file that was edited to break a rule is refused, and left alone" {
 fn expect_no_loss_in_power_cut() {
   Disk.restart(Sim.below(9))
   most_shown = Log.lines.filter_map(line => line.to_int()).max() else 0
-  expect open().board.cards.size >= most_shown
+  expect open().board().cards.size >= most_shown
 }
 
 test "no card that was shown is lost, whatever fails" {
@@ -154,7 +154,7 @@ test "no card that was shown is lost, whatever fails" {
     var file = open() catch _ { return }
     for _ in 0..3 {
       file.apply(:add_card("A card", 0, false), day(1)) catch _ { continue }
-      Log.line("{file.board.cards.size}")
+      Log.line("{file.board().cards.size}")
     }
   }))
 
@@ -164,13 +164,13 @@ test "no card that was shown is lost, whatever fails" {
 // Adds a card, and then looks at the file as the interface does, even if that failed.
 fn add_and_look() {
   var file = open() catch _ { return }
-  Log.line("{file.board.cards.size}")
-  if not file.board.cards.is_empty() { return }
+  Log.line("{file.board().cards.size}")
+  if not file.board().cards.is_empty() { return }
   file.apply(:add_card("A card", 0, false), day(1)) catch _ {
     file.refresh() catch _ {}
   }
 
-  Log.line("{file.board.cards.size}")
+  Log.line("{file.board().cards.size}")
 }
 
 test "nor is a card that was seen in the file, after a save that stopped halfway" {
@@ -221,7 +221,7 @@ test "of several changes at once, those said to be saved are, and those said not
     })
   })
 
-  cards = open().board.cards
+  cards = open().board().cards
   for index, title in titles {
     count = cards.count(card => card.title == title)
     expect match verdicts[index] {

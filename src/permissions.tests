@@ -103,7 +103,7 @@ test "if its folder is deleted, nothing is saved until that's made again" {
   expect x.press("q").contains("can't set the board aside") and not x.session.has_quit()
   io.make_folders("team")
   _ = x.press("b")
-  expect permissions(path) == "600 0" and BoardFile.open(path).board.cards[0].is_blocked
+  expect permissions(path) == "600 0" and BoardFile.open(path).board().cards[0].is_blocked
 }
 
 test "a board that was taken with 2 has its own permissions from then on" {
