@@ -132,47 +132,55 @@ pub fn BoardFile.apply(edit self, wanted: Change, today: Date, confirmed: FarDat
     confirmed?.today == date or not must_confirm(changed, made, date)
   }
 
-  stamp = Random.below(stamp_range)
-  var saved: (Board, List<u8>)? = none, before: List<u8>? = none, kept = copy @current.access
-  {
-    // `io.update` would give a file that has gone the access of any new one.
-    if @current.access is not none and io.stat(@path) is none {
-      (board, contents) = @with_change(none, wanted, today, confirmed, stamp)
-      saved = (board, contents)
-      real_path = file_details.resolve_link(@path)
-      access.save_new(real_path, contents, kept, max_wait) catch io.Error { reason: :exists, .. } {
-        saved = none  // A teammate has just written it again.
-      }
-    }
+  request = Request { wanted, today, confirmed, stamp: Random.below(stamp_range) }
+  @current = @write_again(request) else @update(request)
+}
 
-    if saved is none {
-      io.update(@path, wait: max_wait, found => {
-        if found is none and @current.access is not none { fail io.error(@path, :changed) }
-        kept = if found is none { none } else { Access.of(file_details.open_regular_file(@path)) }
-        (board, contents) = @with_change(found, wanted, today, confirmed, stamp)
-        saved = (board, contents)
-        before = found
-        contents
-      })
-    }
-  } catch io.Error(problem) {
-    if saved is none or @still_holds(before) { fail problem }
+// What `apply` was asked for, and the stamp that its save will have.
+data Request { wanted: Change, today: Date, confirmed: FarDate?, stamp: Stamp }
+
+// If the file has gone, this makes the change in a new one that has the same access, which `update`
+// couldn't give it. Returns none if the file is there, even if a teammate has only just written it.
+fn BoardFile.write_again(self, request: Request) -> Version? {
+  if @current.access is none or io.stat(@path) is not none { return none }
+  (board, contents) = @with_change(none, request)
+  {
+    real_path = file_details.resolve_link(@path)
+    access.save_new(real_path, contents, @current.access, max_wait)
+  } catch problem {
+    if problem.reason is :exists { return none }
+    if @still_holds(none) { fail problem }
     fail Unconfirmed { problem }
   }
 
-  (board, contents) = take saved else panic("a save that succeeds has made the change")
-  @current = Version.new(board, contents, kept)
+  Version.new(board, contents, @current.access)
+}
+
+// How far an update has got. Once it's replacing what it found, a failure may come too late to stop
+// the change.
+type Progress = reading | replacing(found: List<u8>?)
+
+// The ordinary save, which is also a new board's first.
+fn BoardFile.update(self, request: Request) -> Version {
+  var progress = Progress.reading, next: Version? = none
+  io.update(@path, wait: max_wait, found => {
+    // The file has gone since `write_again` looked.
+    if found is none and @current.access is not none { fail io.error(@path, :changed) }
+    its_access = if found is none { none } else { Access.of(file_details.open_regular_file(@path)) }
+    (board, contents) = @with_change(found, request)
+    next = Version.new(board, contents, its_access)
+    progress = :replacing(found)
+    contents
+  }) catch io.Error(problem) {
+    if progress is :replacing(found) and not @still_holds(found) { fail Unconfirmed { problem } }
+    fail problem
+  }
+
+  take next else panic("an update that succeeds has made the change")
 }
 
 // Returns the board to save, and its bytes, given what's in the file.
-fn BoardFile.with_change(
-  self,
-  found: [u8]?,
-  wanted: Change,
-  today: Date,
-  confirmed: FarDate?,
-  stamp: Stamp,
-) -> (Board, List<u8>) {
+fn BoardFile.with_change(self, found: [u8]?, request: Request) -> (Board, List<u8>) {
   var board = if found is some(contents) and not @current.was_saved_as(contents) {
     json.decode_saved<Board>(contents)
   } else {
@@ -180,8 +188,8 @@ fn BoardFile.with_change(
   }
 
   if not board.grew_from(@board()) { fail Replaced {} }
-  wrong_clock.apply_or_ask(edit board, wanted, today, confirmed)
-  board.stamp(stamp)
+  wrong_clock.apply_or_ask(edit board, request.wanted, request.today, request.confirmed)
+  board.stamp(request.stamp)
   contents = encode(board)
   (board, contents)
 }
