@@ -58,6 +58,12 @@ pub type Board {
 
 pub Board is Json { is_saved = true }
 
+pub proof fn card_numbers_are_unique(board: Board) {
+  claim every i, card in board.cards {
+    every j, other in board.cards { card.id != other.id or i == j }
+  }
+}
+
 // Each card is either where it was, or in a column that was willing to take it.
 spec fn lets_in_only_accepted(was: Board, now: Board) -> Bool {
   every card in now.cards {

@@ -6,7 +6,7 @@ import time { Date }
 import ./access { Access }
 import ./board { Board, Stamp }
 import ./change { Change }
-import ./wrong_clock { FarDate, must_confirm }
+import ./wrong_clock { FarDate }
 
 // How long a change waits for a teammate's to be saved. The screen is frozen meanwhile.
 const max_wait = 3s
@@ -128,8 +128,8 @@ pub fn BoardFile.apply(edit self, wanted: Change, today: Date, confirmed: FarDat
 
   claim @board().grew_from((old self).board())
   claim if succeeds { @board().stamps.size > (old self).board().stamps.size }
-  claim before change.apply(changed, made, date) {
-    confirmed?.today == date or not must_confirm(changed, made, date)
+  claim before wrong_clock.apply_or_ask(_, made, date, agreed) {
+    made == wanted and date == today and agreed == confirmed
   }
 
   request = Request { wanted, today, confirmed, stamp: Random.below(stamp_range) }

@@ -6,8 +6,9 @@
 // has changed.
 import time { Date }
 import ./board {
-  Board, Card, CardId, has_added, has_arranged, has_deleted, has_moved, has_replaced, has_set_ready,
-  has_taken_back, is_released, may_add, may_arrange, may_move, may_take_back, must_stay_urgent,
+  Board, Card, CardId, card_numbers_are_unique, has_added, has_arranged, has_deleted, has_moved,
+  has_replaced, has_set_ready, has_taken_back, is_released, may_add, may_arrange, may_move,
+  may_take_back, must_stay_urgent,
 }
 import ./history { History }
 import ./layout { ColumnId, LaneId, LayoutChange, Name }
@@ -109,9 +110,7 @@ proof fn no_other_line_is_lost(was: Board, now: Board, change: Change, today: Da
   require identical(now, was) or (is_allowed(was, change) and has_made(was, now, change, today))
   claim loses_only_shown_line(was, now, change)
 
-  prove every i, card in was.cards {
-    every j, other in was.cards { card.id != other.id or i == j }
-  }
+  card_numbers_are_unique(was)
 }
 
 // Whatever is no longer on the board was just as the user saw it, when they asked for it to go.

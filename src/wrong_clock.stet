@@ -1,8 +1,12 @@
-// A saved date can't be edited, so one that's far from all the others, or far ahead of today, has
-// to be confirmed.
+// A saved date can't be edited, so there are two questions that catch a wrong one first:
+// - Is today right? That's asked if today is far from every date on the board.
+// - Is the new line's date right? That's asked if it's far ahead of today, since no line is dated
+//   before the card's last.
+//
+// `apply_or_ask` has the claim that enforces each.
 import time { Date }
-import ./board { Board }
-import ./change { Change, has_made, is_allowed }
+import ./board { Board, Card, card_numbers_are_unique }
+import ./change { CardChange, Change, has_made, is_allowed }
 
 const max_days_apart = 30
 
@@ -21,7 +25,7 @@ spec fn days_apart(a: Date, b: Date) -> Int {
 
 // Whether the change adds or moves a card, or sets a ready mark in a work column, on a board whose
 // dates are all over 30 days from today.
-pub spec fn must_confirm(board: Board, change: Change, today: Date) -> Bool {
+spec fn must_confirm_today(board: Board, change: Change, today: Date) -> Bool {
   (change is :add_card(_, _, _) | :card(_, :move(_, _)) | :card(_, :pull(_, _))
       or (change is :card(_, :set_ready(column, _)) and board.layout.is_work(column)))
     and board.cards.size > 0
@@ -45,14 +49,18 @@ proof fn no_other_date_is_ahead(was: Board, now: Board, wanted: Change, today: D
   require is_allowed(was, wanted), has_made(was, now, wanted, today)
   claim adds_no_line_far_ahead(was, now, today, date_ahead(was, wanted, today))
 
-  prove every i, card in was.cards {
-    every j, other in was.cards { card.id != other.id or i == j }
-  }
+  card_numbers_are_unique(was)
 }
 
 // Makes the change, or fails with the question that the user has to answer first. `confirmed` is
 // the one that they have just said yes to.
 pub fn apply_or_ask(edit board: Board, wanted: Change, today: Date, confirmed: FarDate?) {
+  // No change is even tried on a far day, unless that day is confirmed.
+  claim before change.apply(changed, made, date) {
+    confirmed?.today == date or not must_confirm_today(changed, made, date)
+  }
+
+  // No line is dated far ahead, unless that date is confirmed.
   claim adds_no_line_far_ahead(old board, board, today, confirmed?.ahead) by {
     if succeeds { no_other_date_is_ahead(old board, board, wanted, today) }
   }
@@ -82,7 +90,7 @@ fn FarDate.is_settled_by(self, confirmed: FarDate?) -> Bool {
 
 // Returns what to ask the user before this change, or none if it can go ahead.
 fn far_date(board: Board, change: Change, today: Date) -> FarDate? {
-  claim (result?.nearest is not none) == must_confirm(board, change, today)
+  claim (result?.nearest is not none) == must_confirm_today(board, change, today)
   claim result?.ahead == date_ahead(board, change, today)
   claim if result is some(far) {
     far.today == today
@@ -90,14 +98,17 @@ fn far_date(board: Board, change: Change, today: Date) -> FarDate? {
       and (far.nearest is none or far.nearest == nearest_date(board, today))
   }
 
-  closest = if saves_a_date(board, change) { nearest_date(board, today) } else { none }
+  if not is_dated(board, change) { return none }
+  closest = nearest_date(board, today)
   is_far = closest is some(date) and distance(date, today) > max_days_apart
   ahead = date_ahead(board, change, today)
   if not is_far and ahead is none { return none }
   FarDate { today, nearest: if is_far { closest } else { none }, ahead }
 }
 
-// The date that the change would give a card's new line, if that's over 30 days after today.
+// The date that the change would give a card's new line, if that's over 30 days after today. Unlike
+// the question about today, this one shows a date that has to be the one that's saved. So it isn't
+// asked about a new card, which is dated today, or if a teammate has left no line to add.
 fn date_ahead(board: Board, change: Change, today: Date) -> Date? {
   claim if result is some(date) {
     change is :card(id, :move(_, _) | :pull(_, _) | :set_ready(_, _))
@@ -105,26 +116,25 @@ fn date_ahead(board: Board, change: Change, today: Date) -> Date? {
       and any card in board.cards { card.id == id and card.history.latest().on == date }
   }
 
+  if not is_dated(board, change) { return none }
   :card(id, wanted) = change else return none
   card = board.cards[try board.find(id)]
-  adds_line = match wanted {
-    :move(from, _) | :pull(from, _) => card.column() == from
-    :set_ready(column, is_ready) => card.column() == column
-      and board.layout.is_work(column)
-      and card.history.is_ready() != is_ready
-    :take_back(_)
-      | :set_lane(_, _)
-      | :set_title(_, _)
-      | :set_urgent(_)
-      | :set_blocked(_)
-      | :delete(_) => false
-  }
-
+  if is_overtaken(card, wanted) { return none }
   date = card.history.current_date(today)
-  if adds_line and distance(date, today) > max_days_apart { date } else { none }
+  if distance(date, today) > max_days_apart { date } else { none }
 }
 
-fn saves_a_date(board: Board, change: Change) -> Bool {
+// Whether the card has left the column where it was seen, or already has the mark that's wanted.
+fn is_overtaken(card: Card, wanted: CardChange) -> Bool {
+  match wanted {
+    :move(from, _) | :pull(from, _) => card.column() != from
+    :set_ready(column, is_ready) => card.column() != column or card.history.is_ready() == is_ready
+    else => false
+  }
+}
+
+// Whether it's a kind of change that adds a dated line to a history. No other gets either question.
+fn is_dated(board: Board, change: Change) -> Bool {
   match change {
     :add_card(_, _, _) | :card(_, :move(_, _) | :pull(_, _)) => true
     :card(_, :set_ready(column, _)) => board.layout.is_work(column)
