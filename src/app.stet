@@ -37,6 +37,21 @@ pub type Dialog =
 
 pub data Destination { id: ColumnId, name: Text }
 
+// Why a change didn't go through. It's outdated if a teammate has changed what it was about.
+data Setback { message: Text, is_outdated: Bool }
+
+// Whether the dialog closes though its change didn't go through. Most stay, with what was typed, so
+// that the user can try again.
+fn Dialog.closes_after(self, setback: Setback) -> Bool {
+  match self {
+    // Its line may no longer be the latest, and the next z has to ask about the one that is.
+    :take_back(_, _, _) => true
+    // It shows what's no longer there, so the next x has to ask afresh.
+    :delete(_) | :remove_column(_, _) | :remove_lane(_, _) => setback.is_outdated
+    else => false
+  }
+}
+
 pub type App {
   file: BoardFile,
   zone: Frozen<Zone>,
@@ -159,39 +174,44 @@ fn App.look_again(edit self, selected: Selection) {
 
 fn position_of(id: Size?, order: [Size]) -> Size? { order.find(try id) }
 
-// Saves the change and returns true, or else sets `warning` or asks about the date.
-pub fn App.commit(edit self, wanted: Change, confirmed: FarDate? = none) -> Bool {
-  selected = @selection()
-  @file.apply(wanted, today_in(@zone.value), confirmed) catch e {
-    @warning = match e {
-      FarDate(far) => {
-        @open(:confirm_date(far, wanted))
-        none
-      }
-      Refusal(refusal) => {
-        // The question shows what's no longer there, so the next x has to ask afresh.
-        if refusal is :outdated
-            and @dialog is some(:delete(_) | :remove_column(_, _) | :remove_lane(_, _)) {
-          @close()
-        }
+// ## Making a change
 
-        refusal.message()
+// Saves the change and closes any dialog, or else sets `warning` or asks about the date.
+pub fn App.submit(edit self, wanted: Change, confirmed: FarDate? = none) {
+  selected = @selection()
+  @save(wanted, confirmed) catch e {
+    match e {
+      FarDate(far) => @open(:confirm_date(far, wanted))
+      Setback(setback) => {
+        @warning = setback.message
+        if @dialog is some(dialog) and dialog.closes_after(setback) { @close() }
       }
+    }
+
+    // The reason may be a change that the screen doesn't show yet.
+    return @refresh()
+  }
+
+  @close()
+  @file_problem = none
+  @look_again(selected)
+  @select_added(wanted)
+}
+
+// Like `BoardFile.apply`, with its failures put in the user's words.
+fn App.save(edit self, wanted: Change, confirmed: FarDate?) fails FarDate | Setback {
+  @file.apply(wanted, today_in(@zone.value), confirmed) catch e {
+    message = match e {
+      FarDate(far) => fail far
+      Refusal(refusal) => refusal.message()
       io.Error(problem) => "Not saved: {problem}"
       Replaced(_) => "Not saved, since the file now holds a different board."
       Unconfirmed(save) => "May not be saved, so look before you try again: {save.problem}"
       json.Error(problem) => "Not saved, since the file is damaged: {problem}"
     }
 
-    // The reason may be a change that the screen doesn't show yet.
-    @refresh()
-    return false
+    fail Setback { message, is_outdated: e is Refusal(:outdated) }
   }
-
-  @file_problem = none
-  @look_again(selected)
-  @select_added(wanted)
-  true
 }
 
 // Whatever was just added is what the user will want to work on.
@@ -265,11 +285,6 @@ pub fn App.open(edit self, dialog: Dialog, typed: Str = "") {
 
 pub fn App.close(edit self) { @dialog = none }
 
-// If the change is refused, the dialog stays open with what was typed.
-pub fn App.submit(edit self, wanted: Change, confirmed: FarDate? = none) {
-  if @commit(wanted, confirmed) { @close() }
-}
-
 // ## Cards
 
 pub fn App.begin_card(edit self, is_urgent: Bool) {
@@ -298,7 +313,7 @@ pub fn App.begin_take_back(edit self, card: Card) {
 
 pub fn App.change_selected(edit self, wanted: CardChange) {
   card = @selected() else return
-  _ = @commit(:card(card.id, wanted))
+  @submit(:card(card.id, wanted))
 }
 
 // Reopening a card changes its age, so a slip of the finger mustn't do it.

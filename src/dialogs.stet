@@ -6,7 +6,6 @@ import ./board { CardId }
 import ./change { Change }
 import ./direction { step_in_list }
 import ./flags { Flag }
-import ./history { History }
 import ./layout { Column, ColumnId, Limit, Name }
 import ./report
 import ./wrong_clock { FarDate }
@@ -26,7 +25,10 @@ pub fn show(edit app: App, dialog: Dialog) {
       question = "Its age will count the days since it was finished."
       confirm(edit app, "Reopen #{id}?", question, :card(id, :move(layout.done, to)))
     }
-    :take_back(id, seen, line) => ask_take_back(edit app, id, seen, line)
+    :take_back(id, seen, line) => {
+      consequence = "{line}\nIt will be gone from the card's history. There's no redo."
+      confirm(edit app, "Take back this line of #{id}?", consequence, :card(id, :take_back(seen)))
+    }
     :confirm_date(far, wanted) =>
       confirm(edit app, "Is the date right?", explain_dates(far), wanted, far)
     :delete(card) => {
@@ -107,26 +109,10 @@ fn explain_dates(far: FarDate) -> Text {
   text + "Once it's saved, a date can be removed with z or x, but not edited."
 }
 
-const yes_or_no = "y for yes, n for no"
-
 fn confirm(edit app: App, title: Str, consequence: Str, wanted: Change, far: FarDate? = none) {
-  frame(edit app, title, yes_or_no, (edit state) => {
+  frame(edit app, title, "y for yes, n for no", (edit state) => {
     ui.text(consequence)
     if ui.is_pressed(:char('y')) { state.submit(wanted, far) }
-    if ui.is_pressed(:char('n')) { state.close() }
-  })
-}
-
-// Unlike the other questions, this closes even if it's refused. The line that it shows may no
-// longer be the latest, and the next z has to ask about the one that is.
-fn ask_take_back(edit app: App, id: CardId, seen: History, line: Str) {
-  frame(edit app, "Take back this line of #{id}?", yes_or_no, (edit state) => {
-    ui.text("{line}\nIt will be gone from the card's history. There's no redo.")
-    if ui.is_pressed(:char('y')) {
-      state.close()
-      _ = state.commit(:card(id, :take_back(seen)))
-    }
-
     if ui.is_pressed(:char('n')) { state.close() }
   })
 }

@@ -42,13 +42,13 @@ fn columns(edit app: App) {
 
   if ui.is_pressed(:char('l'), help: "limit") { app.open(:limit(id, column)) }
   if ui.is_pressed(:char('w'), help: "work") {
-    _ = app.commit(:layout(:set_work(id, not column.is_work)))
+    app.submit(:layout(:set_work(id, not column.is_work)))
   }
 
   if ui.is_pressed(:char('x'), help: "remove") { app.open(:remove_column(id, column.name)) }
   app.setup_column = step_in_list(app.setup_column, order.size)
   if carried_pair(order, app.setup_column) is some((left, right)) {
-    _ = app.commit(:layout(:swap_columns(left, right)))
+    app.submit(:layout(:swap_columns(left, right)))
   }
 }
 
@@ -65,7 +65,7 @@ fn lanes(edit app: App) {
   if ui.is_pressed(:char('x'), help: "remove") { app.open(:remove_lane(id, name)) }
   app.setup_lane = step_in_list(app.setup_lane, order.size)
   if carried_pair(order, app.setup_lane) is some((upper, lower)) {
-    _ = app.commit(:layout(:swap_lanes(upper, lower)))
+    app.submit(:layout(:swap_lanes(upper, lower)))
   }
 }
 
