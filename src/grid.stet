@@ -1,9 +1,10 @@
 // Draws the board as a grid of columns and lanes. Whatever doesn't fit scrolls with the cursor.
 import extra/tui { Frame, Run, Style }
-import ./board { Board, Card }
-import ./flags
+import ./board { Board }
+import ./fit { cut }
 import ./layout { Column, Layout }
 import ./overview { Overview }
+import ./tile { Shape, Tile }
 
 // The positions of the selected column and lane, and of the card among those that are there.
 pub data Cursor { column: Size = 0, lane: Size = 0, row: Size = 0 }
@@ -16,7 +17,7 @@ const muted = Style { dim: true }
 
 pub fn draw(edit frame: Frame, board: Board, seen: Overview, cursor: Cursor) {
   columns = column_bands(board.layout.column_order.size, cursor.column, frame.columns)
-  (lanes, card_height) = lane_bands(seen, cursor.lane, max(frame.rows - 1, 0))
+  (lanes, shape) = lane_bands(seen, cursor.lane, max(frame.rows - 1, 0))
 
   // Arrows at the edges point to the columns and lanes that are off the screen. These are the ones
   // on the right, by row. Text has to end before them.
@@ -46,7 +47,7 @@ pub fn draw(edit frame: Frame, board: Board, seen: Overview, cursor: Cursor) {
 
   for lane in lanes {
     hidden = columns.map(column => {
-      draw_cell(edit frame, board, seen, cursor, column, lane, card_height, arrows)
+      draw_cell(edit frame, board, seen, cursor, column, lane, shape, arrows)
     })
 
     label_lane(edit frame, board.layout, lane, columns, hidden, row_end(frame, arrows, lane.start))
@@ -76,9 +77,9 @@ fn column_bands(count: Size, selected: Size, width: Size) -> List<Band> {
 }
 
 // Shares the rows below the headings among the lanes, each of which begins with a line. Work in
-// progress gets room first, and then the first column. It also returns the height of a card, which
-// is two rows unless that would hide work in progress.
-fn lane_bands(seen: Overview, selected: Size, rows: Size) -> (List<Band>, Int) {
+// progress gets room first, and then the first column. It also returns the shape of the tiles,
+// which are tall unless that would hide work in progress.
+fn lane_bands(seen: Overview, selected: Size, rows: Size) -> (List<Band>, Shape) {
   count = seen.cells[0].size
   shown = max(min(count, rows / 2), 1)
   first = first_shown(count, shown, selected)
@@ -86,10 +87,11 @@ fn lane_bands(seen: Overview, selected: Size, rows: Size) -> (List<Band>, Int) {
     seen.cells[1..seen.cells.size - 1].map(column => column[first + i].size).max() else 0
   })
 
-  card_height = if shown + in_progress.sum(cards => 2 * max(cards, 1)) <= rows { 2 } else { 1 }
+  tall_rows = shown + in_progress.sum(cards => Shape.tall.rows * max(cards, 1))
+  shape = if tall_rows <= rows { Shape.tall } else { Shape.short }
 
   var slots = List.filled(shown, 1)
-  for _ in shown..(rows - shown) / card_height {
+  for _ in shown..(rows - shown) / shape.rows {
     claims = List.filled_by(shown, i => {
       (slots[i] >= in_progress[i], slots[i] >= seen.cells[0][first + i].size, slots[i])
     })
@@ -99,11 +101,11 @@ fn lane_bands(seen: Overview, selected: Size, rows: Size) -> (List<Band>, Int) {
 
   var bands = List<Band>(), start = 1
   for i, cards in slots {
-    bands.push(Band { position: first + i, start, size: 1 + cards * card_height })
-    start += 1 + cards * card_height
+    bands.push(Band { position: first + i, start, size: 1 + cards * shape.rows })
+    start += 1 + cards * shape.rows
   }
 
-  (bands, card_height)
+  (bands, shape)
 }
 
 fn heading(column: Column, count: Int, width: Int) -> List<Run> {
@@ -125,11 +127,6 @@ fn heading(column: Column, count: Int, width: Int) -> List<Run> {
   ]
 }
 
-// Ends in "…" if it's too long, or is empty if there's no room at all.
-fn cut(text: Str, room: Int) -> Text {
-  if room > 0 { tui.truncate(text, room) } else { "" }
-}
-
 // Returns how many of the cell's cards there's no room for.
 fn draw_cell(
   edit frame: Frame,
@@ -138,7 +135,7 @@ fn draw_cell(
   cursor: Cursor,
   column: Band,
   lane: Band,
-  card_height: Int,
+  shape: Shape,
   arrows: Map<Int, Text>,
 ) -> Int {
   cell = seen.cells[column.position][lane.position]
@@ -149,21 +146,15 @@ fn draw_cell(
     })
   }
 
-  shown = min((lane.size - 1) / card_height, cell.size)
+  shown = min((lane.size - 1) / shape.rows, cell.size)
   first = if has_cursor { first_shown(cell.size, shown, cursor.row) } else { 0 }
   for i in 0..shown {
     index = cell[first + i]
-    top = lane.start + 1 + i * card_height
-    var tile = Frame.new((column.size, card_height))
-    draw_card(
-      edit tile,
-      min(column.size, row_end(frame, arrows, top + card_height - 1) - column.start),
-      board.cards[index],
-      seen,
-      seen.suggestion?.index == index,
-      has_cursor and cursor.row == first + i,
-    )
-    frame.put_frame(column.start, top, tile)
+    top = lane.start + 1 + i * shape.rows
+    is_selected = has_cursor and cursor.row == first + i
+    tile = Tile.new(board.cards[index], seen, seen.suggestion?.index == index, is_selected)
+    details_end = min(column.size, row_end(frame, arrows, top + shape.rows - 1) - column.start)
+    frame.put_frame(column.start, top, tile.draw(shape, column.size, details_end))
   }
 
   cell.size - shown
@@ -194,71 +185,4 @@ fn label_lane(
     frame.put(at - 1, lane.start, " {cut(count, end - at)} ", Style { bold: true })
     free = at + tui.display_width(count) + 1
   }
-}
-
-// `width` is how much of the tile's last row can be seen.
-fn draw_card(
-  edit tile: Frame,
-  width: Int,
-  card: Card,
-  seen: Overview,
-  is_suggested: Bool,
-  is_selected: Bool,
-) {
-  plain = Style { reverse: is_selected }
-  for row in 0..tile.rows { tile.put(0, row, " ".repeat(tile.columns), plain) }
-  if is_suggested {
-    tile.put(0, 0, "→", Style { ..plain, color: :green, bold: true })
-  }
-
-  raised = flags.of(card, seen)
-  days = "{card.history.days_on_tile(seen.layout, seen.today)}d"
-  figures = Style { ..plain, dim: not is_selected }
-  marks = raised.map(flag => Run {
-    text: flag.mark,
-    style: Style { ..plain, color: flag.color, bold: true },
-  })
-
-  var title_width = tile.columns - 1
-  if tile.rows == 1 {
-    room = width - if is_suggested { 1 } else { 0 }
-    details = cut_marks(marks, room) + [Run { text: cut(days, room - marks.size), style: figures }]
-    title_width = width - tui.row_width(details) - 2
-    tile.put_row(width - tui.row_width(details), 0, details)
-  } else {
-    words = raised.map(flag => Run {
-      text: " {flag.name}",
-      style: Style { ..plain, color: flag.color, bold: true },
-    })
-
-    in_words = [Run { text: "#{card.id} {days}", style: figures }] + words
-    indent = (width - marks.size).clamp(0, 2)
-    room = width - indent
-    tile.put_row(
-      indent,
-      1,
-      if tui.row_width(in_words) <= room {
-        in_words
-      } else {
-        text = shorten("#{card.id}", days, room - marks.size, not marks.is_empty())
-        [Run { text, style: figures }] + cut_marks(marks, room)
-      },
-    )
-  }
-
-  title_style = Style { ..plain, dim: card.history.is_finished() and not is_selected }
-  tile.put(1, 0, cut(card.title, title_width), title_style)
-}
-
-// Fits a card's number and days in the room that its marks leave. The number gives way first.
-fn shorten(number: Str, days: Str, room: Int, has_marks: Bool) -> Text {
-  gap = if has_marks and room > 0 { " " } else { "" }
-  shown = [cut(number, room - gap.size - days.size - 1), cut(days, room - gap.size)]
-  shown.filter(part => not part.is_empty()).join(" ") + gap
-}
-
-// Each mark takes one cell.
-fn cut_marks(marks: [Run], room: Int) -> List<Run> {
-  if marks.size <= room { return copy marks }
-  marks.first_items(max(room - 1, 0)) + [Run { text: cut("…", room) }]
 }

@@ -193,8 +193,8 @@ test "at any size, a tile has all its marks, and no number there or in a heading
     expect stands_for(shown_name, name) and stands_for(shown_load else "", load)
     if band.position != 1 { continue }
 
-    (_, card_height) = lane_bands(Overview.new(board, day(20)), 0, height - 1)
-    var tile = rows[2..2 + card_height].join(" ")
+    (_, shape) = lane_bands(Overview.new(board, day(20)), 0, height - 1)
+    var tile = rows[2..2 + shape.rows].join(" ")
     for at, flag in Flag.all {
       expect (flag, tile.contains(flag.mark) or tile.contains(flag.name)) == (flag, is_marked[at])
       tile = tile.replace(flag.mark, " ").replace(flag.name, " ")
