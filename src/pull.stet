@@ -1,7 +1,7 @@
 // Chooses the card to pull next. Working from the right finishes work before it starts any.
 import time { Date }
 import ./board { Board, Card, accepts, is_released }
-import ./layout { Layout }
+import ./layout { ColumnId, Layout }
 
 // The card at `index` in the board's cards should go to the column at `position` from the left.
 pub data Pull { index: Size, position: Size }
@@ -17,6 +17,27 @@ spec fn can_pull_if_ready(board: Board, card: Card, position: Int) -> Bool {
     and card.column() == order[position - 1]
     and not card.is_blocked
     and accepts(board, order[position], card.is_urgent)
+}
+
+// The way into a column from the one to its left. Its room is worked out once, for all the cards.
+data Gate { from: ColumnId, takes_ordinary: Bool, takes_urgent: Bool }
+
+fn Gate.new(board: Board, position: Size) -> Gate {
+  require 1 <= position < board.layout.column_order.size
+
+  to = board.layout.column_order[position]
+  Gate {
+    from: board.layout.column_order[position - 1],
+    takes_ordinary: board.entry_refusal(to, false) is none,
+    takes_urgent: board.entry_refusal(to, true) is none,
+  }
+}
+
+// Whether the card could be pulled through, given any ready mark that it needs.
+fn Gate.lets_through(self, card: Card) -> Bool {
+  card.column() == @from
+    and not card.is_blocked
+    and (if card.is_urgent { @takes_urgent } else { @takes_ordinary })
 }
 
 pub fn suggest(board: Board, today: Date) -> Pull? {
@@ -86,14 +107,10 @@ fn best_for(board: Board, position: Size, today: Date) -> Size? {
     }
   }
 
-  from = board.layout.column_order[position - 1]
-  to = board.layout.column_order[position]
-  takes_ordinary = board.entry_refusal(to, false) is none
-  takes_urgent = board.entry_refusal(to, true) is none
+  gate = Gate.new(board, position)
   var best: Size? = none
   for index, card in board.cards {
-    if card.column() != from or card.is_blocked or board.needs_mark(card) { continue }
-    if not (if card.is_urgent { takes_urgent } else { takes_ordinary }) { continue }
+    if not gate.lets_through(card) or board.needs_mark(card) { continue }
     if best is some(earlier) and not goes_before(board.layout, card, board.cards[earlier], today) {
       continue
     }
@@ -112,18 +129,9 @@ pub fn waits_for_mark(board: Board) -> Bool {
     }
   }
 
-  order = board.layout.column_order
-  for position in 1..order.size {
-    takes_ordinary = board.entry_refusal(order[position], false) is none
-    takes_urgent = board.entry_refusal(order[position], true) is none
-    is_waiting = board.cards.any(card => {
-      card.column() == order[position - 1]
-        and not card.is_blocked
-        and board.needs_mark(card)
-        and (if card.is_urgent { takes_urgent } else { takes_ordinary })
-    })
-
-    if is_waiting { return true }
+  for position in 1..board.layout.column_order.size {
+    gate = Gate.new(board, position)
+    if board.cards.any(card => gate.lets_through(card) and board.needs_mark(card)) { return true }
   }
 
   false
