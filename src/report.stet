@@ -106,24 +106,38 @@ pub fn show_board(board: Board, seen: Overview) {
   show_finished(board, seen)
 }
 
-// The count of old cards follows the line that they're judged by.
 fn show_finished(board: Board, seen: Overview) {
   age = aging.usual_age(board.cards, seen.today)
     else return ui.text("No card is finished yet, so none counts as old.")
-  older = board.cards.count(card => seen.is_old(card))
-  goes_by_age = not board.layout.has_work_column()
   ui.text("Finished: {board.count_in(done)}, most of them in {or_less(age)}.")
-  if goes_by_age { ui.text("Unfinished and older than that: {older}.") }
 
-  if aging.usual_progress(board.cards, board.layout, seen.today) is some(days) {
-    started = aging.days_taken(board.cards, board.layout, seen.today).size
-    ui.text("Started and finished: {started}, most with {or_less(days)} in progress.")
-    if not goes_by_age {
-      ui.text("Unfinished and in progress for longer, so old: {older}.")
-    }
-  } else if not goes_by_age {
-    ui.text("No started card is finished yet, so none counts as old.")
+  // The count of old cards follows the line that they're judged by.
+  old_cards = board.cards.count(card => seen.is_old(card))
+  started = started_line(board, seen.today)
+  if board.layout.has_work_column() {
+    show_old_by_progress(old_cards, started)
+  } else {
+    show_old_by_age(old_cards, started)
   }
+}
+
+fn show_old_by_progress(old_cards: Int, started: Str?) {
+  line = started else return ui.text("No started card is finished yet, so none counts as old.")
+  ui.text(line)
+  ui.text("Unfinished and in progress for longer, so old: {old_cards}.")
+}
+
+// Cards may still have been started, in a work column that has since been removed.
+fn show_old_by_age(old_cards: Int, started: Str?) {
+  ui.text("Unfinished and older than that: {old_cards}.")
+  if started is some(line) { ui.text(line) }
+}
+
+// Returns none if no started card is finished.
+fn started_line(board: Board, today: Date) -> Text? {
+  days = try aging.usual_progress(board.cards, board.layout, today)
+  count = aging.days_taken(board.cards, board.layout, today).size
+  "Started and finished: {count}, most with {or_less(days)} in progress."
 }
 
 fn or_less(days: Int) -> Text { "{days.with_noun("day", "days")} or less" }
