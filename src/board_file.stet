@@ -162,13 +162,13 @@ type Progress = reading | replacing(found: List<u8>?)
 
 // The ordinary save, which is also a new board's first.
 fn BoardFile.update(self, request: Request) -> Version {
-  var progress = Progress.reading, next: Version? = none
+  var progress = Progress.reading, made: (Board, List<u8>, Access?)? = none
   io.update(@path, wait: max_wait, found => {
     // The file has gone since `write_again` looked.
     if found is none and @current.access is not none { fail io.error(@path, :changed) }
     its_access = if found is none { none } else { Access.of(file_details.open_regular_file(@path)) }
     (board, contents) = @with_change(found, request)
-    next = Version.new(board, contents, its_access)
+    made = (board, contents, its_access)
     progress = :replacing(found)
     contents
   }) catch io.Error(problem) {
@@ -176,7 +176,8 @@ fn BoardFile.update(self, request: Request) -> Version {
     fail problem
   }
 
-  take next else panic("an update that succeeds has made the change")
+  (board, contents, its_access) = take made else panic("a save that succeeds has made the change")
+  Version.new(board, contents, its_access)
 }
 
 // Returns the board to save, and its bytes, given what's in the file.
