@@ -10,6 +10,15 @@ import ./user { User, clear_field, dialog_lines, escape, outdated, saved, with_b
 
 with Fs, Disk, FileInfo, FileControl = FakeDisk.new(), Log = FakeLog.new()
 
+const readme: [u8] = embed "../README.md"
+
+test "README.md's keys take a first card to Done, and give the screen that it shows" {
+  var ann = User.new()
+  ann.session.resize((80, 12))
+  lines = ann.press("nWrite the docs\rpdpdp").lines().map(line => "    {line.trim_end()}\n")
+  expect lines.size == 12 and readme.contains("\n\n{lines.join("")}\n")
+}
+
 test "the cursor goes through cells and lanes, and stops at the edges" {
   var ann = with_sample()
   steps: List<(Text, Int?)> = [

@@ -106,9 +106,9 @@ fn far_date(board: Board, change: Change, today: Date) -> FarDate? {
   FarDate { today, nearest: if is_far { closest } else { none }, ahead }
 }
 
-// The date that the change would give a card's new line, if that's over 30 days after today. Unlike
-// the question about today, this one shows a date that has to be the one that's saved. So it isn't
-// asked about a new card, which is dated today, or if a teammate has left no line to add.
+// The date that the change would give a card's new line, if that's over 30 days after today. The
+// question about today goes by the kind of change alone, but this one names the line's own date. So
+// it isn't asked about a new card, which is dated today, or if a teammate has left no line to add.
 fn date_ahead(board: Board, change: Change, today: Date) -> Date? {
   claim if result is some(date) {
     change is :card(id, :move(_, _) | :pull(_, _) | :set_ready(_, _))
